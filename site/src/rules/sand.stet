@@ -1,0 +1,93 @@
+// One strip of sand, from the low-water line to the dunes, and the morsels that are buried in it.
+
+pub const row_count = 80
+
+// Sand drains for this many ticks after the water was last on it. A tick is 1/60 of a second.
+pub const drain_ticks = 130
+
+pub type Row = Int where 0 <= it < row_count
+
+// How many rows are under water, counting from the sea.
+pub type Flood = Int where 0 <= it <= row_count
+
+// Only `Strip.probe` can make a morsel, and nothing can copy one.
+pub unique type Morsel { pub readonly row: Row }
+
+// `dry_at` has the tick at which each row will have finished draining.
+pub type Strip {
+  now: Size = 0,
+  flood: Flood = 0,
+  dry_at: List<Size>,
+  pub readonly has_morsel: List<Bool>,
+  pub readonly washed_in: Size = 0,
+  pub readonly taken: Size = 0,
+} where dry_at.size == row_count and has_morsel.size == row_count
+  // Every morsel that the sea has brought is either still buried, or has been taken once.
+  claim @washed_in == @taken + @has_morsel.count(is_there => is_there)
+
+pub fn Strip.new() -> Strip {
+  claim every row in 0..row_count { not result.is_draining(row) }
+
+  Strip { dry_at: List.filled(row_count, 0), has_morsel: List.filled(row_count, false) }
+}
+
+// This is 0 for sand that's under water, and for sand that has drained.
+pub fn Strip.ticks_to_drain(self, row: Row) -> Int {
+  if row < @flood { 0 } else { max(@dry_at[row] - @now, 0) }
+}
+
+pub fn Strip.is_draining(self, row: Row) -> Bool { @ticks_to_drain(row) > 0 }
+
+// Lets one tick pass, after which the water covers `flood` rows.
+pub fn Strip.tick(edit self, flood: Flood) {
+  // Sand starts to drain only when the water leaves it, and from then on it can only dry.
+  claim every row in 0..row_count {
+    @ticks_to_drain(row)
+      == if row < flood {
+        0
+      } else if row < old @flood {
+        drain_ticks
+      } else {
+        max((old self).ticks_to_drain(row) - 1, 0)
+      }
+  }
+
+  claim @flood == flood and @has_morsel == old @has_morsel and @taken == old @taken
+
+  @now += 1
+  for row in flood..@flood { @dry_at[row] = @now + drain_ticks }
+  @flood = flood
+}
+
+// The sea can leave a new morsel only in an empty row that it covers.
+pub fn Strip.wash_in(edit self, row: Row) {
+  claim every other in 0..row_count {
+    @has_morsel[other] == ((old @has_morsel)[other] or (other == row and row < @flood))
+  }
+
+  claim @taken == old @taken
+
+  if row >= @flood or @has_morsel[row] { return }
+  @has_morsel[row] = true
+  @washed_in += 1
+}
+
+pub fn Strip.offers_morsel(self, row: Row) -> Bool { @has_morsel[row] and @is_draining(row) }
+
+pub fn Strip.probe(edit self, row: Row) -> Morsel? {
+  claim (result is not none) == old (@has_morsel[row] and @is_draining(row))
+  claim if result is none {
+    identical(self, old self)
+  } else {
+    row >= @flood and not @has_morsel[row] and @taken == old @taken + 1
+  }
+
+  claim every other in 0..row_count {
+    other == row or @has_morsel[other] == (old @has_morsel)[other]
+  }
+
+  if not @offers_morsel(row) { return none }
+  @has_morsel[row] = false
+  @taken += 1
+  Morsel { row }
+}
