@@ -1,0 +1,55 @@
+// A bird's energy. Meals are its only income, and running and flying are its only costs.
+import ./sand { Morsel }
+
+pub const capacity = 6000
+pub const meal_value = 300
+
+pub type Amount = Int where 0 <= it <= capacity
+
+// A bird arrives with the energy of this many earlier meals.
+pub type EarlierMeals = Int where 0 <= it <= capacity / meal_value
+
+// `cost` is what one tick of the effort takes.
+pub table Effort | cost: Int {
+  running        | 1
+  flying         | 3
+}
+
+pub type Energy {
+  pub readonly left: Amount,
+  pub readonly meals: Size,
+  pub readonly ticks_run: Size = 0,
+  pub readonly ticks_flown: Size = 0,
+}
+  // The numbers are written out, so that a slip in the constants above can't hide here too.
+  claim @left == 300 * @meals - 1 * @ticks_run - 3 * @ticks_flown
+
+pub fn Energy.new(meals: EarlierMeals) -> Energy { Energy { left: meals * meal_value, meals } }
+
+pub fn Energy.has_room_for_meal(self) -> Bool { @left <= capacity - meal_value }
+
+// Eating uses the morsel up, so it can't feed a second bird.
+pub fn Energy.eat(edit self, take _morsel: Morsel) {
+  proved require @has_room_for_meal()
+  claim @left == old @left + meal_value and @meals == old @meals + 1
+
+  @left += meal_value
+  @meals += 1
+}
+
+// Pays for one tick of an effort. If the bird can't afford it, this takes nothing and returns
+// false.
+pub fn Energy.spend(edit self, effort: Effort) -> Bool {
+  claim result == (old @left >= effort.cost)
+  claim if result { @left == old @left - effort.cost } else { identical(self, old self) }
+  claim @meals == old @meals
+
+  if @left < effort.cost { return false }
+  @left -= effort.cost
+  match effort {
+    :running => @ticks_run += 1
+    :flying => @ticks_flown += 1
+  }
+
+  true
+}

@@ -1,0 +1,32 @@
+import ./sand { Strip }
+
+fn one_morsel() -> Morsel {
+  var strip = Strip()
+  strip.tick(1)
+  strip.wash_in(0)
+  strip.tick(0)
+  strip.probe(0) else panic("the morsel was just uncovered")
+}
+
+fn ticks_until_spent(edit energy: Energy, effort: Effort) -> Int {
+  var ticks = 0
+  while energy.spend(effort) { ticks += 1 }
+  ticks
+}
+
+test "a meal pays for 300 ticks of running, or 100 of flying" {
+  var energy = Energy(0)
+  energy.eat(one_morsel())
+  expect ticks_until_spent(edit energy, :running) == 300
+  energy.eat(one_morsel())
+  expect ticks_until_spent(edit energy, :flying) == 100
+}
+
+test "a bird that's too tired to fly can still run a little" {
+  var energy = Energy(1)
+  expect energy.spend(:running)
+  expect ticks_until_spent(edit energy, :flying) == 99
+  expect ticks_until_spent(edit energy, :running) == 2
+}
+
+expect Energy(19).has_room_for_meal() and not Energy(20).has_room_for_meal()
