@@ -1,0 +1,67 @@
+// How far a bird dares to chase the backwash, and when it has to be back.
+import ./waterline { Level, SeenWave }
+
+// A bird counts on running this many centimeters in a tick.
+pub const pace = 3
+
+// How little a bird trusts its own guess. It's 0 after waves that were all alike.
+pub type Doubt = Int where 0 <= it <= 100
+
+// The bird expects the next wave to turn at the tick `due`, at the level `reach`. It will go no
+// lower than `deepest`, and means to be up at `refuge` by the tick `back_by`.
+pub data Plan { due: Int, reach: Int, doubt: Doubt, deepest: Int, refuge: Int, back_by: Int }
+
+// It takes two waves to make a rhythm, so there's no plan until then.
+pub fn plan_from(waves: [SeenWave]) -> Plan? {
+  claim (result is none) == (waves.size < 2)
+  claim if result is some(plan) {
+    plan.back_by < plan.due and every wave in waves { wave.reach < plan.refuge }
+  }
+
+  if waves.size < 2 { return none }
+  (first, last) = (waves[0], waves[waves.size - 1])
+  gap = (last.turned_at - first.turned_at) / (waves.size - 1)
+  reach = waves.sum(wave => Int(wave.reach)) / waves.size
+  doubt = doubt_about(waves, gap, reach)
+  due = last.turned_at + gap
+  Plan {
+    due,
+    reach,
+    doubt,
+    deepest: reach * (20 + doubt) / 170,
+    refuge: highest_reach(waves) + 20 + doubt / 3,
+    back_by: due - 36 - doubt,
+  }
+}
+
+fn highest_reach(waves: [SeenWave]) -> Level {
+  claim every wave in waves { wave.reach <= result }
+
+  var highest: Level = 0
+  for wave in waves { highest = max(highest, wave.reach) }
+  highest
+}
+
+// Doubt grows with the worst miss that the average gap and reach would have made.
+fn doubt_about(waves: [SeenWave], gap: Int, reach: Int) -> Doubt {
+  var centimeters_off = 0, ticks_off = 0
+  for k, wave in waves {
+    centimeters_off = max(centimeters_off, (wave.reach - reach).abs())
+    if k > 0 {
+      ticks_off = max(ticks_off, (wave.turned_at - waves[k - 1].turned_at - gap).abs())
+    }
+  }
+
+  min((centimeters_off + ticks_off) / 2, 100)
+}
+
+// The lowest level that the plan allows at this tick.
+pub fn Plan.limit(self, now: Int) -> Int {
+  // From there, a bird that runs at its pace is back at its refuge in time.
+  claim result + pace * max(@back_by - now, 0) >= @refuge
+
+  // And it's no more timid than that, or than its doubt, demands.
+  claim result == @deepest or result + pace * max(@back_by - now, 0) == @refuge
+
+  max(@refuge - pace * max(@back_by - now, 0), @deepest)
+}
