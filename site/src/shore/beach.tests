@@ -1,0 +1,57 @@
+import ./wave { Front }
+
+fn even_wave(reach: F32) -> Wave { Wave(1, _ => Front { age: -1, reach }) }
+
+fn run(edit beach: Beach, ticks: Int) {
+  for _ in 0..ticks { beach.tick() }
+}
+
+fn offered(beach: Beach, from_row: sand.Row, to_row: sand.Row) -> Int {
+  var count = 0
+  for strip in beach.strips {
+    for row in from_row..=to_row {
+      if strip.offers_morsel(row) { count += 1 }
+    }
+  }
+
+  count
+}
+
+test "a wave stays at sea for a while, climbs to its reach, and drains away" {
+  var beach = Beach(1)
+  beach.send(even_wave(44))
+  run(edit beach, 50)
+  expect beach.waterlines.all(water => water.level == 0)
+  run(edit beach, 180)
+  expect beach.waterlines.all(water => 405 <= water.level <= 460)
+  run(edit beach, 280)
+  expect beach.waterlines.all(water => water.level == 0)
+  run(edit beach, 3000)
+  expect beach.waves.is_empty()
+}
+
+test "morsels show in a band behind the backwash, and only for a moment" {
+  var beach = Beach(1)
+  beach.send(even_wave(44))
+  run(edit beach, 200)
+  expect offered(beach, 0, 79) == 0
+  run(edit beach, 180)
+  expect offered(beach, 30, 45) > 100
+  expect offered(beach, 0, 20) == 0 and offered(beach, 47, 79) == 0
+  run(edit beach, 300)
+  expect offered(beach, 0, 79) == 0
+}
+
+test "no number of waves floods the dunes, or cuts short one that's running" {
+  var beach = Beach(1)
+  beach.send(even_wave(500))
+  for _ in 0..30 { beach.send(even_wave(10)) }
+  run(edit beach, 268)
+  expect beach.waves.size == 16
+  expect beach.waterlines.all(water => 655 <= water.level <= 660)
+}
+
+test "a front knows when its backwash left each level" {
+  front = Front { age: each(3.0, 4.5, 6.0), reach: 40 }
+  expect front.seconds_since_leaving(front.edge()).abs() < 0.001
+}
