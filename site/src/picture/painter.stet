@@ -1,0 +1,47 @@
+// Draws a world, from the sand upward.
+import browser
+import graphics { Frame, RenderPass, Texture }
+import shading { Camera2d, black }
+import /site/src/shore/layout { tick_seconds }
+import /site/src/world { World }
+import ./foam
+import ./ground
+import ./patterns
+import ./scene { Scene, afternoon }
+import ./sea
+import ./surf { Surf }
+
+pub type Painter { patterns: Texture }
+
+pub fn Painter.new() -> Painter { Painter { patterns: patterns.make() } }
+
+pub fn Painter.draw(self, canvas: HTMLCanvasElement, world: World, camera: Camera2d) {
+  frame = Frame.new(canvas)
+  scene = Scene {
+    time: F32(world.now) * tick_seconds,
+    pixel_size: camera.size.y / F32(frame.height),
+    light: afternoon,
+  }
+
+  frame.render_to_screen(black, (edit pass) => {
+    pass.camera = camera
+    @draw_shore(edit pass, world, scene)
+  })
+}
+
+fn Painter.draw_shore(self, edit pass: RenderPass, world: World, scene: Scene) {
+  surf = Surf.of(world.beach.waves)
+  pass.fill(pixel => {
+    wet = ground.wetness_at(pixel.position_2d(), surf, scene)
+    sea.over(ground.color_at(pixel, wet, scene, @patterns), pixel, wet, scene, @patterns)
+  })
+
+  pass.draw_quads(
+    surf.sheets,
+    :premultiplied,
+    sheet => foam.quad(sheet),
+    (pixel, sheet) => {
+      foam.color_at(pixel, sheet, surf.front_at(sheet, pixel.position_2d().x), scene, @patterns)
+    },
+  )
+}
