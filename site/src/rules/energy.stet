@@ -1,8 +1,8 @@
 // A bird's energy. Meals are its only income, and running and flying are its only costs.
-import ./sand { Morsel }
+import ./sand { Morsel, Row, Strip }
 
-pub const capacity = 6000
-pub const meal_value = 300
+pub const capacity = 7000
+pub const meal_value = 700
 
 pub type Amount = Int where 0 <= it <= capacity
 
@@ -22,14 +22,25 @@ pub type Energy {
   pub readonly ticks_flown: Size = 0,
 }
   // The numbers are written out, so that a slip in the constants above can't hide here too.
-  claim @left == 300 * @meals - 1 * @ticks_run - 3 * @ticks_flown
+  claim @left == 700 * @meals - 1 * @ticks_run - 3 * @ticks_flown
 
 pub fn Energy.new(meals: EarlierMeals) -> Energy { Energy { left: meals * meal_value, meals } }
 
 pub fn Energy.has_room_for_meal(self) -> Bool { @left <= capacity - meal_value }
 
+// Probes one row, and eats what's there. A bird that's full leaves it in the sand.
+pub fn Energy.feed(edit self, edit strip: Strip, row: Row) {
+  spec is_fed =
+    old (@left + meal_value <= capacity and strip.has_morsel[row] and strip.is_draining(row))
+
+  claim @left == old @left + (if is_fed { meal_value } else { 0 })
+  claim @meals - old @meals == strip.taken - old strip.taken
+
+  if @has_room_for_meal() and strip.probe(row) is some(morsel) { @eat(morsel) }
+}
+
 // Eating uses the morsel up, so it can't feed a second bird.
-pub fn Energy.eat(edit self, take _morsel: Morsel) {
+fn Energy.eat(edit self, take _morsel: Morsel) {
   proved require @has_room_for_meal()
   claim @left == old @left + meal_value and @meals == old @meals + 1
 

@@ -14,19 +14,19 @@ fn ticks_until_spent(edit energy: Energy, effort: Effort) -> Int {
   ticks
 }
 
-test "a meal pays for 300 ticks of running, or 100 of flying" {
+test "a meal pays for 700 ticks of running, or 233 of flying" {
   var energy = Energy(0)
   energy.eat(one_morsel())
-  expect ticks_until_spent(edit energy, :running) == 300
+  expect ticks_until_spent(edit energy, :running) == 700
   energy.eat(one_morsel())
-  expect ticks_until_spent(edit energy, :flying) == 100
+  expect ticks_until_spent(edit energy, :flying) == 233
 }
 
 test "a bird that's too tired to fly can still run a little" {
   var energy = Energy(1)
-  expect energy.spend(:running)
-  expect ticks_until_spent(edit energy, :flying) == 99
+  expect energy.spend(:running) and energy.spend(:running)
+  expect ticks_until_spent(edit energy, :flying) == 232
   expect ticks_until_spent(edit energy, :running) == 2
 }
 
-expect Energy(19).has_room_for_meal() and not Energy(20).has_room_for_meal()
+expect Energy(9).has_room_for_meal() and not Energy(10).has_room_for_meal()

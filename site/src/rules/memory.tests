@@ -23,13 +23,13 @@ fn after_waves(waves: [(Int, Level)]) -> Watcher {
 test "a regular surf is foretold exactly, and makes a bird bold" {
   watcher = after_waves([(480, 340), (480, 340), (480, 340)])
   expect watcher.memory.plan
-    == Plan { due: 1920, reach: 340, doubt: 0, deepest: 40, refuge: 360, back_by: 1884 }
+    == Plan { due: 1920, reach: 340, doubt: 0, deepest: 40, refuge: 360, back_by: 1864 }
 }
 
 test "a wave that runs higher makes a bird stay higher, and leave sooner" {
   watcher = after_waves([(480, 300), (480, 300), (480, 420)])
   expect watcher.memory.plan
-    == Plan { due: 1920, reach: 340, doubt: 40, deepest: 120, refuge: 453, back_by: 1844 }
+    == Plan { due: 1920, reach: 340, doubt: 40, deepest: 120, refuge: 453, back_by: 1824 }
 }
 
 test "a wave that comes early raises a doubt too" {
@@ -62,8 +62,8 @@ test "two turns in quick succession are one wave, with the higher reach" {
 }
 
 test "a bird starts back just soon enough, and waits at its refuge if the wave is late" {
-  plan = Plan { due: 1920, reach: 340, doubt: 0, deepest: 40, refuge: 360, back_by: 1884 }
-  expect [1500, 1784, 1884, 9_000_000].map(now => plan.limit(now)) == [40, 60, 360, 360]
+  plan = Plan { due: 1920, reach: 340, doubt: 0, deepest: 40, refuge: 360, back_by: 1864 }
+  expect [1500, 1764, 1864, 9_000_000].map(now => plan.limit(now)) == [40, 60, 360, 360]
 }
 
 test "whatever it has seen, a bird has somewhere to feed below its refuge" (

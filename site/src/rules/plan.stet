@@ -30,7 +30,7 @@ pub fn plan_from(waves: [SeenWave]) -> Plan? {
     doubt,
     deepest: reach * (20 + doubt) / 170,
     refuge: highest_reach(waves) + 20 + doubt / 3,
-    back_by: due - 36 - doubt,
+    back_by: due - 56 - doubt,
   }
 }
 

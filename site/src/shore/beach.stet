@@ -61,7 +61,7 @@ fn rows_under(level: waterline.Level) -> sand.Flood { level.ceil_div(top_level /
 // are thickest near the sea, which is what makes daring pay.
 fn richness(x: F32, y: F32, now: Int) -> F32 {
   bed = smoothstep(0.25, 0.75, noise(vec2(x * 0.045, y * 0.05 + F32(now) / 9000)))
-  (0.04 + bed * 0.3) * (0.3 + smoothstep(55, 10, y))
+  (0.08 + bed * 0.3) * (0.5 + smoothstep(55, 10, y))
 }
 
 pub fn Beach.morsels_taken(self) -> Int { @strips.sum(strip => Int(strip.taken)) }

@@ -1,0 +1,82 @@
+// One sandpiper.
+import shading { Vec2, random, sqrt, vec2 }
+import /site/src/rules/energy { Energy, capacity }
+import /site/src/rules/memory { Memory }
+import /site/src/shore/layout { dune_edge, tick_seconds }
+
+// These are in units a second. Anything faster than a walk is running, and has to be paid for.
+pub const walking_speed: F32 = 3
+pub const sprinting_speed: F32 = 21
+
+pub table Activity | label: Str {
+  waiting          | "Watching the water"
+  chasing          | "Chasing the backwash"
+  probing          | "Probing the sand"
+  retreating       | "Running back"
+  resting          | "Full, and resting"
+}
+
+// `lane` is its place in its flock, from -1 to 1 along the shore, and `shyness` is from 0 to 1.
+// `ticks` is how long it has been at its activity, and `traveled` is how far it has gone on foot.
+pub data Bird {
+  at: Vec2,
+  velocity: Vec2 = Vec2.zero(),
+  facing: Vec2 = vec2(1, 0),
+  activity: Activity = :waiting,
+  ticks: Int = 0,
+  traveled: F32 = 0,
+  lane: F32,
+  shyness: F32,
+  quirk: F32,
+  energy: Energy,
+  memory: Memory = Memory(),
+}
+
+pub fn Bird.new(seed: Int, flock_x: F32) -> Bird {
+  lane = random(seed * 8) * 1.4 + random(seed * 8 + 1) * 0.6 - 1
+  (shyness, quirk) = (random(seed * 8 + 2), random(seed * 8 + 3))
+  Bird {
+    at: vec2(flock_x + lane * 18, 54 + shyness * 16),
+    traveled: quirk * 100,
+    lane,
+    shyness,
+    quirk,
+    energy: Energy((4 + random(seed * 8 + 4) * 7).to_int_clamped(4, 10)),
+  }
+}
+
+pub fn Bird.start(edit self, activity: Activity) {
+  if @activity != activity { (@activity, @ticks) = (activity, 0) }
+}
+
+pub fn Bird.fullness(self) -> F32 { F32(@energy.left) / F32(capacity) }
+
+pub fn Bird.is_tired(self) -> Bool { @fullness() < 0.1 }
+
+// How far it keeps behind the front of its flock. Hunger pushes a bird forward, to the first pick.
+pub fn Bird.hanging_back(self) -> F32 {
+  @shyness * @fullness() * (3 + sqrt(max(1 - @lane * @lane, 0)) * 17)
+}
+
+pub fn Bird.bill(self) -> Vec2 { @at + @facing * 0.55 }
+
+// Moves on foot for one tick, as near to the `wanted` velocity as its legs and its energy allow.
+pub fn Bird.stride(edit self, wanted: Vec2) {
+  @velocity = @velocity.mix(at_most(wanted, sprinting_speed), 0.2)
+  if @velocity.length() > walking_speed and not @energy.spend(:running) {
+    @velocity = at_most(@velocity, walking_speed)
+  }
+
+  @at = (@at + @velocity * tick_seconds).max(vec2(0.5, -40))
+    .min(vec2(layout.width - 0.5, dune_edge - 1))
+  @traveled = (@traveled + @velocity.length() * tick_seconds).floor_mod(1000)
+  @turn_toward(at_most(@velocity * 0.05, 0.3))
+}
+
+pub fn Bird.turn_toward(edit self, pull: Vec2) {
+  @facing = (@facing + pull).normalize() else @facing
+}
+
+pub fn at_most(vector: Vec2, length: F32) -> Vec2 {
+  vector * (length / max(vector.length(), length))
+}

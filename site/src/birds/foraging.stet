@@ -1,0 +1,107 @@
+// What a bird does on foot. It's given the sand and the water's edge as they are now, and never the
+// waves themselves.
+import shading { Vec2, sin, vec2 }
+import /site/src/rules/sand { Strip }
+import /site/src/rules/waterline { Waterline }
+import /site/src/shore/layout { from_centimeters, row_at, strip_at }
+import ./bird { Bird, at_most, walking_speed }
+
+// The bill is deepest halfway through a probe.
+pub const probe_ticks = 14
+const rest_ticks = 1200
+
+// A bird with no plan stays this far up the beach.
+const safe_y: F32 = 54
+
+// It takes this many ticks to get up to speed, so a bird looks that far ahead in its plan.
+const reaction_ticks = 22
+
+// `lane_x` is where its flock would have it be along the shore, and `jostle` is its neighbors'
+// push.
+pub fn tick(edit bird: Bird, water: Waterline, edit strips: [Strip], lane_x: F32, jostle: Vec2) {
+  lowest = lowest_y(bird, water)
+  is_safe = bird.at.y > lowest - 0.5
+  if bird.activity == :probing and bird.ticks < probe_ticks and is_safe {
+    bird.velocity *= 0.5
+    bird.stride(Vec2.zero())
+    if bird.ticks == probe_ticks / 2 { feed(edit bird, edit strips) }
+  } else if bird.activity == :resting and bird.ticks < rest_ticks {
+    go_to_roost(edit bird, lane_x, lowest, jostle)
+  } else if is_safe and wants_to_probe(bird, strips) {
+    bird.start(:probing)
+    bird.velocity = Vec2.zero()
+  } else {
+    follow_the_edge(
+      edit bird,
+      vec2(lane_x, lowest + bird.hanging_back()),
+      jostle + lure(bird, strips),
+    )
+  }
+}
+
+// A bird keeps to its plan, and out of the water. It gives rising water more room.
+fn lowest_y(bird: Bird, water: Waterline) -> F32 {
+  room: F32 = if water.is_rising { 3.5 } else { 1.2 }
+  max(planned_y(bird, water.now), from_centimeters(water.level) + room)
+}
+
+// A tired bird stays within a walk of its refuge.
+fn planned_y(bird: Bird, now: Int) -> F32 {
+  plan = bird.memory.plan else return safe_y
+  limit = from_centimeters(plan.limit(now + reaction_ticks))
+  if bird.is_tired() { max(limit, from_centimeters(plan.refuge) - 13) } else { limit }
+}
+
+fn follow_the_edge(edit bird: Bird, goal: Vec2, nudge: Vec2) {
+  climb = (goal.y - bird.at.y) * 5
+  haste = min(climb.abs(), 14)
+  swerve = sin(bird.traveled * (0.2 + bird.quirk * 0.2)) * haste * 0.5
+  drift = (goal.x - bird.at.x).clamp(-8, 8) * (0.12 + haste * 0.07)
+  bird.stride(vec2(drift + swerve, climb.clamp(-19, 40)) + nudge)
+  bird.start(
+    if bird.velocity.y < -1 {
+      :chasing
+    } else if bird.velocity.y > walking_speed {
+      :retreating
+    } else {
+      :waiting
+    }
+  )
+}
+
+fn go_to_roost(edit bird: Bird, lane_x: F32, lowest: F32, jostle: Vec2) {
+  roost = vec2(lane_x - bird.lane * 9, max(65 + bird.hanging_back() * 0.4, lowest))
+  way = at_most(roost - bird.at, if bird.at.y < lowest + 3 { 21 } else { 6 })
+  bird.stride(way + way.perpendicular() * (sin(bird.traveled * 0.35) * 0.5) + jostle)
+}
+
+// It probes wherever it sees a morsel, and now and then on the off chance.
+fn wants_to_probe(bird: Bird, strips: [Strip]) -> Bool {
+  if bird.activity == :probing or bird.ticks < 5 or is_racing_past(bird) { return false }
+  (strip, row) = (strip_at(bird.bill().x), row_at(bird.bill().y))
+  strips[strip].offers_morsel(row)
+    or (bird.activity != :retreating and F32(bird.ticks) > 40 + bird.quirk * 70)
+}
+
+// The top of the wet sand is the poorest, so strong birds run past it, and leave it to tired ones.
+fn is_racing_past(bird: Bird) -> Bool {
+  plan = bird.memory.plan else return false
+  bird.activity == :chasing
+    and not bird.is_tired()
+    and bird.at.y > from_centimeters(plan.reach) * 0.8
+}
+
+// A bird veers toward a morsel that's just ahead and to one side.
+fn lure(bird: Bird, strips: [Strip]) -> Vec2 {
+  row = row_at(bird.at.y - 2)
+  var pull: F32 = 0
+  if strips[strip_at(bird.at.x - 1)].offers_morsel(row) { pull -= 7 }
+  if strips[strip_at(bird.at.x + 1)].offers_morsel(row) { pull += 7 }
+  vec2(pull, 0)
+}
+
+fn feed(edit bird: Bird, edit strips: [Strip]) {
+  (bill, was_hungry) = (bird.bill(), bird.energy.has_room_for_meal())
+  bird.energy.feed(edit strips[strip_at(bill.x)], row_at(bill.y))
+  if was_hungry and not bird.energy.has_room_for_meal() { bird.start(:resting) }
+}
