@@ -8,6 +8,9 @@ import /site/src/shore/layout { dune_edge, tick_seconds }
 pub const walking_speed: F32 = 3
 pub const sprinting_speed: F32 = 21
 
+// A bird is about this many units tall.
+pub const stature: F32 = 1.3
+
 pub table Activity | label: Str {
   waiting          | "Watching the water"
   chasing          | "Chasing the backwash"
@@ -55,10 +58,10 @@ pub fn Bird.is_tired(self) -> Bool { @fullness() < 0.1 }
 
 // How far it keeps behind the front of its flock. Hunger pushes a bird forward, to the first pick.
 pub fn Bird.hanging_back(self) -> F32 {
-  @shyness * @fullness() * (3 + sqrt(max(1 - @lane * @lane, 0)) * 17)
+  @shyness * @fullness() * (3 + sqrt(max(1 - @lane * @lane, 0)) * 22)
 }
 
-pub fn Bird.bill(self) -> Vec2 { @at + @facing * 0.55 }
+pub fn Bird.bill(self) -> Vec2 { @at + @facing * (0.55 * stature) }
 
 // Moves on foot for one tick, as near to the `wanted` velocity as its legs and its energy allow.
 pub fn Bird.stride(edit self, wanted: Vec2) {

@@ -5,7 +5,7 @@ import /site/src/rules/sand { row_count }
 import /site/src/shore/layout { row_at, strip_at, strip_count }
 import ./bird { Bird }
 
-const elbow_room: F32 = 1.1
+const elbow_room: F32 = 1.4
 const nobody = -1
 
 pub type Crowd { occupants: List<i32>, places: List<Vec2> = [] }

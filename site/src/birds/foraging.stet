@@ -70,7 +70,7 @@ fn follow_the_edge(edit bird: Bird, goal: Vec2, nudge: Vec2) {
 }
 
 fn go_to_roost(edit bird: Bird, lane_x: F32, lowest: F32, jostle: Vec2) {
-  roost = vec2(lane_x - bird.lane * 9, max(65 + bird.hanging_back() * 0.4, lowest))
+  roost = vec2(lane_x - bird.lane * 9, max(62 + bird.hanging_back() * 0.5, lowest))
   way = at_most(roost - bird.at, if bird.at.y < lowest + 3 { 21 } else { 6 })
   bird.stride(way + way.perpendicular() * (sin(bird.traveled * 0.35) * 0.5) + jostle)
 }
@@ -88,7 +88,7 @@ fn is_racing_past(bird: Bird) -> Bool {
   plan = bird.memory.plan else return false
   bird.activity == :chasing
     and not bird.is_tired()
-    and bird.at.y > from_centimeters(plan.reach) * 0.8
+    and bird.at.y > from_centimeters(plan.reach) * (0.45 + bird.shyness * 0.5)
 }
 
 // A bird veers toward a morsel that's just ahead and to one side.

@@ -1,12 +1,15 @@
 // Draws a world, from the sand upward.
 import browser
+import gpu
 import graphics { Frame, RenderPass, Texture }
 import shading { Camera2d, black }
 import /site/src/shore/layout { tick_seconds }
 import /site/src/world { World }
+import ./figure
 import ./foam
 import ./ground
 import ./patterns
+import ./sandpiper { mirrored, upright }
 import ./scene { Scene, afternoon }
 import ./sea
 import ./surf { Surf }
@@ -26,6 +29,7 @@ pub fn Painter.draw(self, canvas: HTMLCanvasElement, world: World, camera: Camer
   frame.render_to_screen(black, (edit pass) => {
     pass.camera = camera
     @draw_shore(edit pass, world, scene)
+    draw_birds(edit pass, world, scene)
   })
 }
 
@@ -43,5 +47,27 @@ fn Painter.draw_shore(self, edit pass: RenderPass, world: World, scene: Scene) {
     (pixel, sheet) => {
       foam.color_at(pixel, sheet, surf.front_at(sheet, pixel.position_2d().x), scene, @patterns)
     },
+  )
+}
+
+fn draw_birds(edit pass: RenderPass, world: World, scene: Scene) {
+  figures = gpu.Buffer.of(figure.figures(world.flock.birds, world.beach.strips))
+  pass.draw_quads(
+    figures,
+    :premultiplied,
+    bird => sandpiper.quad(bird, mirrored),
+    (pixel, bird) => sandpiper.reflection_at(pixel.position_2d(), bird, scene),
+  )
+  pass.draw_quads(
+    figures,
+    :premultiplied,
+    bird => sandpiper.quad(bird, scene.light.shadow),
+    (pixel, bird) => sandpiper.shadow_at(pixel.position_2d(), bird, scene),
+  )
+  pass.draw_quads(
+    figures,
+    :premultiplied,
+    bird => sandpiper.quad(bird, upright),
+    (pixel, bird) => sandpiper.color_at(pixel.position_2d(), bird, upright, scene),
   )
 }

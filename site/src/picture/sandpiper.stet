@@ -1,0 +1,120 @@
+// A sandpiper is a few tapered strokes. Its shadow and its reflection are the same strokes, with
+// "up" pointing another way. All the colors here are premultiplied.
+import shading { Quad, Rgb, Rgba, Vec2, abs, mix, rgb, sin, smoothstep, transparent, vec2 }
+import /site/src/birds/bird { stature }
+import ./figure { Figure }
+import ./scene { Scene }
+import ./shapes { disk, paint, taper }
+
+const belly = rgb(0.98, 0.97, 0.95)
+const gray_back = rgb(0.15, 0.135, 0.13)
+const rusty_back = rgb(0.23, 0.1, 0.04)
+const dark = rgb(0.018, 0.015, 0.015)
+
+pub const upright = vec2(0, -0.92)
+pub const mirrored = vec2(0, 0.92)
+
+// The beach is seen at a slant, which shortens whatever points up it or down it.
+const foreshortening = vec2(1, 0.62)
+
+pub fn quad(figure: Figure, up: Vec2) -> Quad {
+  Quad.rectangle(figure.at + up * (0.55 * stature), (vec2(1.9, 1.2) + up.abs() * 0.7) * stature, 0)
+}
+
+// Where the bird's own directions point in the picture.
+data Axes { forward: Vec2, side: Vec2, up: Vec2 }
+
+fn Axes.at(self, forward: F32, up: F32, side: F32 = 0) -> Vec2 {
+  @forward * forward + @up * up + @side * side
+}
+
+pub fn color_at(place: Vec2, figure: Figure, up: Vec2, scene: Scene) -> Rgba {
+  color = plumage((place - figure.at) / stature, figure, up, Scene {
+    ..scene,
+    pixel_size: scene.pixel_size / stature,
+  })
+
+  scene.lit(color.rgb(), 1.1).with_alpha(color.a)
+}
+
+// `point` is measured from the feet of a bird that's one unit tall.
+fn plumage(point: Vec2, figure: Figure, up: Vec2, scene: Scene) -> Rgba {
+  axes = Axes {
+    forward: figure.facing * foreshortening,
+    side: figure.facing.perpendicular() * foreshortening,
+    up,
+  }
+
+  var color = transparent
+  paint(edit color, dark, scene.coverage(legs(point, axes, figure.step)))
+
+  // The head is behind the body when the bird faces the sea.
+  if figure.facing.y < -0.6 { paint_head(edit color, point, axes, figure, scene) }
+  paint_body(edit color, point, axes, figure, scene)
+  if figure.facing.y >= -0.6 { paint_head(edit color, point, axes, figure, scene) }
+  color
+}
+
+fn legs(point: Vec2, axes: Axes, step: F32) -> F32 {
+  hip = axes.at(0, 0.4)
+  min(
+    taper(point, hip, axes.at(step * 0.26 + 0.04, 0, side: 0.07), 0.02, 0.012),
+    taper(point, hip, axes.at(step * -0.26 - 0.04, 0, side: -0.07), 0.02, 0.012),
+  )
+}
+
+// Most are in gray winter plumage, and a few have begun to turn rusty.
+fn back_color(figure: Figure) -> Rgb { gray_back.mix(rusty_back, figure.tone * figure.tone) }
+
+fn paint_body(edit color: Rgba, point: Vec2, axes: Axes, figure: Figure, scene: Scene) {
+  breast = axes.at(0.08, 0.56 - figure.dip * 0.06)
+  tail = axes.at(-0.62, 0.56 + figure.dip * 0.3)
+  underside = smoothstep(0, -0.3, (point - breast).dot(axes.up))
+  paint(
+    edit color,
+    belly.mix(rgb(0.55, 0.56, 0.64), underside),
+    scene.coverage(taper(point, breast, tail, 0.27, 0.03)),
+  )
+
+  (along, above) = (point.dot(axes.forward), point.dot(axes.up))
+  feathers = sin(along * 36 + abs(sin(above * 24)) * 4) * smoothstep(0.09, 0.03, scene.pixel_size)
+  back = (back_color(figure) * (1 + feathers * 0.4)).mix(
+    dark,
+    smoothstep(0.3, 0, (point - tail).length()),
+  )
+  paint(
+    edit color,
+    back,
+    scene.coverage(taper(point, breast + axes.at(-0.06, 0.12), tail, 0.19, 0.04)),
+  )
+}
+
+fn paint_head(edit color: Rgba, point: Vec2, axes: Axes, figure: Figure, scene: Scene) {
+  head = axes.at(mix(0.31, 0.42, figure.dip), mix(0.85, 0.38, figure.dip))
+  bill_tip = axes.at(mix(0.74, 0.55, figure.dip), mix(0.74, 0, figure.dip))
+  paint(edit color, dark, scene.coverage(taper(point, head, bill_tip, 0.032, 0.01)))
+
+  crown = smoothstep(0.01, 0.09, (point - head).dot(axes.up - axes.forward * 0.5))
+  paint(
+    edit color,
+    belly.mix(back_color(figure) * 1.3, crown),
+    scene.coverage(disk(point, head, 0.15)),
+  )
+
+  near_eye = head + axes.at(0.05, 0.04, side: figure.facing.x * 0.07)
+  paint(
+    edit color,
+    dark,
+    scene.coverage(disk(point, near_eye, 0.026)) * smoothstep(0.12, 0.05, scene.pixel_size),
+  )
+}
+
+pub fn shadow_at(place: Vec2, figure: Figure, scene: Scene) -> Rgba {
+  blurred = Scene { ..scene, pixel_size: scene.pixel_size + 0.08 }
+  rgb(0.01, 0.02, 0.06).opaque() * (color_at(place, figure, scene.light.shadow, blurred).a * 0.36)
+}
+
+pub fn reflection_at(place: Vec2, figure: Figure, scene: Scene) -> Rgba {
+  shimmer = vec2(sin(place.y * 22 + scene.time * 6) * 0.025, 0)
+  color_at(place + shimmer, figure, mirrored, scene) * (figure.gloss * 0.3)
+}

@@ -1,0 +1,45 @@
+// Helpers for tests that look at the picture.
+import shading { Vec2, vec2 }
+import test_tabs { BrowserTab, TestColor, css, open_blank_tab, wait }
+import ./world { World }
+
+// A tab that shows the beach, and a twin of its world, which tells a test where to look.
+pub data Viewing { tab: BrowserTab, twin: World }
+
+// This window shows the whole beach, at five pixels to a unit.
+pub fn Viewing.new() -> Viewing {
+  tab = open_blank_tab()
+  tab.add_gpu()
+  tab.resize(1000, 560)
+  tab.set_frame_rate(20)
+  tab.visit("/")
+  tab.set_gpu_drawing(false)
+  Viewing { tab, twin: World(1) }
+}
+
+// Drawing is slow here, so only the last frame is drawn. Each frame is three ticks.
+pub fn Viewing.look_after(edit self, time: Duration) {
+  wait(time - 50ms)
+  @tab.set_gpu_drawing(true)
+  wait(50ms)
+  @tab.set_gpu_drawing(false)
+  for _ in 0..time.ms() / 50 * 3 { @twin.tick() }
+}
+
+pub fn Viewing.color_at(self, place: Vec2) -> TestColor {
+  @tab.color_at(css("canvas"), F64(place.x * 5), F64((place.y + 32) * 5))
+}
+
+// The colors down the beach at x, one for each unit.
+pub fn Viewing.colors_down(self, x: F32, from: Int, to: Int) -> List<TestColor> {
+  List.filled_by(to - from, k => @color_at(vec2(x, F32(from + k))))
+}
+
+// The colors of the sixteen pixels that are nearest to a place.
+pub fn Viewing.colors_around(self, place: Vec2) -> List<TestColor> {
+  List.filled_by(16, k => @color_at(place + (vec2(F32(k % 4), F32(k / 4)) - 1.5) / 5))
+}
+
+pub fn is_water(color: TestColor) -> Bool { color.g > color.r + 15 }
+pub fn is_white(color: TestColor) -> Bool { min(color.r, min(color.g, color.b)) > 200 }
+pub fn is_dry_sand(color: TestColor) -> Bool { color.r > 200 and color.r > color.b + 40 }
