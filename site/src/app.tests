@@ -22,7 +22,7 @@ test "a wave runs up the sand behind a lip of foam, and leaves it dark" {
   set_time_limit(3m)
   var seen = Viewing()
   seen.look_after(2s)
-  expect is_water(seen.color_at(vec2(60, -28))) and is_dry_sand(seen.color_at(vec2(60, 64)))
+  expect is_water(seen.color_at(vec2(60, -28))) and is_dry_sand(seen.color_at(vec2(60, 57)))
   bare = seen.colors_down(60, 20, 40)
   expect not bare.any(is_water) and bare.count(color => color.r < 180) >= 15
 
@@ -34,7 +34,7 @@ test "a wave runs up the sand behind a lip of foam, and leaves it dark" {
 test "a bird stands where the world has it, with a dark back, a pale belly and a shadow" {
   set_time_limit(3m)
   var seen = Viewing()
-  seen.look_after(5s)
+  seen.look_after(6s)
   birds = lone_birds(seen.twin.flock.birds, bird => bird.at.y > 56)
   expect birds.size == 10
   for bird in birds {

@@ -5,8 +5,10 @@ import ./shore/swell { Swell }
 
 const bird_count = 2100
 
-// A world is shown only after this many ticks, so that the first picture has a past.
-const warm_up_ticks = 1150
+// The first picture should have a past. The birds stand and watch two waves, which is quick to work
+// out, and then chase a third.
+const watching_ticks = 1020
+const warm_up_ticks = 1630
 
 pub type World {
   pub readonly now: Int = 0,
@@ -17,13 +19,22 @@ pub type World {
 
 pub fn World.new(seed: Int) -> World {
   var world = World { beach: Beach(seed), flock: Flock(seed, bird_count) }
-  for _ in 0..warm_up_ticks { world.tick() }
+  while world.now < watching_ticks {
+    world.move_water()
+    if world.now % 15 == 0 { world.flock.watch(world.beach.waterlines) }
+  }
+
+  while world.now < warm_up_ticks { world.tick() }
   world
 }
 
 pub fn World.tick(edit self) {
+  @move_water()
+  @flock.tick(@now, @beach.waterlines, edit @beach.strips)
+}
+
+fn World.move_water(edit self) {
   @now += 1
   if @swell.tick() is some(wave) { @beach.send(wave) }
   @beach.tick()
-  @flock.tick(@beach.waterlines, edit @beach.strips)
 }

@@ -1,3 +1,5 @@
+const before_the_sneaker = 3200
+
 fn run(edit world: World, ticks: Int) {
   for _ in 0..ticks { world.tick() }
 }
@@ -6,7 +8,7 @@ fn meals(world: World) -> Int { world.flock.birds.sum(bird => Int(bird.energy.me
 
 test "in a regular surf, birds chase the backwash far down and keep their feet dry" {
   var world = World(1), most_near_the_sea = 0
-  for _ in 0..1900 {
+  while world.now < before_the_sneaker {
     world.tick()
     most_near_the_sea = max(most_near_the_sea, world.flock.birds.count(bird => bird.at.y < 25))
     for bird in world.flock.birds {
@@ -23,4 +25,29 @@ test "the birds' meals are exactly the morsels that left the sand" {
   run(edit world, 1000)
   expect meals(world) - meals_before == world.beach.morsels_taken() - taken_before
   expect meals(world) - meals_before > 1500
+}
+
+fn airborne(world: World) -> Int { world.flock.birds.count(bird => bird.is_airborne()) }
+
+// The greatest answer that `count` gives while the world runs on.
+fn most_during(edit world: World, ticks: Int, count: fn(World) -> Int) -> Int {
+  var most = 0
+  for _ in 0..ticks {
+    world.tick()
+    most = max(most, count(world))
+  }
+
+  most
+}
+
+fn near_the_sea(world: World) -> Int { world.flock.birds.count(bird => bird.at.y < 25) }
+
+test "a sneaker wave sends the birds flying, and they're wary until they've forgotten it" {
+  set_time_limit(2m)
+  var world = World(1)
+  expect most_during(edit world, before_the_sneaker - world.now, airborne) < 20
+  expect most_during(edit world, 900, airborne) > 1500
+  expect airborne(world) == 0
+  expect most_during(edit world, 600, near_the_sea) < 100
+  expect most_during(edit world, 1500, near_the_sea) > 700
 }

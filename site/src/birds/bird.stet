@@ -11,20 +11,30 @@ pub const sprinting_speed: F32 = 21
 // A bird is about this many units tall.
 pub const stature: F32 = 1.3
 
+// How far a party spreads along the shore, on each side of its center.
+pub const party_radius: F32 = 18
+
 pub table Activity | label: Str {
   waiting          | "Watching the water"
   chasing          | "Chasing the backwash"
   probing          | "Probing the sand"
   retreating       | "Running back"
   resting          | "Full, and resting"
+  flying           | "Flying"
+  gliding          | "Worn out, and gliding down"
+  paddling         | "Too tired to fly, and paddling"
 }
 
-// `lane` is its place in its flock, from -1 to 1 along the shore, and `shyness` is from 0 to 1.
-// `ticks` is how long it has been at its activity, and `traveled` is how far it has gone on foot.
+// `bank` is how it leans into a turn, from -1 to 1. `ticks` is how long it has been at its
+// activity, and `traveled` is how far it has gone on foot. Three numbers make it unlike the others:
+// `lane` is its place in its party, from -1 to 1 along the shore, and `shyness` and `quirk` are
+// from 0 to 1.
 pub data Bird {
   at: Vec2,
   velocity: Vec2 = Vec2.zero(),
   facing: Vec2 = vec2(1, 0),
+  height: F32 = 0,
+  bank: F32 = 0,
   activity: Activity = :waiting,
   ticks: Int = 0,
   traveled: F32 = 0,
@@ -35,11 +45,11 @@ pub data Bird {
   memory: Memory = Memory(),
 }
 
-pub fn Bird.new(seed: Int, flock_x: F32) -> Bird {
+pub fn Bird.new(seed: Int, party_x: F32) -> Bird {
   lane = random(seed * 8) * 1.4 + random(seed * 8 + 1) * 0.6 - 1
   (shyness, quirk) = (random(seed * 8 + 2), random(seed * 8 + 3))
   Bird {
-    at: vec2(flock_x + lane * 18, 54 + shyness * 16),
+    at: vec2(party_x + lane * party_radius, 54 + shyness * 16),
     traveled: quirk * 100,
     lane,
     shyness,
@@ -52,13 +62,20 @@ pub fn Bird.start(edit self, activity: Activity) {
   if @activity != activity { (@activity, @ticks) = (activity, 0) }
 }
 
+pub fn Bird.is_airborne(self) -> Bool { @activity is :flying | :gliding }
+
 pub fn Bird.fullness(self) -> F32 { F32(@energy.left) / F32(capacity) }
 
 pub fn Bird.is_tired(self) -> Bool { @fullness() < 0.1 }
 
-// How far it keeps behind the front of its flock. Hunger pushes a bird forward, to the first pick.
-pub fn Bird.hanging_back(self) -> F32 {
+// How far it keeps behind the front of its party. Hunger pushes a bird forward, to the first pick.
+fn Bird.hanging_back(self) -> F32 {
   @shyness * @fullness() * (3 + sqrt(max(1 - @lane * @lane, 0)) * 22)
+}
+
+// Its y when the front of its party is at `front_y`. The party closes up when it's near the dunes.
+pub fn Bird.place_behind(self, front_y: F32) -> F32 {
+  front_y + @hanging_back() * min((dune_edge - 2 - front_y) / 25, 1)
 }
 
 pub fn Bird.bill(self) -> Vec2 { @at + @facing * (0.55 * stature) }
@@ -81,5 +98,9 @@ pub fn Bird.turn_toward(edit self, pull: Vec2) {
 }
 
 pub fn at_most(vector: Vec2, length: F32) -> Vec2 {
-  vector * (length / max(vector.length(), length))
+  if vector.length_squared() <= length * length {
+    vector
+  } else {
+    vector * (length / vector.length())
+  }
 }

@@ -17,7 +17,9 @@ pub fn Crowd.new() -> Crowd {
 pub fn Crowd.update(edit self, birds: [Bird]) {
   @places = birds.map(bird => bird.at)
   @occupants.fill(nobody)
-  for index, at in @places { @occupants[square(at.x, at.y)] = i32(index) }
+  for index, bird in birds {
+    if not bird.is_airborne() { @occupants[square(bird.at.x, bird.at.y)] = i32(index) }
+  }
 }
 
 fn square(x: F32, y: F32) -> Int { strip_at(x) * row_count + row_at(y) }
@@ -29,8 +31,10 @@ pub fn Crowd.jostle(self, at: Vec2) -> Vec2 {
     other = @occupants[square(at.x + F32(corner % 2) - 0.5, at.y + F32(corner / 2) - 0.5)]
     if other == nobody { continue }
     away = at - @places[other]
-    distance = away.length()
-    if 0 < distance < elbow_room { push += away * ((elbow_room - distance) * 9 / distance) }
+    squared = away.length_squared()
+    if 1e-6 < squared < elbow_room * elbow_room {
+      push += away * ((elbow_room / squared.sqrt() - 1) * 9)
+    }
   }
 
   push

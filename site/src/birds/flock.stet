@@ -1,44 +1,53 @@
-// All of the birds. They feed in several parties, which drift along the shore after the food.
+// All of the birds.
 import shading { sin }
 import /site/src/rules/sand { Strip }
 import /site/src/rules/waterline { Waterline }
 import /site/src/shore/layout { strip_at }
 import ./bird { Bird }
 import ./crowd { Crowd }
+import ./flight
 import ./foraging
+import ./party { Party }
 
 const party_count = 6
-
-// A party is centered on `x`, which never strays far from its `home`.
-type Party { home: F32, x: F32 }
 
 pub type Flock { pub readonly birds: List<Bird>, parties: List<Party>, crowd: Crowd = Crowd() }
 
 pub fn Flock.new(seed: Int, size: Size) -> Flock {
-  parties = List.filled_by(party_count, k => {
-    home = (F32(k) + 0.6) * layout.width / (F32(party_count) + 0.2) + sin(F32(k) * 2.4) * 4
-    Party { home, x: home }
-  })
-
+  spacing = layout.width / (F32(party_count) + 0.2)
+  parties =
+    List.filled_by(party_count, k => Party((F32(k) + 0.6) * spacing + sin(F32(k) * 2.4) * 4))
   birds = List.filled_by(size, k => Bird(seed * size + k, parties[k % party_count].x))
   Flock { birds, parties }
 }
 
-pub fn Flock.tick(edit self, waterlines: [Waterline], edit strips: [Strip]) {
+// Has the birds look at the water without moving.
+pub fn Flock.watch(edit self, waterlines: [Waterline]) {
+  for edit bird in @birds { bird.memory.watch(waterlines[strip_at(bird.at.x)]) }
+}
+
+pub fn Flock.tick(edit self, now: Int, waterlines: [Waterline], edit strips: [Strip]) {
   @crowd.update(@birds)
+  for edit party in @parties { party.tick(now) }
   for index, edit bird in @birds {
     edit party = @parties[index % party_count]
     water = waterlines[strip_at(bird.at.x)]
-    meals_before = bird.energy.meals
     bird.ticks += 1
-    bird.memory.watch(water)
-    foraging.tick(edit bird, water, edit strips, party.lane_x(bird), @crowd.jostle(bird.at))
-    if bird.energy.meals > meals_before { party.drift_toward(bird.at.x) }
+    if not bird.is_airborne() and flight.should_take_off(bird, water, party) {
+      bird.start(:flying)
+      party.hear_takeoff()
+    }
+
+    if bird.is_airborne() {
+      // From the air, it keeps an eye on the stretch of shore that it will come back to.
+      home_water = waterlines[strip_at(party.lane_x(bird))]
+      bird.memory.watch(home_water)
+      flight.tick(edit bird, home_water, party)
+    } else {
+      meals_before = bird.energy.meals
+      bird.memory.watch(water)
+      foraging.tick(edit bird, water, edit strips, party.lane_x(bird), @crowd.jostle(bird.at))
+      if bird.energy.meals > meals_before { party.drift_toward(bird.at.x) }
+    }
   }
-}
-
-fn Party.lane_x(self, bird: Bird) -> F32 { @x + bird.lane * 18 }
-
-fn Party.drift_toward(edit self, meal_x: F32) {
-  @x = (@x + (meal_x - @x) * 0.008).clamp(@home - 14, @home + 14).clamp(18, layout.width - 18)
 }

@@ -3,7 +3,7 @@
 import shading { Vec2, sin, vec2 }
 import /site/src/rules/sand { Strip }
 import /site/src/rules/waterline { Waterline }
-import /site/src/shore/layout { from_centimeters, row_at, strip_at }
+import /site/src/shore/layout { from_centimeters, row_at, strip_at, tick_seconds }
 import ./bird { Bird, at_most, walking_speed }
 
 // The bill is deepest halfway through a probe.
@@ -16,12 +16,15 @@ const safe_y: F32 = 54
 // It takes this many ticks to get up to speed, so a bird looks that far ahead in its plan.
 const reaction_ticks = 22
 
-// `lane_x` is where its flock would have it be along the shore, and `jostle` is its neighbors'
+// `lane_x` is where its party would have it be along the shore, and `jostle` is its neighbors'
 // push.
 pub fn tick(edit bird: Bird, water: Waterline, edit strips: [Strip], lane_x: F32, jostle: Vec2) {
   lowest = lowest_y(bird, water)
   is_safe = bird.at.y > lowest - 0.5
-  if bird.activity == :probing and bird.ticks < probe_ticks and is_safe {
+  if bird.at.y < from_centimeters(water.level) {
+    bird.start(:paddling)
+    bird.stride(vec2(0, walking_speed * 0.9))
+  } else if bird.activity == :probing and bird.ticks < probe_ticks and is_safe {
     bird.velocity *= 0.5
     bird.stride(Vec2.zero())
     if bird.ticks == probe_ticks / 2 { feed(edit bird, edit strips) }
@@ -31,11 +34,7 @@ pub fn tick(edit bird: Bird, water: Waterline, edit strips: [Strip], lane_x: F32
     bird.start(:probing)
     bird.velocity = Vec2.zero()
   } else {
-    follow_the_edge(
-      edit bird,
-      vec2(lane_x, lowest + bird.hanging_back()),
-      jostle + lure(bird, strips),
-    )
+    follow_the_edge(edit bird, vec2(lane_x, bird.place_behind(lowest)), jostle + lure(bird, strips))
   }
 }
 
@@ -49,7 +48,9 @@ fn lowest_y(bird: Bird, water: Waterline) -> F32 {
 fn planned_y(bird: Bird, now: Int) -> F32 {
   plan = bird.memory.plan else return safe_y
   limit = from_centimeters(plan.limit(now + reaction_ticks))
-  if bird.is_tired() { max(limit, from_centimeters(plan.refuge) - 13) } else { limit }
+  if not bird.is_tired() { return limit }
+  walk = F32(max(plan.back_by - now, 0)) * tick_seconds * walking_speed
+  max(limit, from_centimeters(plan.refuge) - walk)
 }
 
 fn follow_the_edge(edit bird: Bird, goal: Vec2, nudge: Vec2) {
@@ -70,7 +71,7 @@ fn follow_the_edge(edit bird: Bird, goal: Vec2, nudge: Vec2) {
 }
 
 fn go_to_roost(edit bird: Bird, lane_x: F32, lowest: F32, jostle: Vec2) {
-  roost = vec2(lane_x - bird.lane * 9, max(62 + bird.hanging_back() * 0.5, lowest))
+  roost = vec2(lane_x - bird.lane * 9, bird.place_behind(max(62, lowest)))
   way = at_most(roost - bird.at, if bird.at.y < lowest + 3 { 21 } else { 6 })
   bird.stride(way + way.perpendicular() * (sin(bird.traveled * 0.35) * 0.5) + jostle)
 }

@@ -1,8 +1,8 @@
 // A bird's energy. Meals are its only income, and running and flying are its only costs.
 import ./sand { Morsel, Row, Strip }
 
-pub const capacity = 7000
-pub const meal_value = 700
+pub const capacity = 9000
+pub const meal_value = 900
 
 pub type Amount = Int where 0 <= it <= capacity
 
@@ -12,7 +12,7 @@ pub type EarlierMeals = Int where 0 <= it <= capacity / meal_value
 // `cost` is what one tick of the effort takes.
 pub table Effort | cost: Int {
   running        | 1
-  flying         | 3
+  flying         | 2
 }
 
 pub type Energy {
@@ -22,7 +22,7 @@ pub type Energy {
   pub readonly ticks_flown: Size = 0,
 }
   // The numbers are written out, so that a slip in the constants above can't hide here too.
-  claim @left == 700 * @meals - 1 * @ticks_run - 3 * @ticks_flown
+  claim @left == 900 * @meals - 1 * @ticks_run - 2 * @ticks_flown
 
 pub fn Energy.new(meals: EarlierMeals) -> Energy { Energy { left: meals * meal_value, meals } }
 

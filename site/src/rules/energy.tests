@@ -14,19 +14,19 @@ fn ticks_until_spent(edit energy: Energy, effort: Effort) -> Int {
   ticks
 }
 
-test "a meal pays for 700 ticks of running, or 233 of flying" {
+test "a meal pays for 900 ticks of running, or 450 of flying" {
   var energy = Energy(0)
   energy.eat(one_morsel())
-  expect ticks_until_spent(edit energy, :running) == 700
+  expect ticks_until_spent(edit energy, :running) == 900
   energy.eat(one_morsel())
-  expect ticks_until_spent(edit energy, :flying) == 233
+  expect ticks_until_spent(edit energy, :flying) == 450
 }
 
 test "a bird that's too tired to fly can still run a little" {
   var energy = Energy(1)
-  expect energy.spend(:running) and energy.spend(:running)
-  expect ticks_until_spent(edit energy, :flying) == 232
-  expect ticks_until_spent(edit energy, :running) == 2
+  expect energy.spend(:running)
+  expect ticks_until_spent(edit energy, :flying) == 449
+  expect ticks_until_spent(edit energy, :running) == 1
 }
 
 expect Energy(9).has_room_for_meal() and not Energy(10).has_room_for_meal()

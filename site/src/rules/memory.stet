@@ -40,6 +40,11 @@ pub fn Memory.watch(edit self, water: Waterline) {
   @plan = plan_from(@waves)
 }
 
+// Water is a surprise when it's rising well above where the plan said that a bird would be safe.
+pub fn Memory.is_surprised_by(self, water: Waterline) -> Bool {
+  water.is_rising and @plan is some(plan) and water.level > plan.limit(water.now) + 25
+}
+
 fn is_new(wave: SeenWave, known: [SeenWave]) -> Bool {
   last = known.last() else return true
   wave.turned_at - last.turned_at >= least_gap

@@ -56,6 +56,14 @@ test "a wave that's still rising isn't remembered" {
   expect watcher.memory.waves.map(wave => wave.reach) == [340, 340, 700]
 }
 
+test "a wave is a surprise if it's early or high, and not if it's as foretold" {
+  (ticks_later, level, is_surprise) = each((478, 340, false), (100, 340, true), (478, 390, true))
+  var watcher = after_waves([(480, 340), (480, 340)])
+  for _ in 0..ticks_later { watcher.see(0) }
+  watcher.see(level)
+  expect watcher.memory.is_surprised_by(watcher.water) == is_surprise
+}
+
 test "two turns in quick succession are one wave, with the higher reach" {
   expect after_waves([(480, 300), (30, 350), (30, 320)]).memory.waves.map(wave => wave.reach)
     == [350]
