@@ -43,3 +43,18 @@ test "a bird stands where the world has it, with a dark back, a pale belly and a
     expect 150 < seen.color_at(bird.at + vec2(-0.65, 0.3)).r < 205
   }
 }
+
+test "a sneaker wave lifts the birds into the air over the water" {
+  set_time_limit(5m)
+  var seen = Viewing()
+  seen.look_after(33s)
+  birds = lone_birds(
+    seen.twin.flock.birds,
+    bird => bird.height > 6 and 0 < bird.at.y < 30 and 5 < bird.at.x < 195,
+  )
+  expect birds.size == 10
+  for bird in birds {
+    body = seen.colors_around(bird.at - vec2(0, bird.height * 0.92 + 0.7))
+    expect body.any(color => color.r > color.g)
+  }
+}

@@ -50,12 +50,20 @@ pub fn Party.place_in_wheel(self, bird: Bird) -> Vec2? {
   wheel = try @wheel
   progress = F32(wheel.ticks) / F32(wheel_ticks)
   aloft = sin(progress * pi)
-  along = (@lane_x(bird) + (bird.quirk - 0.5) * 26 * aloft - width / 2) / 95
-  angle = along * (1 - aloft * 0.3) + wheel.way * progress * tau
+  along = (@lane_x(bird) + straggle(bird.quirk) * 95 * aloft - width / 2) / 95
+  angle = along + wheel.way * progress * tau
   route = vec2(
-    width / 2 + sin(angle) * 76,
-    30 + cos(angle) * 32 + sin(angle * 2 + wheel.bend) * 15 * aloft,
+    width / 2 + sin(angle) * 80,
+    36 + cos(angle) * 29 + sin(angle * 2 + wheel.bend + progress * 4) * 13 * aloft,
   )
-  thickness = 17 + sin(along * 5 + progress * 8) * 9
-  route + direction(1.6 + (along * 2 + progress * 5) * aloft) * ((bird.shyness - 0.5) * thickness)
+
+  // The ribbon swells and pinches along its length.
+  half_width = 13 + (15 + sin(along * 3 + progress * 9) * 13) * aloft
+  route + vec2(sin(angle) * 0.7, cos(angle)) * (straggle(bird.shyness) * half_width)
+}
+
+// Spreads numbers from 0 to 1 over -1 to 1, with few of them near the ends.
+fn straggle(even: F32) -> F32 {
+  centered = even * 2 - 1
+  centered * (0.6 + centered.powi(6) * 0.4)
 }

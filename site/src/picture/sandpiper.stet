@@ -1,6 +1,8 @@
 // A sandpiper is a few tapered strokes. Its shadow and its reflection are the same strokes, with
 // "up" pointing another way. All the colors here are premultiplied.
-import shading { Quad, Rgb, Rgba, Vec2, abs, mix, rgb, sin, smoothstep, transparent, vec2 }
+import shading {
+  Quad, Rgb, Rgba, Vec2, abs, direction, mix, rgb, sin, smoothstep, transparent, vec2,
+}
 import /site/src/birds/bird { stature }
 import ./figure { Figure }
 import ./scene { Scene }
@@ -18,7 +20,8 @@ pub const mirrored = vec2(0, 0.92)
 const foreshortening = vec2(1, 0.62)
 
 pub fn quad(figure: Figure, up: Vec2) -> Quad {
-  Quad.rectangle(figure.at + up * (0.55 * stature), (vec2(1.9, 1.2) + up.abs() * 0.7) * stature, 0)
+  size = (vec2(1.9, 1.2) + up.abs() * 0.7).mix(vec2(2.6, 2) + up.abs() * 0.9, figure.spread)
+  Quad.rectangle(figure.at + up * (figure.height + 0.55 * stature), size * stature, 0)
 }
 
 // Where the bird's own directions point in the picture.
@@ -29,29 +32,38 @@ fn Axes.at(self, forward: F32, up: F32, side: F32 = 0) -> Vec2 {
 }
 
 pub fn color_at(place: Vec2, figure: Figure, up: Vec2, scene: Scene) -> Rgba {
-  color = plumage((place - figure.at) / stature, figure, up, Scene {
-    ..scene,
-    pixel_size: scene.pixel_size / stature,
-  })
-
-  scene.lit(color.rgb(), 1.1).with_alpha(color.a)
-}
-
-// `point` is measured from the feet of a bird that's one unit tall.
-fn plumage(point: Vec2, figure: Figure, up: Vec2, scene: Scene) -> Rgba {
   axes = Axes {
     forward: figure.facing * foreshortening,
     side: figure.facing.perpendicular() * foreshortening,
     up,
   }
 
-  var color = transparent
-  paint(edit color, dark, scene.coverage(legs(point, axes, figure.step)))
+  point = (place - figure.at - up * figure.height) / stature
+  color = plumage(point, axes, figure, Scene { ..scene, pixel_size: scene.pixel_size / stature })
+  scene.lit(color.rgb(), 1.1).with_alpha(color.a)
+}
 
-  // The head is behind the body when the bird faces the sea.
-  if figure.facing.y < -0.6 { paint_head(edit color, point, axes, figure, scene) }
+// `point` is measured from the feet of a bird that's one unit tall.
+fn plumage(point: Vec2, axes: Axes, figure: Figure, scene: Scene) -> Rgba {
+  near_side: F32 = if figure.facing.x < 0 { -1 } else { 1 }
+  faces_the_sea = figure.facing.y < -0.6
+
+  var color = transparent
+  if figure.height == 0 {
+    paint(edit color, dark, scene.coverage(legs(point, axes, figure.step)))
+  }
+
+  if figure.spread > 0 {
+    paint_wing(edit color, point, axes, figure, scene, -near_side)
+  }
+
+  if faces_the_sea { paint_head(edit color, point, axes, figure, scene) }
   paint_body(edit color, point, axes, figure, scene)
-  if figure.facing.y >= -0.6 { paint_head(edit color, point, axes, figure, scene) }
+  if not faces_the_sea { paint_head(edit color, point, axes, figure, scene) }
+  if figure.spread > 0 {
+    paint_wing(edit color, point, axes, figure, scene, near_side)
+  }
+
   color
 }
 
@@ -61,6 +73,21 @@ fn legs(point: Vec2, axes: Axes, step: F32) -> F32 {
     taper(point, hip, axes.at(step * 0.26 + 0.04, 0, side: 0.07), 0.02, 0.012),
     taper(point, hip, axes.at(step * -0.26 - 0.04, 0, side: -0.07), 0.02, 0.012),
   )
+}
+
+// A wing is dark above and white below, so a flock flashes as it banks.
+fn paint_wing(edit color: Rgba, point: Vec2, axes: Axes, figure: Figure, scene: Scene, side: F32) {
+  lift = direction(figure.flap * 0.85 + 0.1) * figure.spread
+  shoulder = axes.at(0, 0.64)
+  wrist = shoulder + axes.at(0.12, lift.y * 0.38, side: side * lift.x * 0.42)
+  tip = shoulder + axes.at(-0.3, lift.y, side: side * lift.x)
+  arm = taper(point, shoulder, wrist, 0.16, 0.14)
+  hand = taper(point, wrist, tip, 0.14, 0.015)
+
+  roll = figure.bank * 0.5 + sin(figure.at.x * 0.06 + figure.at.y * 0.04 + scene.time * 2.5)
+  face = (back_color(figure) * 0.5).mix(belly, smoothstep(0.6, 1.1, roll))
+  feathers = face.mix(dark, smoothstep(0.1, 0.4, arm))
+  paint(edit color, feathers, scene.coverage(min(arm, hand)))
 }
 
 // Most are in gray winter plumage, and a few have begun to turn rusty.
@@ -110,8 +137,10 @@ fn paint_head(edit color: Rgba, point: Vec2, axes: Axes, figure: Figure, scene: 
 }
 
 pub fn shadow_at(place: Vec2, figure: Figure, scene: Scene) -> Rgba {
-  blurred = Scene { ..scene, pixel_size: scene.pixel_size + 0.08 }
-  rgb(0.01, 0.02, 0.06).opaque() * (color_at(place, figure, scene.light.shadow, blurred).a * 0.36)
+  blurred = Scene { ..scene, pixel_size: scene.pixel_size + 0.08 + figure.height * 0.03 }
+  darkness = 0.36 / (1 + figure.height * 0.13)
+  rgb(0.01, 0.02, 0.06).opaque()
+    * (color_at(place, figure, scene.light.shadow, blurred).a * darkness)
 }
 
 pub fn reflection_at(place: Vec2, figure: Figure, scene: Scene) -> Rgba {

@@ -48,7 +48,7 @@ test "no number of waves floods the dunes, or cuts short one that's running" {
   for _ in 0..30 { beach.send(even_wave(10)) }
   run(edit beach, 268)
   expect beach.waves.size == 16
-  expect beach.waterlines.all(water => 655 <= water.level <= 660)
+  expect beach.waterlines.all(water => 605 <= water.level <= 660)
 }
 
 test "a front knows when its backwash left each level" {

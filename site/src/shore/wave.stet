@@ -42,7 +42,8 @@ pub fn Wave.new(seed: F32, outline: fn(F32) -> Front) -> Wave {
   fronts = List.filled_by(strip_count, strip => {
     x = F32(strip) + 0.5
     smooth = outline(x)
-    reach = smooth.reach + scallop(x, seed) * smoothstep(0, 20, smooth.reach)
+    reach =
+      min(smooth.reach, highest_reach - 2) + scallop(x, seed) * smoothstep(0, 20, smooth.reach)
     lead = (noise(vec2(x * 0.07, seed + 40)) - 0.5) * 0.16
     Front { age: smooth.age + lead, reach: reach.clamp(0, highest_reach) }
   })
