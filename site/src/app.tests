@@ -1,6 +1,7 @@
 import shading { Vec2, vec2 }
 import test_tabs { open_tab }
 import ./birds/bird { Bird }
+import ./shore/tracks { Mark }
 import ./viewing { Viewing, is_dry_sand, is_water, is_white }
 
 with test_tabs
@@ -34,7 +35,7 @@ test "a wave runs up the sand behind a lip of foam, and leaves it dark" {
 test "a bird stands where the world has it, with a dark back, a pale belly and a shadow" {
   set_time_limit(3m)
   var seen = Viewing()
-  seen.look_after(6s)
+  seen.look_after(10s)
   birds = lone_birds(seen.twin.flock.birds, bird => bird.at.y > 56)
   expect birds.size == 10
   for bird in birds {
@@ -56,5 +57,37 @@ test "a sneaker wave lifts the birds into the air over the water" {
   for bird in birds {
     body = seen.colors_around(bird.at - vec2(0, bird.height * 0.92 + 0.7))
     expect body.any(color => color.r > color.g)
+  }
+}
+
+// The places of up to ten deep marks that are above `from_y`, and that no bird is near.
+fn clear_marks(marks: [u32], birds: [Bird], from_y: F32) -> List<Vec2> {
+  var places = List<Vec2>()
+  for cell, packed in marks {
+    mark = Mark.unpack(packed)
+    at = (vec2(F32(cell / 128), F32(cell % 128)) + mark.offset) * 0.625
+    if mark.depth > 0.85
+        and at.y > from_y
+        and at.x > 2
+        and birds.all(bird => (bird.at - at).length() > 3) {
+      places.push(at)
+    }
+  }
+
+  places.truncate(10)
+  places
+}
+
+test "footprints and probe holes show as dark marks where the birds left them" {
+  set_time_limit(3m)
+  var seen = Viewing()
+  seen.look_after(2s)
+  for marks in [seen.twin.tracks.prints, seen.twin.tracks.holes] {
+    places = clear_marks(marks, seen.twin.flock.birds, from_y: 30)
+    expect places.size == 10
+    for at in places {
+      reds = seen.colors_around(at).map(color => color.r).sorted()
+      expect reds[0] < reds[15] - 20
+    }
   }
 }

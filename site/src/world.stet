@@ -2,6 +2,7 @@
 import ./birds/flock { Flock }
 import ./shore/beach { Beach }
 import ./shore/swell { Swell }
+import ./shore/tracks { Tracks }
 
 const bird_count = 2100
 
@@ -14,6 +15,7 @@ pub type World {
   pub readonly now: Int = 0,
   pub readonly beach: Beach,
   pub readonly flock: Flock,
+  pub readonly tracks: Tracks = Tracks(),
   swell: Swell = Swell(),
 }
 
@@ -30,7 +32,8 @@ pub fn World.new(seed: Int) -> World {
 
 pub fn World.tick(edit self) {
   @move_water()
-  @flock.tick(@now, @beach.waterlines, edit @beach.strips)
+  @flock.tick(@now, @beach.waterlines, edit @beach.strips, edit @tracks)
+  @tracks.wear(@now, @beach.waterlines)
 }
 
 fn World.move_water(edit self) {

@@ -6,7 +6,7 @@ import /site/src/shore/layout { dune_edge, tick_seconds }
 
 // These are in units a second. Anything faster than a walk is running, and has to be paid for.
 pub const walking_speed: F32 = 3
-pub const sprinting_speed: F32 = 21
+pub const sprinting_speed: F32 = 24
 
 // A bird is about this many units tall.
 pub const stature: F32 = 1.3
@@ -50,7 +50,7 @@ pub fn Bird.new(seed: Int, party_x: F32) -> Bird {
   (shyness, quirk) = (random(seed * 8 + 2), random(seed * 8 + 3))
   Bird {
     at: vec2(party_x + lane * party_radius, 54 + shyness * 16),
-    traveled: quirk * 100,
+    traveled: random(seed * 8 + 5) * 1000,
     lane,
     shyness,
     quirk,

@@ -3,6 +3,7 @@ import shading { sin }
 import /site/src/rules/sand { Strip }
 import /site/src/rules/waterline { Waterline }
 import /site/src/shore/layout { strip_at }
+import /site/src/shore/tracks { Tracks }
 import ./bird { Bird }
 import ./crowd { Crowd }
 import ./flight
@@ -10,6 +11,7 @@ import ./foraging
 import ./party { Party }
 
 const party_count = 6
+const step_length: F32 = 0.7
 
 pub type Flock { pub readonly birds: List<Bird>, parties: List<Party>, crowd: Crowd = Crowd() }
 
@@ -26,7 +28,13 @@ pub fn Flock.watch(edit self, waterlines: [Waterline]) {
   for edit bird in @birds { bird.memory.watch(waterlines[strip_at(bird.at.x)]) }
 }
 
-pub fn Flock.tick(edit self, now: Int, waterlines: [Waterline], edit strips: [Strip]) {
+pub fn Flock.tick(
+  edit self,
+  now: Int,
+  waterlines: [Waterline],
+  edit strips: [Strip],
+  edit tracks: Tracks,
+) {
   @crowd.update(@birds)
   for edit party in @parties { party.tick(now) }
   for index, edit bird in @birds {
@@ -44,10 +52,25 @@ pub fn Flock.tick(edit self, now: Int, waterlines: [Waterline], edit strips: [St
       bird.memory.watch(home_water)
       flight.tick(edit bird, home_water, party)
     } else {
-      meals_before = bird.energy.meals
+      (meals_before, traveled_before) = (bird.energy.meals, bird.traveled)
       bird.memory.watch(water)
       foraging.tick(edit bird, water, edit strips, party.lane_x(bird), @crowd.jostle(bird.at))
       if bird.energy.meals > meals_before { party.drift_toward(bird.at.x) }
+      leave_marks(bird, traveled_before, edit tracks)
     }
+  }
+}
+
+// Most birds tread so lightly that single trails stand out among them.
+fn leave_marks(bird: Bird, traveled_before: F32, edit tracks: Tracks) {
+  if bird.activity == :paddling { return }
+  step = (bird.traveled / step_length).floor()
+  if step != (traveled_before / step_length).floor() {
+    foot = bird.at + bird.facing.perpendicular() * (step.floor_mod(2) * 0.16 - 0.08)
+    tracks.add_print(foot, bird.facing, if bird.quirk > 0.982 { 1 } else { 0.12 })
+  }
+
+  if bird.activity == :probing and bird.ticks == foraging.probe_ticks / 2 {
+    tracks.add_hole(bird.bill(), 0.3 + bird.quirk * 0.7)
   }
 }

@@ -1,10 +1,10 @@
 // What a bird does on foot. It's given the sand and the water's edge as they are now, and never the
 // waves themselves.
-import shading { Vec2, sin, vec2 }
+import shading { Vec2, direction, sign, sin, vec2 }
 import /site/src/rules/sand { Strip }
 import /site/src/rules/waterline { Waterline }
 import /site/src/shore/layout { from_centimeters, row_at, strip_at, tick_seconds }
-import ./bird { Bird, at_most, walking_speed }
+import ./bird { Bird, at_most, sprinting_speed, walking_speed }
 
 // The bill is deepest halfway through a probe.
 pub const probe_ticks = 14
@@ -56,8 +56,11 @@ fn planned_y(bird: Bird, now: Int) -> F32 {
 fn follow_the_edge(edit bird: Bird, goal: Vec2, nudge: Vec2) {
   climb = (goal.y - bird.at.y) * 5
   haste = min(climb.abs(), 14)
-  swerve = sin(bird.traveled * (0.2 + bird.quirk * 0.2)) * haste * 0.5
-  drift = (goal.x - bird.at.x).clamp(-8, 8) * (0.12 + haste * 0.07)
+
+  // It casts about on the way down, and runs straighter with a wave behind it.
+  swerve =
+    sin(bird.traveled * (0.07 + bird.shyness * 0.08)) * haste * (if climb < 0 { 1.05 } else { 0.6 })
+  drift = (goal.x - bird.at.x).clamp(-14, 14) * (0.14 + haste * 0.025)
   bird.stride(vec2(drift + swerve, climb.clamp(-19, 40)) + nudge)
   bird.start(
     if bird.velocity.y < -1 {
@@ -71,9 +74,15 @@ fn follow_the_edge(edit bird: Bird, goal: Vec2, nudge: Vec2) {
 }
 
 fn go_to_roost(edit bird: Bird, lane_x: F32, lowest: F32, jostle: Vec2) {
-  roost = vec2(lane_x - bird.lane * 9, bird.place_behind(max(62, lowest)))
-  way = at_most(roost - bird.at, if bird.at.y < lowest + 3 { 21 } else { 6 })
-  bird.stride(way + way.perpendicular() * (sin(bird.traveled * 0.35) * 0.5) + jostle)
+  roost = vec2(lane_x, bird.place_behind(max(62, lowest)))
+
+  if bird.at.y < lowest + 3 {
+    bird.stride(at_most((roost - bird.at) * 5, sprinting_speed) + jostle)
+  } else {
+    // Once it's clear of the water it ambles, in loops.
+    amble = direction(bird.traveled * (0.25 + bird.shyness * 0.3) * sign(bird.lane)) * 2
+    bird.stride(at_most((roost - bird.at) * 0.2, 5) + amble + jostle)
+  }
 }
 
 // It probes wherever it sees a morsel, and now and then on the off chance.
@@ -81,7 +90,8 @@ fn wants_to_probe(bird: Bird, strips: [Strip]) -> Bool {
   if bird.activity == :probing or bird.ticks < 5 or is_racing_past(bird) { return false }
   (strip, row) = (strip_at(bird.bill().x), row_at(bird.bill().y))
   strips[strip].offers_morsel(row)
-    or (bird.activity != :retreating and F32(bird.ticks) > 40 + bird.quirk * 70)
+    or (strips[strip].is_draining(row) and F32(bird.ticks) > 40 + bird.quirk * 70)
+    or F32(bird.ticks) > 200 + bird.quirk * 300
 }
 
 // The top of the wet sand is the poorest, so strong birds run past it, and leave it to tired ones.

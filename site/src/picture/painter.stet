@@ -8,6 +8,7 @@ import /site/src/world { World }
 import ./figure
 import ./foam
 import ./ground
+import ./lace { Lace }
 import ./patterns
 import ./sandpiper { mirrored, upright }
 import ./scene { Scene, afternoon }
@@ -34,10 +35,11 @@ pub fn Painter.draw(self, canvas: HTMLCanvasElement, world: World, camera: Camer
 }
 
 fn Painter.draw_shore(self, edit pass: RenderPass, world: World, scene: Scene) {
-  surf = Surf.of(world.beach.waves)
+  (surf, lace) = (Surf.of(world.beach.waves), Lace.of(world.tracks))
   pass.fill(pixel => {
     wet = ground.wetness_at(pixel.position_2d(), surf, scene)
-    sea.over(ground.color_at(pixel, wet, scene, @patterns), pixel, wet, scene, @patterns)
+    sand = ground.color_at(pixel, wet, scene, @patterns) * lace.shade_at(pixel.position_2d(), scene)
+    sea.over(sand, pixel, wet, scene, @patterns)
   })
 
   pass.draw_quads(

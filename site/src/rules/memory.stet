@@ -42,7 +42,12 @@ pub fn Memory.watch(edit self, water: Waterline) {
 
 // Water is a surprise when it's rising well above where the plan said that a bird would be safe.
 pub fn Memory.is_surprised_by(self, water: Waterline) -> Bool {
-  water.is_rising and @plan is some(plan) and water.level > plan.limit(water.now) + 25
+  plan = @plan else return false
+
+  // A wave that has just turned in one place may still be rising a step away.
+  is_last_wave = water.now - @waves[@waves.size - 1].turned_at < least_gap
+  expected = if is_last_wave { plan.refuge } else { plan.limit(water.now) }
+  water.is_rising and water.level > expected + 25
 }
 
 fn is_new(wave: SeenWave, known: [SeenWave]) -> Bool {

@@ -57,7 +57,8 @@ test "a wave that's still rising isn't remembered" {
 }
 
 test "a wave is a surprise if it's early or high, and not if it's as foretold" {
-  (ticks_later, level, is_surprise) = each((478, 340, false), (100, 340, true), (478, 390, true))
+  (ticks_later, level, is_surprise) =
+    each((478, 340, false), (5, 340, false), (100, 340, true), (478, 390, true))
   var watcher = after_waves([(480, 340), (480, 340)])
   for _ in 0..ticks_later { watcher.see(0) }
   watcher.see(level)
