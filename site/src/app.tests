@@ -1,8 +1,9 @@
 import shading { Vec2, vec2 }
 import test_tabs { open_tab }
 import ./birds/bird { Bird }
+import ./picture/morsels
 import ./shore/tracks { Mark }
-import ./viewing { Viewing, is_dry_sand, is_water, is_white }
+import ./viewing { Viewing, is_coral, is_dry_sand, is_water, is_white }
 
 with test_tabs
 
@@ -90,4 +91,27 @@ test "footprints and probe holes show as dark marks where the birds left them" {
       expect reds[0] < reds[15] - 20
     }
   }
+}
+
+test "morsels show on draining sand, and are gone when it has drained" {
+  set_time_limit(3m)
+  var seen = Viewing()
+  seen.look_after(1800ms)
+  birds = seen.twin.flock.birds
+  var beads = morsels.beads(seen.twin.beach.strips).filter(
+    bead => 0.3 < bead.time_left < 0.9
+      and bead.at.x > 2
+      and birds.all(bird => (bird.at - bead.at).length() > 2.5)
+  )
+  beads.truncate(10)
+  expect beads.size == 10
+  for bead in beads {
+    expect seen.twin.beach.strips[bead.at.x.to_int_clamped()].offers_morsel(
+      bead.at.y.to_int_clamped(0, 79)
+    )
+    expect seen.colors_around(bead.at).any(is_coral)
+  }
+
+  seen.look_after(2200ms)
+  for bead in beads { expect not seen.colors_around(bead.at).any(is_coral) }
 }

@@ -43,3 +43,4 @@ pub fn Viewing.colors_around(self, place: Vec2) -> List<TestColor> {
 pub fn is_water(color: TestColor) -> Bool { color.g > color.r + 15 }
 pub fn is_white(color: TestColor) -> Bool { min(color.r, min(color.g, color.b)) > 200 }
 pub fn is_dry_sand(color: TestColor) -> Bool { color.r > 200 and color.r > color.b + 40 }
+pub fn is_coral(color: TestColor) -> Bool { color.r > color.g + 70 }

@@ -17,7 +17,7 @@ pub const party_radius: F32 = 18
 pub table Activity | label: Str {
   waiting          | "Watching the water"
   chasing          | "Chasing the backwash"
-  probing          | "Probing the sand"
+  probing | "Probing the sand"
   retreating       | "Running back"
   resting          | "Full, and resting"
   flying           | "Flying"
@@ -38,6 +38,7 @@ pub data Bird {
   activity: Activity = :waiting,
   ticks: Int = 0,
   traveled: F32 = 0,
+  ticks_to_swallow: Int = 0,
   lane: F32,
   shyness: F32,
   quirk: F32,
@@ -60,6 +61,11 @@ pub fn Bird.new(seed: Int, party_x: F32) -> Bird {
 
 pub fn Bird.start(edit self, activity: Activity) {
   if @activity != activity { (@activity, @ticks) = (activity, 0) }
+}
+
+pub fn Bird.count_tick(edit self) {
+  @ticks += 1
+  @ticks_to_swallow = max(@ticks_to_swallow - 1, 0)
 }
 
 pub fn Bird.is_airborne(self) -> Bool { @activity is :flying | :gliding }

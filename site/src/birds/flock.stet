@@ -40,7 +40,7 @@ pub fn Flock.tick(
   for index, edit bird in @birds {
     edit party = @parties[index % party_count]
     water = waterlines[strip_at(bird.at.x)]
-    bird.ticks += 1
+    bird.count_tick()
     if not bird.is_airborne() and flight.should_take_off(bird, water, party) {
       bird.start(:flying)
       party.hear_takeoff()

@@ -112,7 +112,9 @@ fn lure(bird: Bird, strips: [Strip]) -> Vec2 {
 }
 
 fn feed(edit bird: Bird, edit strips: [Strip]) {
-  (bill, was_hungry) = (bird.bill(), bird.energy.has_room_for_meal())
+  (bill, meals_before) = (bird.bill(), bird.energy.meals)
   bird.energy.feed(edit strips[strip_at(bill.x)], row_at(bill.y))
-  if was_hungry and not bird.energy.has_room_for_meal() { bird.start(:resting) }
+  if bird.energy.meals == meals_before { return }
+  bird.ticks_to_swallow = 30
+  if not bird.energy.has_room_for_meal() { bird.start(:resting) }
 }

@@ -19,6 +19,7 @@ pub data Figure {
   spread: F32 = 0,
   dip: F32 = 0,
   gloss: F32 = 0,
+  has_morsel: Bool = false,
   tone: F32,
 }
 
@@ -39,6 +40,7 @@ fn on_foot(bird: Bird, strips: [Strip]) -> Figure {
     step: sin(bird.traveled * 5) * saturate(bird.velocity.length() * 0.5),
     dip: if bird.activity == :probing { sin(F32(bird.ticks) / F32(probe_ticks) * pi) } else { 0 },
     gloss: saturate(F32(ticks_to_drain) / F32(drain_ticks) * 1.6),
+    has_morsel: bird.ticks_to_swallow > 0,
     tone: tone(bird),
   }
 }

@@ -9,6 +9,7 @@ import ./figure
 import ./foam
 import ./ground
 import ./lace { Lace }
+import ./morsels
 import ./patterns
 import ./sandpiper { mirrored, upright }
 import ./scene { Scene, afternoon }
@@ -30,6 +31,7 @@ pub fn Painter.draw(self, canvas: HTMLCanvasElement, world: World, camera: Camer
   frame.render_to_screen(black, (edit pass) => {
     pass.camera = camera
     @draw_shore(edit pass, world, scene)
+    draw_morsels(edit pass, world, scene)
     draw_birds(edit pass, world, scene)
   })
 }
@@ -50,6 +52,10 @@ fn Painter.draw_shore(self, edit pass: RenderPass, world: World, scene: Scene) {
       foam.color_at(pixel, sheet, surf.front_at(sheet, pixel.position_2d().x), scene, @patterns)
     },
   )
+}
+
+fn draw_morsels(edit pass: RenderPass, world: World, scene: Scene) {
+  pass.draw_quads(gpu.Buffer.of(morsels.beads(world.beach.strips)), :premultiplied, bead => morsels.quad(bead), (pixel, bead) => morsels.color_at(pixel.position_2d(), bead, scene))
 }
 
 fn draw_birds(edit pass: RenderPass, world: World, scene: Scene) {
