@@ -1,54 +1,38 @@
-// The page. It steps the world 60 times a second, and draws it on each frame.
+// The page.
 import browser
-import gpu
-import graphics
-import ./camera
-import ./picture/painter { Painter }
-import ./world { World }
-
-const tick_ms = 1000.0 / 60.0
-
-var screen: HTMLCanvasElement? = none
-var has_gpu: Bool? = none
-
-// A browser may take its GPU away, as after a long sleep, and then have none for a while.
-task find_gpu {
-  loop {
-    @has_gpu = await gpu.start()
-    if @has_gpu == true {
-      await gpu.lost()
-      @has_gpu = none
-    }
-
-    await sleep(2s)
-  }
-}
-
-task play {
-  run while @has_gpu == true and @screen is some(canvas)
-
-  painter = Painter()
-  var world = World(1)
-  var last_frame = await Window.next_frame(), unspent = tick_ms / 4.0
-  loop {
-    now = await Window.next_frame()
-
-    // Ticks are all the same length. A hidden tab gets no frames, so the gap is limited.
-    unspent = min(unspent + now - last_frame, 4.25 * tick_ms)
-    last_frame = now
-    while unspent >= tick_ms {
-      world.tick()
-      unspent -= tick_ms
-    }
-
-    graphics.resize_to_display(canvas)
-    painter.draw(canvas, world, camera.overview(F32(canvas.width) / F32(max(canvas.height, 1))))
-  }
-}
+import extra/gestures
+import ./stage
 
 view Page() {
   <main>
-    <canvas role="img" aria-label="Waves running up a beach" on.mount={@screen = element}></canvas>
-    if @has_gpu == false { <p>"This page needs WebGPU."</p> }
+    <Beach/>
+    if stage.lacks_gpu { <p>"This page needs WebGPU."</p> }
   </main>
+}
+
+view Beach() {
+  var pointers = gestures.Pointers.new()
+
+  <canvas
+    role="img"
+    aria-label="Sandpipers chasing waves on a beach. Stroke the sand to send a wave."
+    on.mount={stage.show_on(element)}
+    on.pointerdown={
+      @pointers.press(event)
+      if @pointers.count() == 1 { stage.ask(:press_at(stage.place_under(event))) }
+    }
+    on.pointermove={
+      if @pointers.move(event)?.pointer_count == 1 {
+        stage.ask(:press_at(stage.place_under(event)))
+      }
+    }
+    on.pointerup={
+      @pointers.lift(event)
+      stage.ask(:lift)
+    }
+    on.pointercancel={
+      @pointers.cancel(event)
+      stage.ask(:cancel_stroke)
+    }
+  ></canvas>
 }

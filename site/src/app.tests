@@ -115,3 +115,26 @@ test "morsels show on draining sand, and are gone when it has drained" {
   seen.look_after(2200ms)
   for bead in beads { expect not seen.colors_around(bead.at).any(is_coral) }
 }
+
+test "a stroke shows where its wave will turn, and then sends foam there and nowhere else" {
+  set_time_limit(3m)
+  var seen = Viewing()
+  seen.stroke(vec2(50.5, 0), vec2(50.5, 63))
+  seen.look_after(100ms)
+  expect is_white(seen.color_at(vec2(50.5, 63)))
+
+  seen.lift()
+  seen.look_after(3500ms)
+  expect seen.colors_down(50, 57, 66).any(is_white)
+  expect not seen.colors_down(50, 50, 58).any(is_dry_sand)
+  expect seen.colors_down(150, 54, 60).any(is_dry_sand)
+}
+
+test "the beach is drawn again after the browser has taken its GPU away for a while" {
+  set_time_limit(3m)
+  var seen = Viewing()
+  seen.look_after(100ms)
+  seen.tab.lose_gpu(missing_for: 1s)
+  seen.look_after(4400ms)
+  expect seen.colors_down(60, 35, 48).count(is_white) >= 2
+}

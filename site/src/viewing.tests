@@ -26,6 +26,23 @@ pub fn Viewing.look_after(edit self, time: Duration) {
   for _ in 0..time.ms() / 50 * 3 { @twin.tick() }
 }
 
+// Drags the pointer, and leaves it down.
+pub fn Viewing.stroke(edit self, from: Vec2, to: Vec2) {
+  @point_at(from)
+  @tab.pointer_down()
+  @point_at(to)
+  for at in [from, to] { @twin.grant(:press_at(at)) }
+}
+
+pub fn Viewing.lift(edit self) {
+  @tab.pointer_up()
+  @twin.grant(:lift)
+}
+
+fn Viewing.point_at(self, place: Vec2) {
+  @tab.point_at(css("canvas"), F64(place.x * 5), F64((place.y + 32) * 5))
+}
+
 pub fn Viewing.color_at(self, place: Vec2) -> TestColor {
   @tab.color_at(css("canvas"), F64(place.x * 5), F64((place.y + 32) * 5))
 }

@@ -1,8 +1,11 @@
 // Everything that moves. It needs no GPU, and the same seed and input always give the same world.
+import shading { Vec2 }
 import ./birds/flock { Flock }
 import ./shore/beach { Beach }
+import ./shore/stroke { Hand }
 import ./shore/swell { Swell }
 import ./shore/tracks { Tracks }
+import ./shore/wave { Wave }
 
 const bird_count = 2100
 
@@ -16,6 +19,7 @@ pub type World {
   pub readonly beach: Beach,
   pub readonly flock: Flock,
   pub readonly tracks: Tracks = Tracks(),
+  pub readonly hand: Hand = Hand(),
   swell: Swell = Swell(),
 }
 
@@ -38,6 +42,23 @@ pub fn World.tick(edit self) {
 
 fn World.move_water(edit self) {
   @now += 1
+  if @hand.tick() is some(wave) { @send_by_hand(wave) }
   if @swell.tick() is some(wave) { @beach.send(wave) }
   @beach.tick()
+}
+
+// What a person can do to the world.
+pub type Request = press_at(Vec2) | lift | cancel_stroke
+
+pub fn World.grant(edit self, request: Request) {
+  match request {
+    :press_at(at) => @hand.press_at(at)
+    :lift => if @hand.lift() is some(wave) { @send_by_hand(wave) }
+    :cancel_stroke => @hand = Hand()
+  }
+}
+
+fn World.send_by_hand(edit self, take wave: Wave) {
+  @beach.send(wave)
+  @swell.pause()
 }

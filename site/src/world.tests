@@ -1,3 +1,5 @@
+import shading { vec2 }
+
 const before_the_sneaker = 3200
 
 fn run(edit world: World, ticks: Int) {
@@ -50,4 +52,27 @@ test "a sneaker wave sends the birds flying, and they're wary until they've forg
   expect airborne(world) == 0
   expect most_during(edit world, 600, near_the_sea) < 100
   expect most_during(edit world, 1500, near_the_sea) > 700
+}
+
+fn stroke_across(edit world: World, y: F32) {
+  for request in [Request.press_at(vec2(0, y)), :press_at(vec2(200, y)), :lift] {
+    world.grant(request)
+  }
+}
+
+test "no bird does anything about a wave until it shows on the sand" {
+  set_time_limit(2m)
+  var calm = World(1)
+  run(edit calm, each(0, 120, 300))
+  var threatened = copy calm, ticks_unseen = 0
+  stroke_across(edit threatened, 64)
+  while threatened.beach.waterlines == calm.beach.waterlines {
+    expect threatened.flock.birds == calm.flock.birds
+    threatened.tick()
+    calm.tick()
+    ticks_unseen += 1
+  }
+
+  expect ticks_unseen > 25
+  expect most_during(edit threatened, 300, airborne) > 1000
 }

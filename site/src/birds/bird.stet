@@ -17,7 +17,7 @@ pub const party_radius: F32 = 18
 pub table Activity | label: Str {
   waiting          | "Watching the water"
   chasing          | "Chasing the backwash"
-  probing | "Probing the sand"
+  probing          | "Probing the sand"
   retreating       | "Running back"
   resting          | "Full, and resting"
   flying           | "Flying"

@@ -42,7 +42,7 @@ pub fn color_at(
 
   color = scene.lit(foam_white, 0.85 + churn.a * 0.7 - bubbles * 0.2 - holes * 0.55)
   shadow = under_the_lip.opaque() * shadow_at(behind, front)
-  (color.opaque() * foam + shadow * (1 - foam)) * visibility(front)
+  (color.opaque() * foam + shadow * (1 - foam)) * (visibility(front) * sheet.opacity)
 }
 
 // The foam is carried up the beach and back, though not as fast as the edge runs.

@@ -39,6 +39,10 @@ pub fn color_at(place: Vec2, bead: Bead, scene: Scene) -> Rgba {
   var color = transparent
   paint(edit color, scene.lit(white), scene.coverage(ripple) * (1 - spreading) * 0.7)
   paint(edit color, scene.lit(coral).mix(coral, 0.5), scene.coverage(point.length() - radius))
-  paint(edit color, white, scene.coverage(disk(point, vec2(0.3, -0.3) * radius, radius * 0.2)) * 0.5)
+  paint(
+    edit color,
+    white,
+    scene.coverage(disk(point, vec2(0.3, -0.3) * radius, radius * 0.2)) * 0.5,
+  )
   color
 }

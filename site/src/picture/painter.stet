@@ -8,6 +8,7 @@ import /site/src/world { World }
 import ./figure
 import ./foam
 import ./ground
+import ./guides { Dash }
 import ./lace { Lace }
 import ./morsels
 import ./patterns
@@ -33,6 +34,7 @@ pub fn Painter.draw(self, canvas: HTMLCanvasElement, world: World, camera: Camer
     @draw_shore(edit pass, world, scene)
     draw_morsels(edit pass, world, scene)
     draw_birds(edit pass, world, scene)
+    draw_guides(edit pass, guides.for_stroke(world.hand.outline()), scene)
   })
 }
 
@@ -55,7 +57,12 @@ fn Painter.draw_shore(self, edit pass: RenderPass, world: World, scene: Scene) {
 }
 
 fn draw_morsels(edit pass: RenderPass, world: World, scene: Scene) {
-  pass.draw_quads(gpu.Buffer.of(morsels.beads(world.beach.strips)), :premultiplied, bead => morsels.quad(bead), (pixel, bead) => morsels.color_at(pixel.position_2d(), bead, scene))
+  pass.draw_quads(
+    gpu.Buffer.of(morsels.beads(world.beach.strips)),
+    :premultiplied,
+    bead => morsels.quad(bead),
+    (pixel, bead) => morsels.color_at(pixel.position_2d(), bead, scene),
+  )
 }
 
 fn draw_birds(edit pass: RenderPass, world: World, scene: Scene) {
@@ -77,5 +84,15 @@ fn draw_birds(edit pass: RenderPass, world: World, scene: Scene) {
     :premultiplied,
     bird => sandpiper.quad(bird, upright),
     (pixel, bird) => sandpiper.color_at(pixel.position_2d(), bird, upright, scene),
+  )
+}
+
+fn draw_guides(edit pass: RenderPass, dashes: [Dash], scene: Scene) {
+  height = pass.camera.size.y
+  pass.draw_quads(
+    gpu.Buffer.of(dashes),
+    :premultiplied,
+    dash => guides.quad(dash, height),
+    (pixel, dash) => guides.color_at(pixel.position_2d(), dash, height, scene),
   )
 }

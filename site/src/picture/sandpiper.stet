@@ -121,7 +121,9 @@ fn paint_head(edit color: Rgba, point: Vec2, axes: Axes, figure: Figure, scene: 
   head = axes.at(mix(0.31, 0.42, figure.dip), mix(0.85, 0.38, figure.dip))
   bill_tip = axes.at(mix(0.74, 0.55, figure.dip), mix(0.74, 0, figure.dip))
   paint(edit color, dark, scene.coverage(taper(point, head, bill_tip, 0.032, 0.01)))
-  if figure.has_morsel { paint(edit color, coral, scene.coverage(disk(point, bill_tip, 0.12))) }
+  if figure.has_morsel {
+    paint(edit color, coral, scene.coverage(disk(point, bill_tip, 0.12)))
+  }
 
   crown = smoothstep(0.01, 0.09, (point - head).dot(axes.up - axes.forward * 0.5))
   paint(

@@ -5,7 +5,7 @@ import /site/src/shore/layout { strip_count }
 import /site/src/shore/wave { Front, Wave }
 
 // One wave. Its fronts begin at `first`, and `farthest` is the greatest of their reaches.
-pub data Sheet { first: u32, seed: F32, farthest: F32, is_running: Bool }
+pub data Sheet { first: u32, seed: F32, farthest: F32, opacity: F32, is_running: Bool }
 
 pub data Surf { sheets: gpu.Buffer<Sheet>, fronts: gpu.Buffer<Front> }
 
@@ -17,6 +17,8 @@ pub fn Surf.of(waves: [Wave]) -> Surf {
       first: u32(fronts.size),
       seed: wave.seed,
       farthest,
+      // A person's wave begins in plain sight, so it fades in.
+      opacity: min(F32(wave.ticks) / 18, 1),
       is_running: wave.is_running(),
     })
 

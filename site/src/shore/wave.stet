@@ -34,8 +34,11 @@ pub fn Front.seconds_since_leaving(self, y: F32) -> F32 {
 }
 
 // A wave has a front for each strip. Its `seed` gives it a shape and a foam of its own.
-pub type Wave { pub readonly fronts: List<Front>, pub readonly seed: F32 }
-  where fronts.size == strip_count
+pub type Wave {
+  pub readonly fronts: List<Front>,
+  pub readonly seed: F32,
+  pub readonly ticks: Int = 0,
+} where fronts.size == strip_count
 
 // `outline` gives the smooth front at each x, to which this adds the scallops of a real one.
 pub fn Wave.new(seed: F32, outline: fn(F32) -> Front) -> Wave {
@@ -58,6 +61,7 @@ fn scallop(x: F32, seed: F32) -> F32 {
 }
 
 pub fn Wave.tick(edit self) {
+  @ticks += 1
   for edit front in @fronts { front.age += tick_seconds }
 }
 
