@@ -1,12 +1,41 @@
 // The page.
 import browser
 import extra/gestures
+import widgets/shortcuts { Command }
+import widgets/tooltips { Tooltips }
+import ./panels { Controls, Tally }
 import ./stage
 
+type Action = send_wave
+
+live commands = [Command { id: Action.send_wave, label: "Send a wave", keys: "w" }]
+
+fn run(action: Action) {
+  match action {
+    :send_wave => stage.ask(:long_wave)
+  }
+}
+
 view Page() {
-  <main>
+  var listener = shortcuts.Listener()
+
+  <main class="dark" on.keydown={if @listener.press(event, @commands) is some(id) { run(id) }}>
     <Beach/>
-    if stage.lacks_gpu { <p>"This page needs WebGPU."</p> }
+    <hgroup class="title">
+      <h1>"Running the Wave’s Edge"</h1>
+      if stage.lacks_gpu {
+        <p>"This page needs WebGPU."</p>
+      } else {
+        <p>
+          "Stroke the sand to send a wave. Keep a rhythm to make the birds bold, and then break it."
+        </p>
+      }
+    </hgroup>
+    if stage.latest_census is some(census) {
+      <Tally census={census}/>
+      <Controls/>
+    }
+    <Tooltips/>
   </main>
 }
 

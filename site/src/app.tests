@@ -1,5 +1,5 @@
 import shading { Vec2, vec2 }
-import test_tabs { open_tab }
+import test_tabs { css, open_tab }
 import ./birds/bird { Bird }
 import ./picture/morsels
 import ./shore/tracks { Mark }
@@ -137,4 +137,34 @@ test "the beach is drawn again after the browser has taken its GPU away for a wh
   seen.tab.lose_gpu(missing_for: 1s)
   seen.look_after(4400ms)
   expect seen.colors_down(60, 35, 48).count(is_white) >= 2
+}
+
+test "the tally counts the birds and their meals, and the W key startles them" {
+  set_time_limit(3m)
+  var seen = Viewing()
+  seen.look_after(100ms)
+  taken = seen.twin.beach.morsels_taken().with_commas()
+  expect seen.tab.texts(css(".tally dt"))
+    == ["The flock is", "On foot", "In the air", "Morsels taken"]
+  expect seen.tab.texts(css(".tally dd")) == ["Bold", "2,100", "0", taken]
+
+  seen.tab.press("w")
+  seen.twin.grant(:long_wave)
+  seen.look_after(4s)
+  airborne = seen.twin.flock.birds.count(bird => bird.height > 0)
+  expect seen.tab.texts(css(".tally dd"))[..3]
+    == ["Startled", (2100 - airborne).with_commas(), airborne.with_commas()]
+}
+
+test "a still sea leaves the sand bare, until the button sends a wave" {
+  set_time_limit(3m)
+  var seen = Viewing()
+  seen.tab.click("Still")
+  expect seen.tab.attribute("Still", "aria-pressed") == "true"
+  seen.look_after(12500ms)
+  expect not seen.colors_down(120, 10, 25).any(is_water)
+
+  seen.tab.click("Send a wave")
+  seen.look_after(4s)
+  expect seen.colors_down(120, 10, 25).count(is_water) >= 5
 }

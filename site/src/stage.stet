@@ -5,12 +5,14 @@ import gpu
 import graphics
 import shading { Vec2, vec2 }
 import ./camera
+import ./census { Census }
 import ./picture/painter { Painter }
 import ./world { Request, World }
 
 const tick_ms = 1000.0 / 60.0
 
 pub var lacks_gpu = false
+pub var latest_census: Census? = none
 var has_begun = false
 var screen: HTMLCanvasElement? = none
 var gpu_painter: Painter? = none
@@ -61,6 +63,7 @@ task play {
       unspent -= tick_ms
     }
 
+    @latest_census = Census.of(world)
     graphics.resize_to_display(canvas)
     shown = camera.overview(F32(canvas.width) / F32(max(canvas.height, 1)))
     if @gpu_painter is some(painter) { painter.draw(canvas, world, shown) }

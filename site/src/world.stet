@@ -3,7 +3,7 @@ import shading { Vec2 }
 import ./birds/flock { Flock }
 import ./shore/beach { Beach }
 import ./shore/stroke { Hand }
-import ./shore/swell { Swell }
+import ./shore/swell { Mood, Swell, long_wave }
 import ./shore/tracks { Tracks }
 import ./shore/wave { Wave }
 
@@ -48,13 +48,15 @@ fn World.move_water(edit self) {
 }
 
 // What a person can do to the world.
-pub type Request = press_at(Vec2) | lift | cancel_stroke
+pub type Request = press_at(Vec2) | lift | cancel_stroke | long_wave | set_mood(Mood)
 
 pub fn World.grant(edit self, request: Request) {
   match request {
     :press_at(at) => @hand.press_at(at)
     :lift => if @hand.lift() is some(wave) { @send_by_hand(wave) }
     :cancel_stroke => @hand = Hand()
+    :long_wave => @send_by_hand(long_wave(F32(@now % 97), 41))
+    :set_mood(mood) => @swell.mood = mood
   }
 }
 

@@ -1,4 +1,5 @@
 import shading { vec2 }
+import ./census { Census }
 
 const before_the_sneaker = 3200
 
@@ -75,4 +76,18 @@ test "no bird does anything about a wave until it shows on the sand" {
 
   expect ticks_unseen > 25
   expect most_during(edit threatened, 300, airborne) > 1000
+}
+
+test "a person who keeps a rhythm makes the birds bolder than a choppy sea does" {
+  set_time_limit(2m)
+  var rhythmic = World(1)
+  var choppy = copy rhythmic
+  choppy.grant(:set_mood(:choppy))
+  for gap in [430, 415, 425, 410, 420, 430] {
+    rhythmic.grant(:long_wave)
+    run(edit rhythmic, gap)
+    run(edit choppy, gap)
+  }
+
+  expect Census.of(rhythmic).temper() == "Bold" and Census.of(choppy).boldness < 45
 }
