@@ -3,7 +3,8 @@
 
 :root { --radius: 10px; --font-size: 14px; --font-heading: "Iowan Old Style", Palatino, Georgia, serif; }
 html, body { height: 100%; overflow: hidden; background: #12485e; }
-canvas { position: fixed; inset: 0; width: 100%; height: 100%; touch-action: none; cursor: crosshair; }
+main, canvas { position: fixed; inset: 0; width: 100%; height: 100%; }
+canvas { touch-action: none; cursor: crosshair; }
 
 /* Only the buttons take the pointer, so a stroke can begin anywhere else. */
 .title, .panel { position: fixed; margin: 0; color: white; pointer-events: none; user-select: none; }
@@ -11,6 +12,8 @@ canvas { position: fixed; inset: 0; width: 100%; height: 100%; touch-action: non
 .controls { pointer-events: auto; }
 
 .title { top: 0.8rem; left: 1.2rem; right: 1.2rem; text-shadow: 0 1px 3px #04202e, 0 0 14px #04202e; }
+.title { transition: opacity 0.6s; }
+.title.faded { opacity: 0; }
 .title h1 { margin: 0; font-size: 1.6rem; font-weight: 500; font-style: italic; }
 .title p { margin: 0; max-width: calc(100vw - 27rem); color: inherit; }
 

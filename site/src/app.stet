@@ -1,8 +1,10 @@
 // The page.
 import browser
 import extra/gestures
+import extra/zoomable/buttons
 import widgets/shortcuts { Command }
 import widgets/tooltips { Tooltips }
+import ./camera { closest_zoom }
 import ./panels { Controls, Tally }
 import ./stage
 
@@ -21,7 +23,7 @@ view Page() {
 
   <main class="dark" on.keydown={if @listener.press(event, @commands) is some(id) { run(id) }}>
     <Beach/>
-    <hgroup class="title">
+    <hgroup class="title" class.faded={stage.zoom > 1.3}>
       <h1>"Running the Wave’s Edge"</h1>
       if stage.lacks_gpu {
         <p>"This page needs WebGPU."</p>
@@ -34,27 +36,44 @@ view Page() {
     if stage.latest_census is some(census) {
       <Tally census={census}/>
       <Controls/>
+      <buttons.Buttons
+        can_zoom_in={stage.zoom < closest_zoom}
+        can_zoom_out={stage.zoom > 1}
+        on.zoom={stage.zoom_by(F32(value))}
+      />
     }
     <Tooltips/>
   </main>
 }
 
+// One pointer draws a wave. Two fingers, or a wheel, move the camera.
 view Beach() {
   var pointers = gestures.Pointers.new()
+  var is_pinching = false
+
+  fn press(event: PointerEvent) {
+    @pointers.press(event)
+    stage.ask(
+      if @pointers.count() == 1 { :press_at(stage.place_under(event)) } else { :cancel_stroke }
+    )
+    @is_pinching = @pointers.count() > 1
+  }
+
+  fn drag(event: PointerEvent) {
+    motion = @pointers.move(event) else return
+    if @is_pinching {
+      stage.move_camera(motion, event)
+    } else {
+      stage.ask(:press_at(stage.place_under(event)))
+    }
+  }
 
   <canvas
     role="img"
     aria-label="Sandpipers chasing waves on a beach. Stroke the sand to send a wave."
     on.mount={stage.show_on(element)}
-    on.pointerdown={
-      @pointers.press(event)
-      if @pointers.count() == 1 { stage.ask(:press_at(stage.place_under(event))) }
-    }
-    on.pointermove={
-      if @pointers.move(event)?.pointer_count == 1 {
-        stage.ask(:press_at(stage.place_under(event)))
-      }
-    }
+    on.pointerdown={press(event)}
+    on.pointermove={drag(event)}
     on.pointerup={
       @pointers.lift(event)
       stage.ask(:lift)
@@ -63,5 +82,6 @@ view Beach() {
       @pointers.cancel(event)
       stage.ask(:cancel_stroke)
     }
+    on.wheel.prevent={stage.move_camera(gestures.wheel(event, always_zooms: true), event)}
   ></canvas>
 }

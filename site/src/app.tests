@@ -168,3 +168,13 @@ test "a still sea leaves the sand bare, until the button sends a wave" {
   seen.look_after(4s)
   expect seen.colors_down(120, 10, 25).count(is_water) >= 5
 }
+
+test "the wheel zooms in on the place under the pointer" {
+  set_time_limit(3m)
+  var seen = Viewing()
+  seen.look_after(100ms)
+  expect is_water(seen.color_at(vec2(100, -25)))
+  for _ in 0..12 { seen.tab.scroll_by(css("canvas"), 0.0, -300.0) }
+  seen.look_after(2200ms)
+  expect not is_water(seen.color_at(vec2(100, -25)))
+}

@@ -4,7 +4,8 @@ import browser
 import gpu
 import graphics
 import shading { Vec2, vec2 }
-import ./camera
+import extra/gestures { Motion }
+import ./camera { Camera }
 import ./census { Census }
 import ./picture/painter { Painter }
 import ./world { Request, World }
@@ -17,6 +18,11 @@ var has_begun = false
 var screen: HTMLCanvasElement? = none
 var gpu_painter: Painter? = none
 
+// The camera glides to wherever it's aimed.
+var lens = Camera {}
+var aim = Camera {}
+pub live zoom = @aim.zoom
+
 // The world is too large and too busy to keep in a var, so requests wait here for the next frame.
 var requests: List<Request> = []
 
@@ -26,10 +32,17 @@ pub fn ask(request: Request) {
   if @has_begun { @requests.push(request) }
 }
 
-pub fn place_under(event: PointerEvent) -> Vec2 {
-  size = vec2(F32(event.width), F32(event.height)).max(vec2(1, 1))
-  shown = camera.overview(size.x / size.y)
-  shown.top_left + vec2(F32(event.x), F32(event.y)) / size * shown.size
+pub fn place_under(event: PointerEvent) -> Vec2 { @lens.place_under(spot(event.x, event.y, event)) }
+
+pub fn move_camera(motion: Motion, event: PointerEvent) {
+  from = spot(motion.x - motion.dx, motion.y - motion.dy, event)
+  @aim.move(from, spot(motion.x, motion.y, event), F32(motion.scale))
+}
+
+pub fn zoom_by(scale: F32) { @aim.move(vec2(0.5, 0.7), vec2(0.5, 0.7), scale) }
+
+fn spot(x: F64, y: F64, event: PointerEvent) -> Vec2 {
+  vec2(F32(x / max(event.width, 1.0)), F32(y / max(event.height, 1.0)))
 }
 
 // A browser may take its GPU away, as after a long sleep. The world goes on until it's back.
@@ -60,12 +73,14 @@ task play {
     last_frame = now
     while unspent >= tick_ms {
       world.tick()
+      @lens.ease_toward(@aim, 0.2)
       unspent -= tick_ms
     }
 
     @latest_census = Census.of(world)
     graphics.resize_to_display(canvas)
-    shown = camera.overview(F32(canvas.width) / F32(max(canvas.height, 1)))
-    if @gpu_painter is some(painter) { painter.draw(canvas, world, shown) }
+    @lens.aspect = F32(max(canvas.width, 1)) / F32(max(canvas.height, 1))
+    @aim.aspect = @lens.aspect
+    if @gpu_painter is some(painter) { painter.draw(canvas, world, @lens.shown()) }
   }
 }
