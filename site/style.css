@@ -10,6 +10,7 @@ canvas { touch-action: none; cursor: crosshair; }
 .title, .panel { position: fixed; margin: 0; color: white; pointer-events: none; user-select: none; }
 .panel { padding: 0.55rem 0.9rem; border-radius: 14px; background: rgb(8 36 50 / 0.74); }
 .controls { pointer-events: auto; }
+.controls > [aria-pressed="true"] { color: #ffd23f; }
 
 .title { top: 0.8rem; left: 1.2rem; right: 1.2rem; text-shadow: 0 1px 3px #04202e, 0 0 14px #04202e; }
 .title { transition: opacity 0.6s; }
@@ -24,6 +25,14 @@ canvas { touch-action: none; cursor: crosshair; }
 .panel meter { display: block; width: 100%; height: 0.3rem; margin-top: 0.15rem; }
 
 .controls { bottom: 0.8rem; left: 50%; translate: -50%; width: max-content; max-width: calc(100vw - 1rem); padding: 0.4rem; justify-content: center; }
+
+.bird { top: 5.4rem; right: 0.8rem; width: 17.5rem; }
+.bird h2 { margin: 0 0 0.4rem; font-size: 1.1rem; font-weight: 500; font-style: italic; }
+.bird dl { margin: 0; display: grid; grid-template-columns: auto 1fr; gap: 0.25rem 1rem; align-items: baseline; }
+.key::before { content: ""; display: inline-block; width: 1rem; height: 3px; margin: 0 0.4rem 3px 0; background: var(--key); }
+.remembered { --key: white; }
+.expected { --key: #5fe0ff; }
+.dared { --key: #ffd23f; }
 
 @media (max-width: 760px) {
   .title h1 { font-size: 1.3rem; }

@@ -5,23 +5,30 @@ import extra/zoomable/buttons
 import widgets/shortcuts { Command }
 import widgets/tooltips { Tooltips }
 import ./camera { closest_zoom }
-import ./panels { Controls, Tally }
+import ./panels { BirdCard, Controls, Tally }
 import ./stage
 
-type Action = send_wave
+type Action = send_wave | follow
 
-live commands = [Command { id: Action.send_wave, label: "Send a wave", keys: "w" }]
+live commands = [
+  Command { id: Action.send_wave, label: "Send a wave", keys: "w" },
+  Command { id: Action.follow, label: "Follow a bird", keys: "f" },
+]
 
 fn run(action: Action) {
   match action {
     :send_wave => stage.ask(:long_wave)
+    :follow => stage.toggle_following()
   }
 }
 
 view Page() {
   var listener = shortcuts.Listener()
 
-  <main class="dark" on.keydown={if @listener.press(event, @commands) is some(id) { run(id) }}>
+  <main
+    class="dark"
+    on.keydown={if not event.repeat and @listener.press(event, @commands) is some(id) { run(id) }}
+  >
     <Beach/>
     <hgroup class="title" class.faded={stage.zoom > 1.3}>
       <h1>"Running the Wave’s Edge"</h1>
@@ -42,6 +49,7 @@ view Page() {
         on.zoom={stage.zoom_by(F32(value))}
       />
     }
+    if stage.latest_portrait is some(bird) { <BirdCard bird={bird}/> }
     <Tooltips/>
   </main>
 }

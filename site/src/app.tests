@@ -2,6 +2,7 @@ import shading { Vec2, vec2 }
 import test_tabs { css, open_tab }
 import ./birds/bird { Bird }
 import ./picture/morsels
+import ./portrait { choose_subject }
 import ./shore/tracks { Mark }
 import ./viewing { Viewing, is_coral, is_dry_sand, is_water, is_white }
 
@@ -177,4 +178,26 @@ test "the wheel zooms in on the place under the pointer" {
   for _ in 0..12 { seen.tab.scroll_by(css("canvas"), 0.0, -300.0) }
   seen.look_after(2200ms)
   expect not is_water(seen.color_at(vec2(100, -25)))
+}
+
+test "following a bird shows what it remembers, and marks its plan on the sand" {
+  set_time_limit(3m)
+  var seen = Viewing()
+  seen.tab.click("Follow a bird")
+  seen.look_after(50ms)
+  subject = choose_subject(seen.twin.flock.birds, vec2(100, 24)) else panic("there are birds")
+  seen.look_after(5s)
+  bird = seen.twin.flock.birds[subject]
+  expect seen.tab.texts(css(".bird h2")) == [bird.activity.label]
+  expect bird.memory.waves.map(wave => wave.reach) == [450, 446, 463]
+  expect seen.tab.texts(css(".bird dd"))
+    == ["4.5, 4.5, 4.6 m", "4.5 m, in 1 s", "Bold", bird.energy.left.with_commas()]
+
+  middle = List.filled_by(160, y => seen.tab.color_at(css("canvas"), 540.0, F64(y + 280)))
+  expect middle.any(color => color.r < 130 and color.b > 240)
+  expect middle.any(color => color.r > 240 and color.g > 190 and color.b < 100)
+
+  seen.tab.press("f")
+  seen.look_after(50ms)
+  expect seen.tab.count(css(".bird")) == 0
 }

@@ -1,6 +1,8 @@
 // The words and controls that lie over the beach.
 import icons { Icon }
 import ./census { Census }
+import ./portrait { Portrait }
+import ./rules/energy { capacity }
 import ./shore/swell { Mood }
 import ./stage
 
@@ -16,6 +18,22 @@ pub view Tally(census: Census) {
     <div><dt>"In the air"</dt><dd>{census.airborne.with_commas()}</dd></div>
     <div><dt>"Morsels taken"</dt><dd>{census.morsels_taken.with_commas()}</dd></div>
   </dl>
+}
+
+pub view BirdCard(bird: Portrait) {
+  <section class="bird panel" aria-label="The bird that you're following">
+    <h2>{bird.doing}</h2>
+    <dl>
+      <dt class="key remembered">"Last waves"</dt><dd>{bird.remembers}</dd>
+      <dt class="key expected">"Expects"</dt><dd>{bird.expects}</dd>
+      <dt class="key dared">"Daring"</dt><dd>{bird.temper}</dd>
+      <dt>"Energy"</dt>
+      <dd>
+        {bird.energy.with_commas()}
+        <meter aria-label="Energy" max={capacity} value={bird.energy}></meter>
+      </dd>
+    </dl>
+  </section>
 }
 
 pub view Controls() {
@@ -34,6 +52,14 @@ pub view Controls() {
       on.click={stage.ask(:long_wave)}
     >
       <Icon name={icons.waves}/>"Send a wave"
+    </button>
+    <button
+      aria-pressed={stage.is_following}
+      data-tip="See what one bird knows"
+      data-tip-keys="F"
+      on.click={stage.toggle_following()}
+    >
+      <Icon name={icons.bird}/>"Follow a bird"
     </button>
     <div class="segmented" role="group" aria-label="The sea">
       for mood in Mood.all {

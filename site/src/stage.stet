@@ -5,9 +5,11 @@ import gpu
 import graphics
 import shading { Vec2, vec2 }
 import extra/gestures { Motion }
+import ./birds/bird { Bird }
 import ./camera { Camera }
 import ./census { Census }
 import ./picture/painter { Painter }
+import ./portrait { Portrait, choose_subject }
 import ./world { Request, World }
 
 const tick_ms = 1000.0 / 60.0
@@ -22,6 +24,11 @@ var gpu_painter: Painter? = none
 var lens = Camera {}
 var aim = Camera {}
 pub live zoom = @aim.zoom
+
+// `subject` is the index of the bird that's followed, which is chosen on the next frame.
+pub var is_following = false
+pub var latest_portrait: Portrait? = none
+var subject: Int? = none
 
 // The world is too large and too busy to keep in a var, so requests wait here for the next frame.
 var requests: List<Request> = []
@@ -40,6 +47,11 @@ pub fn move_camera(motion: Motion, event: PointerEvent) {
 }
 
 pub fn zoom_by(scale: F32) { @aim.move(vec2(0.5, 0.7), vec2(0.5, 0.7), scale) }
+
+pub fn toggle_following() {
+  (@is_following, @subject) = (not @is_following, none)
+  @aim.zoom = if @is_following { 2.4 } else { 1 }
+}
 
 fn spot(x: F64, y: F64, event: PointerEvent) -> Vec2 {
   vec2(F32(x / max(event.width, 1.0)), F32(y / max(event.height, 1.0)))
@@ -73,14 +85,36 @@ task play {
     last_frame = now
     while unspent >= tick_ms {
       world.tick()
-      @lens.ease_toward(@aim, 0.2)
+      @lens.ease_toward(@aim, if @is_following { 0.05 } else { 0.2 })
       unspent -= tick_ms
     }
 
-    @latest_census = Census.of(world)
-    graphics.resize_to_display(canvas)
-    @lens.aspect = F32(max(canvas.width, 1)) / F32(max(canvas.height, 1))
-    @aim.aspect = @lens.aspect
-    if @gpu_painter is some(painter) { painter.draw(canvas, world, @lens.shown()) }
+    report(world)
+    draw(canvas, world)
   }
+}
+
+fn report(world: World) {
+  birds = world.flock.birds
+  if @is_following and @subject is none { @subject = choose_subject(birds, @lens.center) }
+  @latest_census = Census.of(world)
+  @latest_portrait = @subject.map(index => Portrait.of(birds[index], world.now))
+}
+
+fn draw(canvas: HTMLCanvasElement, world: World) {
+  graphics.resize_to_display(canvas, most_pixels: 3_000_000)
+  @lens.aspect = F32(max(canvas.width, 1)) / F32(max(canvas.height, 1))
+  @aim.aspect = @lens.aspect
+
+  followed = @subject.map(index => world.flock.birds[index])
+  if followed is some(bird) { aim_at(bird) }
+
+  if @gpu_painter is some(painter) { painter.draw(canvas, world, @lens.shown(), followed) }
+}
+
+// The camera lags, so it's aimed ahead of the bird. It leans toward the middle of the wet sand, so
+// that it doesn't lurch with every wave.
+fn aim_at(bird: Bird) {
+  ahead = bird.at + bird.velocity * 0.25 - vec2(0, bird.height)
+  @aim.center = ahead.mix(vec2(ahead.x, 30), 1 / @aim.zoom)
 }

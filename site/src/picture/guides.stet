@@ -1,5 +1,9 @@
 // Marks that explain things, drawn over the beach.
-import shading { Quad, Rgba, Vec2, black, transparent, vec2, white }
+import math { tau }
+import shading { Quad, Rgba, Vec2, black, direction, srgb, transparent, vec2, white }
+import /site/src/birds/bird { Bird }
+import /site/src/shore/layout { from_centimeters }
+import ./sandpiper { upright }
 import ./scene { Scene }
 import ./shapes { paint, taper }
 
@@ -17,6 +21,34 @@ pub fn for_stroke(reaches: [F32]) -> List<Dash> {
   }
 
   dots
+}
+
+// The style sheet has these colors too, for their key.
+const remembered = white.with_alpha(0.7)
+const expected = srgb(0x5fe0ff).opaque()
+const dared = srgb(0xffd23f).opaque()
+
+// A ring around a bird, and lines for the waves it remembers, the one it expects and how low it
+// dares to be.
+pub fn for_bird(bird: Bird, now: Int) -> List<Dash> {
+  var dashes = bird.memory.waves.map(wave => level_line(bird, wave.reach, 2.5, remembered))
+  if bird.memory.plan is some(plan) {
+    dashes.push(level_line(bird, plan.reach, 6, expected))
+    dashes.push(level_line(bird, plan.limit(now), 6, dared))
+  }
+
+  center = bird.at + upright * (bird.height + 0.7)
+  for k in 0..16 {
+    at = center + direction(F32(k) / 16 * tau) * 1.6
+    dashes.push(Dash { from: at, to: at, radius: 0.003, color: dared })
+  }
+
+  dashes
+}
+
+fn level_line(bird: Bird, level: Int, half_length: F32, color: Rgba) -> Dash {
+  (middle, arm) = (vec2(bird.at.x, from_centimeters(level)), vec2(half_length, 0))
+  Dash { from: middle - arm, to: middle + arm, radius: 0.0022, color }
 }
 
 pub fn quad(dash: Dash, view_height: F32) -> Quad {

@@ -3,6 +3,7 @@ import browser
 import gpu
 import graphics { Frame, RenderPass, Texture }
 import shading { Camera2d, black }
+import /site/src/birds/bird { Bird }
 import /site/src/shore/layout { tick_seconds }
 import /site/src/world { World }
 import ./figure
@@ -21,7 +22,13 @@ pub type Painter { patterns: Texture }
 
 pub fn Painter.new() -> Painter { Painter { patterns: patterns.make() } }
 
-pub fn Painter.draw(self, canvas: HTMLCanvasElement, world: World, camera: Camera2d) {
+pub fn Painter.draw(
+  self,
+  canvas: HTMLCanvasElement,
+  world: World,
+  camera: Camera2d,
+  followed: Bird?,
+) {
   frame = Frame.new(canvas)
   scene = Scene {
     time: F32(world.now) * tick_seconds,
@@ -35,6 +42,9 @@ pub fn Painter.draw(self, canvas: HTMLCanvasElement, world: World, camera: Camer
     draw_morsels(edit pass, world, scene)
     draw_birds(edit pass, world, scene)
     draw_guides(edit pass, guides.for_stroke(world.hand.outline()), scene)
+    if followed is some(bird) {
+      draw_guides(edit pass, guides.for_bird(bird, world.now), scene)
+    }
   })
 }
 
