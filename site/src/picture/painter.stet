@@ -6,6 +6,7 @@ import shading { Camera2d, black }
 import /site/src/birds/bird { Bird }
 import /site/src/shore/layout { tick_seconds }
 import /site/src/world { World }
+import ./daylight { light_at }
 import ./figure
 import ./foam
 import ./ground
@@ -14,7 +15,7 @@ import ./lace { Lace }
 import ./morsels
 import ./patterns
 import ./sandpiper { mirrored, upright }
-import ./scene { Scene, afternoon }
+import ./scene { Scene }
 import ./sea
 import ./surf { Surf }
 
@@ -33,7 +34,7 @@ pub fn Painter.draw(
   scene = Scene {
     time: F32(world.now) * tick_seconds,
     pixel_size: camera.size.y / F32(frame.height),
-    light: afternoon,
+    light: light_at(world.now),
   }
 
   frame.render_to_screen(black, (edit pass) => {

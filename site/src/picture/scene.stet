@@ -1,17 +1,6 @@
 // What every shader knows: the time, the light, and how large a pixel is.
 import shading { Rgb, Vec2, rgb, saturate, smoothstep, vec2 }
-
-// `shadow` is where the shadow of something one unit high falls. Wet things mirror a sky that's
-// `glow` toward the sun, and `blue` away from it.
-pub data Light { sun: Rgb, shade: Rgb, glow: Rgb, blue: Rgb, shadow: Vec2 }
-
-pub const afternoon = Light {
-  sun: rgb(0.66, 0.52, 0.34),
-  shade: rgb(0.4, 0.47, 0.58),
-  glow: rgb(1.35, 0.9, 0.45),
-  blue: rgb(0.16, 0.42, 0.66),
-  shadow: vec2(-0.9, 0.4),
-}
+import ./daylight { Light }
 
 pub data Scene { time: F32, pixel_size: F32, light: Light }
 
