@@ -21,11 +21,12 @@ test "without WebGPU, the page says what it needs" {
   expect open_tab("/").is_visible("This page needs WebGPU.")
 }
 
-test "a wave runs up the sand behind a lip of foam, and leaves it dark" {
+test "between the sea and the grass, a wave runs up behind its foam and leaves the sand dark" {
   set_time_limit(3m)
   var seen = Viewing()
   seen.look_after(2s)
   expect is_water(seen.color_at(vec2(60, -28))) and is_dry_sand(seen.color_at(vec2(60, 57)))
+  expect List.filled_by(30, x => seen.color_at(vec2(F32(x), 77))).any(color => color.g > color.r)
   bare = seen.colors_down(60, 20, 40)
   expect not bare.any(is_water) and bare.count(color => color.r < 180) >= 15
 

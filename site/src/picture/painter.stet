@@ -7,6 +7,7 @@ import /site/src/birds/bird { Bird }
 import /site/src/shore/layout { tick_seconds }
 import /site/src/world { World }
 import ./daylight { light_at }
+import ./dunes { Blade }
 import ./figure
 import ./foam
 import ./ground
@@ -19,9 +20,11 @@ import ./scene { Scene }
 import ./sea
 import ./surf { Surf }
 
-pub type Painter { patterns: Texture }
+pub type Painter { patterns: Texture, grass: gpu.Buffer<Blade> }
 
-pub fn Painter.new() -> Painter { Painter { patterns: patterns.make() } }
+pub fn Painter.new() -> Painter {
+  Painter { patterns: patterns.make(), grass: gpu.Buffer.of(dunes.blades()) }
+}
 
 pub fn Painter.draw(
   self,
@@ -42,6 +45,7 @@ pub fn Painter.draw(
     @draw_shore(edit pass, world, scene)
     draw_morsels(edit pass, world, scene)
     draw_birds(edit pass, world, scene)
+    @draw_grass(edit pass, scene)
     draw_guides(edit pass, guides.for_stroke(world.hand.outline()), scene)
     if followed is some(bird) {
       draw_guides(edit pass, guides.for_bird(bird, world.now), scene)
@@ -95,6 +99,21 @@ fn draw_birds(edit pass: RenderPass, world: World, scene: Scene) {
     :premultiplied,
     bird => sandpiper.quad(bird, upright),
     (pixel, bird) => sandpiper.color_at(pixel.position_2d(), bird, upright, scene),
+  )
+}
+
+fn Painter.draw_grass(self, edit pass: RenderPass, scene: Scene) {
+  pass.draw_quads(
+    @grass,
+    :alpha,
+    blade => dunes.quad(blade, scene.light.shadow, scene.time),
+    (pixel, blade) => dunes.shadow_at(pixel.position_2d(), blade, scene),
+  )
+  pass.draw_quads(
+    @grass,
+    :alpha,
+    blade => dunes.quad(blade, upright, scene.time),
+    (pixel, blade) => dunes.color_at(pixel.position_2d(), blade, scene),
   )
 }
 
