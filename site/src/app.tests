@@ -100,22 +100,22 @@ test "morsels show on draining sand, and are gone when it has drained" {
   var seen = Viewing()
   seen.look_after(1800ms)
   birds = seen.twin.flock.birds
-  var beads = morsels.beads(seen.twin.beach.strips).filter(
-    bead => 0.3 < bead.time_left < 0.9
-      and bead.at.x > 2
-      and birds.all(bird => (bird.at - bead.at).length() > 2.5)
+  var glimpses = morsels.glimpses(seen.twin.beach.strips).filter(
+    glimpse => 0.3 < glimpse.time_left < 0.9
+      and glimpse.at.x > 2
+      and birds.all(bird => (bird.at - glimpse.at).length() > 2.5)
   )
-  beads.truncate(10)
-  expect beads.size == 10
-  for bead in beads {
-    expect seen.twin.beach.strips[bead.at.x.to_int_clamped()].offers_morsel(
-      bead.at.y.to_int_clamped(0, 79)
+  glimpses.truncate(10)
+  expect glimpses.size == 10
+  for glimpse in glimpses {
+    expect seen.twin.beach.strips[glimpse.at.x.to_int_clamped()].offers_morsel(
+      glimpse.at.y.to_int_clamped(0, 79)
     )
-    expect seen.colors_around(bead.at).any(is_coral)
+    expect seen.colors_around(glimpse.at).any(is_coral)
   }
 
   seen.look_after(2200ms)
-  for bead in beads { expect not seen.colors_around(bead.at).any(is_coral) }
+  for glimpse in glimpses { expect not seen.colors_around(glimpse.at).any(is_coral) }
 }
 
 test "a stroke shows where its wave will turn, and then sends foam there and nowhere else" {

@@ -35,7 +35,7 @@ fn on_foot(bird: Bird, strips: [Strip]) -> Figure {
   Figure {
     at: bird.at,
     // A sandpiper is easiest to recognize in profile, so it's turned toward one.
-    facing: vec2((bird.facing.x * 9).tanh(), bird.facing.y * 0.7).normalize_or_zero(),
+    facing: vec2((bird.facing.x * 9).tanh(), bird.facing.y * 0.42).normalize_or_zero(),
     height: if bird.activity == :paddling { -0.4 } else { 0 },
     step: sin(bird.traveled * 5) * saturate(bird.velocity.length() * 0.5),
     dip: if bird.activity == :probing { sin(F32(bird.ticks) / F32(probe_ticks) * pi) } else { 0 },

@@ -73,10 +73,10 @@ fn Painter.draw_shore(self, edit pass: RenderPass, world: World, scene: Scene) {
 
 fn draw_morsels(edit pass: RenderPass, world: World, scene: Scene) {
   pass.draw_quads(
-    gpu.Buffer.of(morsels.beads(world.beach.strips)),
+    gpu.Buffer.of(morsels.glimpses(world.beach.strips)),
     :premultiplied,
-    bead => morsels.quad(bead),
-    (pixel, bead) => morsels.color_at(pixel.position_2d(), bead, scene),
+    glimpse => morsels.quad(glimpse),
+    (pixel, glimpse) => morsels.color_at(pixel.position_2d(), glimpse, scene),
   )
 }
 
