@@ -2,8 +2,17 @@
 import shading { Rgb, Vec2, black, rgb, smoothstep, vec2 }
 
 // `shadow` is where the shadow of something one unit high falls. Wet things mirror a sky that's
-// `glow` toward the sun, and `blue` away from it. `foam_glow` is the plankton's own light.
-pub data Light { sun: Rgb, shade: Rgb, glow: Rgb, blue: Rgb, shadow: Vec2, foam_glow: Rgb = black }
+// `glow` toward the sun, and `blue` away from it. `raking` is the extra light from a low sun or
+// moon on whatever stands up, and `foam_glow` is the plankton's own.
+pub data Light {
+  sun: Rgb,
+  shade: Rgb,
+  glow: Rgb,
+  blue: Rgb,
+  shadow: Vec2,
+  raking: Rgb = black,
+  foam_glow: Rgb = black,
+}
 
 const afternoon = Light {
   sun: rgb(0.66, 0.52, 0.34),
@@ -14,28 +23,31 @@ const afternoon = Light {
 }
 
 const sunset = Light {
-  sun: rgb(0.74, 0.32, 0.12),
+  sun: rgb(0.74, 0.37, 0.12),
   shade: rgb(0.22, 0.23, 0.37),
   glow: rgb(2.3, 0.75, 0.16),
   blue: rgb(0.36, 0.2, 0.52),
   shadow: vec2(-1.7, 1),
+  raking: rgb(0.3, 0.28, 0.14),
 }
 
 const moonlight = Light {
-  sun: rgb(0.13, 0.19, 0.3),
-  shade: rgb(0.035, 0.07, 0.19),
-  glow: rgb(0.45, 0.65, 0.95),
+  sun: rgb(0.06, 0.115, 0.28),
+  shade: rgb(0.02, 0.045, 0.19),
+  glow: rgb(0.2, 0.38, 0.8),
   blue: rgb(0.015, 0.05, 0.2),
   shadow: vec2(-0.6, 0.6),
-  foam_glow: rgb(0.02, 0.42, 0.45),
+  raking: rgb(0.36, 0.42, 0.36),
+  foam_glow: rgb(0, 0.55, 0.4),
 }
 
 const dawn = Light {
-  sun: rgb(0.52, 0.35, 0.32),
+  sun: rgb(0.6, 0.4, 0.36),
   shade: rgb(0.3, 0.36, 0.56),
   glow: rgb(1.7, 0.8, 0.75),
   blue: rgb(0.22, 0.36, 0.75),
   shadow: vec2(-1.4, 0.3),
+  raking: rgb(0.25, 0.18, 0.05),
 }
 
 const hours = [afternoon, afternoon, afternoon, sunset, sunset, moonlight, moonlight, dawn]
@@ -51,6 +63,7 @@ pub fn light_at(now: Int) -> Light {
     glow: from.glow.mix(to.glow, blend),
     blue: from.blue.mix(to.blue, blend),
     shadow: from.shadow.mix(to.shadow, blend),
+    raking: from.raking.mix(to.raking, blend),
     foam_glow: from.foam_glow.mix(to.foam_glow, blend),
   }
 }
@@ -58,7 +71,8 @@ pub fn light_at(now: Int) -> Light {
 test "the light never jumps, and is never too dark to see the birds" {
   for now in 0..40_000 by 10 {
     (light, next) = (light_at(now), light_at(now + 10))
-    expect light.sun.r.is_near(next.sun.r, 0.01) and light.sun.g + light.shade.g > 0.25
+    expect light.sun.r.is_near(next.sun.r, 0.01)
+      and (light.sun + light.shade + light.raking).g > 0.5
   }
 }
 

@@ -41,6 +41,7 @@ pub fn color_at(
   foam = saturate(lace + amount * 0.2) * scene.coverage(-behind)
 
   color = scene.lit(foam_white, 0.85 + churn.a * 0.7 - bubbles * 0.2 - holes * 0.55)
+    + scene.light.raking * 0.4
     + scene.light.foam_glow * (amount * (0.4 + churn.a))
   shadow = under_the_lip.opaque() * shadow_at(behind, front)
   (color.opaque() * foam + shadow * (1 - foam)) * (visibility(front) * sheet.opacity)

@@ -41,7 +41,7 @@ pub fn color_at(place: Vec2, figure: Figure, up: Vec2, scene: Scene) -> Rgba {
 
   point = (place - figure.at - up * figure.height) / stature
   color = plumage(point, axes, figure, Scene { ..scene, pixel_size: scene.pixel_size / stature })
-  scene.lit(color.rgb(), 1.1).with_alpha(color.a)
+  (scene.lit(color.rgb(), 1.1) + color.rgb() * scene.light.raking).with_alpha(color.a)
 }
 
 // `point` is measured from the feet of a bird that's one unit tall.
@@ -149,5 +149,5 @@ pub fn shadow_at(place: Vec2, figure: Figure, scene: Scene) -> Rgba {
 
 pub fn reflection_at(place: Vec2, figure: Figure, scene: Scene) -> Rgba {
   shimmer = vec2(sin(place.y * 22 + scene.time * 6) * 0.025, 0)
-  color_at(place + shimmer, figure, mirrored, scene) * (figure.gloss * 0.3)
+  color_at(place + shimmer, figure, mirrored, scene) * (figure.gloss * 0.2)
 }
