@@ -34,9 +34,12 @@ canvas { touch-action: none; cursor: crosshair; }
 .expected { --key: #5fe0ff; }
 .dared { --key: #ffd23f; }
 
+/* A phone zooms by pinching, and has room for only one panel at a time. */
 @media (max-width: 760px) {
   .title h1 { font-size: 1.3rem; }
   .title p { max-width: none; }
-  .title { top: 5rem; }
-  .tally { left: 0.8rem; justify-content: space-between; gap: 0.5rem; }
+  .zoom, main:has(.bird) .tally { display: none; }
+  .bird { top: 0.8rem; }
+  .controls { max-width: 19rem; }
+  .tally { top: 5.6rem; left: 0.8rem; justify-content: space-between; gap: 0.5rem; }
 }

@@ -43,11 +43,13 @@ view Page() {
     if stage.latest_census is some(census) {
       <Tally census={census}/>
       <Controls/>
-      <buttons.Buttons
-        can_zoom_in={stage.zoom < closest_zoom}
-        can_zoom_out={stage.zoom > 1}
-        on.zoom={stage.zoom_by(F32(value))}
-      />
+      <div class="zoom">
+        <buttons.Buttons
+          can_zoom_in={stage.zoom < closest_zoom}
+          can_zoom_out={stage.zoom > 1}
+          on.zoom={stage.zoom_by(F32(value))}
+        />
+      </div>
     }
     if stage.latest_portrait is some(bird) { <BirdCard bird={bird}/> }
     <Tooltips/>

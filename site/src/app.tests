@@ -202,3 +202,24 @@ test "following a bird shows what it remembers, and marks its plan on the sand" 
   seen.look_after(50ms)
   expect seen.tab.count(css(".bird")) == 0
 }
+
+test "on a phone nothing overlaps, and a pinch zooms without sending a wave" {
+  set_time_limit(3m)
+  var seen = Viewing()
+  tab = seen.tab
+  tab.resize(390, 800)
+  seen.look_after(50ms)
+  boxes = tab.bounding_boxes(css(".title, .panel, .zoom button"))
+  for index, box in boxes {
+    expect box.x >= 0.0 and box.x + box.width <= 390.0
+    expect not boxes[..index].any(other => other.overlaps(box))
+  }
+
+  tab.finger_down(css("canvas"), 180.0, 640.0)
+  tab.finger_down(css("canvas"), 220.0, 640.0, finger: 2)
+  tab.finger_move(css("canvas"), 320.0, 640.0, finger: 2)
+  tab.finger_up()
+  tab.finger_up(finger: 2)
+  seen.look_after(4s)
+  expect tab.count(css(".title.faded")) == 1 and tab.texts(css(".tally dd"))[2] == "0"
+}
