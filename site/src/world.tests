@@ -1,5 +1,8 @@
 import shading { vec2 }
+import ./birds/bird { Activity, Bird }
 import ./census { Census }
+import ./rules/sand { Strip }
+import ./shore/layout { row_at, strip_at }
 
 const before_the_sneaker = 3200
 
@@ -90,4 +93,58 @@ test "a person who keeps a rhythm makes the birds bolder than a choppy sea does"
   }
 
   expect Census.of(rhythmic).temper() == "Bold" and Census.of(choppy).boldness < 45
+}
+
+// Checks one bird's tick against what it was seen to do.
+fn expect_fair_tick(before: Bird, after: Bird, sand_before: [Strip], sand_after: [Strip]) {
+  meals_eaten = after.energy.meals - before.energy.meals
+  spent = before.energy.left + 900 * meals_eaten - after.energy.left
+  speed = (after.at - before.at).length() * 60
+  if after.activity == :flying {
+    expect spent == 2
+  } else if before.is_airborne() {
+    expect spent == (if before.energy.left < 2 { 0 } else { 2 })
+  } else {
+    expect spent == 1 or (spent == 0 and speed < 3.01)
+    expect spent == 0 or after.velocity.length() > 3
+    expect 0 < after.at.x < 200 and after.at.y < 80
+  }
+
+  if meals_eaten > 0 {
+    (strip, row) = (strip_at(after.bill().x), row_at(after.bill().y))
+    expect meals_eaten == 1 and after.height == 0 and sand_after[strip].is_draining(row)
+    expect sand_before[strip].has_morsel[row] and not sand_after[strip].has_morsel[row]
+  }
+}
+
+test "under a barrage of waves, birds pay for every stride and wingbeat until they're worn out" {
+  set_time_limit(5m)
+  var world = World(1), seen_doing = Set<Activity>()
+  for tick in 0..5400 {
+    if tick % 330 == 0 {
+      stroke_across(edit world, if tick % 1650 == 1320 { 64 } else { 30 })
+    }
+
+    (birds, sand) = (copy world.flock.birds[..120], copy world.beach.strips)
+    world.tick()
+    for index, before in birds {
+      expect_fair_tick(before, world.flock.birds[index], sand, world.beach.strips)
+      seen_doing.add(before.activity)
+    }
+  }
+
+  expect seen_doing.has(:flying) and seen_doing.has(:paddling)
+}
+
+test "a flock that has been worn out feeds itself back to strength" {
+  set_time_limit(5m)
+  var world = World(1)
+  for round in 0..40 {
+    stroke_across(edit world, if round % 5 == 4 { 64 } else { 16 })
+    run(edit world, 240)
+  }
+
+  expect world.flock.birds.count(bird => bird.is_tired()) > 900
+  run(edit world, 15_000)
+  expect world.flock.birds.count(bird => bird.is_tired()) < 300
 }
