@@ -36,6 +36,8 @@ pub fn Energy.feed(edit self, edit strip: Strip, row: Row) {
   claim @left == old @left + (if is_fed { meal_value } else { 0 })
   claim @meals - old @meals == strip.taken - old strip.taken
 
+  claim if is_fed { not strip.has_morsel[row] } else { identical(strip, old strip) }
+
   if @has_room_for_meal() and strip.probe(row) is some(morsel) { @eat(morsel) }
 }
 

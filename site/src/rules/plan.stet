@@ -44,6 +44,12 @@ fn highest_reach(waves: [SeenWave]) -> Level {
 
 // Doubt grows with the worst miss that the average gap and reach would have made.
 fn doubt_about(waves: [SeenWave], gap: Int, reach: Int) -> Doubt {
+  spec is_regular = every k in 0..waves.size {
+    waves[k].reach == reach and (k == 0 or waves[k].turned_at == waves[k - 1].turned_at + gap)
+  }
+
+  claim if is_regular { result == 0 }
+
   var centimeters_off = 0, ticks_off = 0
   for k, wave in waves {
     centimeters_off = max(centimeters_off, (wave.reach - reach).abs())
@@ -64,4 +70,15 @@ pub fn Plan.limit(self, now: Int) -> Int {
   claim result == @deepest or result + pace * max(@back_by - now, 0) == @refuge
 
   max(@refuge - pace * max(@back_by - now, 0), @deepest)
+}
+
+// Four waves that are alike and evenly spaced leave no doubt, and the fifth is foretold exactly.
+pub proof fn regular_surf_is_foretold(waves: [SeenWave], gap: Size, reach: Level) {
+  require waves.size == 4
+  require every wave in waves { wave.reach == reach }
+  require every k in 1..4 { waves[k].turned_at == waves[k - 1].turned_at + gap }
+  claim plan_from(waves) is some(plan)
+    and plan.doubt == 0
+    and plan.reach == reach
+    and plan.due == waves[3].turned_at + gap
 }

@@ -38,6 +38,11 @@ pub fn Strip.ticks_to_drain(self, row: Row) -> Int {
 
 pub fn Strip.is_draining(self, row: Row) -> Bool { @ticks_to_drain(row) > 0 }
 
+spec fn Strip.is_as_wet_as(self, other: Strip) -> Bool {
+  @flood == other.flood
+    and every row in 0..row_count { @ticks_to_drain(row) == other.ticks_to_drain(row) }
+}
+
 // Lets one tick pass, after which the water covers `flood` rows.
 pub fn Strip.tick(edit self, flood: Flood) {
   // Sand starts to drain only when the water leaves it, and from then on it can only dry.
@@ -65,7 +70,7 @@ pub fn Strip.wash_in(edit self, row: Row) {
     @has_morsel[other] == ((old @has_morsel)[other] or (other == row and row < @flood))
   }
 
-  claim @taken == old @taken
+  claim @taken == old @taken and @is_as_wet_as(old self)
 
   if row >= @flood or @has_morsel[row] { return }
   @has_morsel[row] = true
@@ -76,6 +81,7 @@ pub fn Strip.offers_morsel(self, row: Row) -> Bool { @has_morsel[row] and @is_dr
 
 pub fn Strip.probe(edit self, row: Row) -> Morsel? {
   claim (result is not none) == old (@has_morsel[row] and @is_draining(row))
+  claim @is_as_wet_as(old self)
   claim if result is none {
     identical(self, old self)
   } else {

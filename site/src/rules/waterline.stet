@@ -39,7 +39,10 @@ pub fn Waterline.tick(edit self, level: Level) {
 }
 
 pub fn Waterline.turning_wave(self) -> SeenWave? {
-  claim if result is some(wave) { @now - lingering_ticks <= wave.turned_at < @now }
+  claim if result is some(wave) { @latest == wave and wave.turned_at < @now }
+  claim if @latest is some(wave) {
+    (result is none) == (@now - wave.turned_at > lingering_ticks)
+  }
 
   wave = try @latest
   if @now - wave.turned_at <= lingering_ticks { wave } else { none }
