@@ -30,7 +30,7 @@ To run it:
 
 Walking, gliding and paddling are free, so no bird dies. One that's worn out walks, and floats if a wave catches it. One that's full rests up the beach.
 
-Nothing about the picture, the tracks or the controls is proved. The tests in site/src/app.tests look in the picture for water, foam, wet sand, birds on foot and in the air, morsels, footprints, holes, grass and the guide lines, and they read the panels. The evening and night pictures have only been checked by eye, and all of it only on a software GPU.
+Nothing about the picture, the tracks or the controls is proved. The tests in site/src/app.tests look in the picture for water, foam, wet sand, birds on foot and in the air, morsels, footprints, holes, grass, moonlight and the guide lines, and they read the panels. Sunset, dawn and the reflections have only been checked by eye, and all of it only on a software GPU.
 
 ## The code
 

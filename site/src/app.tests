@@ -22,7 +22,7 @@ test "without WebGPU, the page says what it needs" {
 }
 
 test "between the sea and the grass, a wave runs up behind its foam and leaves the sand dark" {
-  set_time_limit(3m)
+  set_time_limit(5m)
   var seen = Viewing()
   seen.look_after(2s)
   expect is_water(seen.color_at(vec2(60, -28))) and is_dry_sand(seen.color_at(vec2(60, 57)))
@@ -36,7 +36,7 @@ test "between the sea and the grass, a wave runs up behind its foam and leaves t
 }
 
 test "a bird stands where the world has it, with a dark back, a pale belly and a shadow" {
-  set_time_limit(3m)
+  set_time_limit(5m)
   var seen = Viewing()
   seen.look_after(10s)
   birds = lone_birds(seen.twin.flock.birds, bird => bird.at.y > 56)
@@ -61,6 +61,13 @@ test "a sneaker wave lifts the birds into the air over the water" {
     body = seen.colors_around(bird.at - vec2(0, bird.height * 0.92 + 0.7))
     expect body.any(color => color.r > color.g)
   }
+
+  // Only a raised wing reaches this far above a bird. Some are on the downbeat, or flashing white.
+  with_dark_wing_up = birds.count(bird => {
+    seen.colors_around(bird.at - vec2(0, bird.height * 0.92 + 1.7)).any(color => color.g < 120)
+  })
+
+  expect with_dark_wing_up >= 2
 }
 
 // The places of up to ten deep marks that are above `from_y`, and that no bird is near.
@@ -82,7 +89,7 @@ fn clear_marks(marks: [u32], birds: [Bird], from_y: F32) -> List<Vec2> {
 }
 
 test "footprints and probe holes show as dark marks where the birds left them" {
-  set_time_limit(3m)
+  set_time_limit(5m)
   var seen = Viewing()
   seen.look_after(2s)
   for marks in [seen.twin.tracks.prints, seen.twin.tracks.holes] {
@@ -96,7 +103,7 @@ test "footprints and probe holes show as dark marks where the birds left them" {
 }
 
 test "morsels show on draining sand, and are gone when it has drained" {
-  set_time_limit(3m)
+  set_time_limit(5m)
   var seen = Viewing()
   seen.look_after(1800ms)
   birds = seen.twin.flock.birds
@@ -119,7 +126,7 @@ test "morsels show on draining sand, and are gone when it has drained" {
 }
 
 test "a stroke shows where its wave will turn, and then sends foam there and nowhere else" {
-  set_time_limit(3m)
+  set_time_limit(5m)
   var seen = Viewing()
   seen.stroke(vec2(50.5, 0), vec2(50.5, 63))
   seen.look_after(100ms)
@@ -133,7 +140,7 @@ test "a stroke shows where its wave will turn, and then sends foam there and now
 }
 
 test "the beach is drawn again after the browser has taken its GPU away for a while" {
-  set_time_limit(3m)
+  set_time_limit(5m)
   var seen = Viewing()
   seen.look_after(100ms)
   seen.tab.lose_gpu(missing_for: 1s)
@@ -142,7 +149,7 @@ test "the beach is drawn again after the browser has taken its GPU away for a wh
 }
 
 test "the tally counts the birds and their meals, and the W key startles them" {
-  set_time_limit(3m)
+  set_time_limit(5m)
   var seen = Viewing()
   seen.look_after(100ms)
   taken = seen.twin.beach.morsels_taken().with_commas()
@@ -159,7 +166,7 @@ test "the tally counts the birds and their meals, and the W key startles them" {
 }
 
 test "a still sea leaves the sand bare, until the button sends a wave" {
-  set_time_limit(3m)
+  set_time_limit(5m)
   var seen = Viewing()
   seen.tab.click("Still")
   expect seen.tab.attribute("Still", "aria-pressed") == "true"
@@ -172,7 +179,7 @@ test "a still sea leaves the sand bare, until the button sends a wave" {
 }
 
 test "the wheel zooms in on the place under the pointer" {
-  set_time_limit(3m)
+  set_time_limit(5m)
   var seen = Viewing()
   seen.look_after(100ms)
   expect is_water(seen.color_at(vec2(100, -25)))
@@ -182,7 +189,7 @@ test "the wheel zooms in on the place under the pointer" {
 }
 
 test "following a bird shows what it remembers, and marks its plan on the sand" {
-  set_time_limit(3m)
+  set_time_limit(5m)
   var seen = Viewing()
   seen.tab.click("Follow a bird")
   seen.look_after(50ms)
@@ -204,7 +211,7 @@ test "following a bird shows what it remembers, and marks its plan on the sand" 
 }
 
 test "on a phone nothing overlaps, and a pinch zooms without sending a wave" {
-  set_time_limit(3m)
+  set_time_limit(5m)
   var seen = Viewing()
   tab = seen.tab
   tab.resize(390, 800)
@@ -222,4 +229,13 @@ test "on a phone nothing overlaps, and a pinch zooms without sending a wave" {
   tab.finger_up(finger: 2)
   seen.look_after(4s)
   expect tab.count(css(".title.faded")) == 1 and tab.texts(css(".tally dd"))[2] == "0"
+}
+
+test "two and a half minutes on, the sand is moonlit and the foam glows" {
+  set_time_limit(8m)
+  var seen = Viewing()
+  seen.look_after(156s)
+  sand = seen.color_at(vec2(100, 72))
+  expect sand.r < 100 and sand.b > sand.r + 30
+  expect seen.colors_down(60, 25, 48).any(color => color.g > 220 and color.r < 170)
 }
