@@ -19,13 +19,25 @@ pub fn Memory.new() -> Memory {
   Memory {}
 }
 
+// Whether this is what's remembered after a look at `water`, by a bird that knew `earlier`. It
+// keeps the last four waves in the order that it saw them, and of two sightings of one wave, the
+// higher. The numbers are written out, so that a slip in the constants can't hide here too.
+pub spec fn Memory.has_watched(self, water: Waterline, earlier: [SeenWave]) -> Bool {
+  wave = water.turning_wave() else return @waves == earlier
+  if earlier.last() is some(last) and wave.turned_at < last.turned_at + 90 {
+    @waves == earlier[..earlier.size - 1] + [if wave.reach > last.reach { wave } else { last }]
+  } else {
+    @waves == earlier[max(earlier.size - 3, 0)..] + [wave]
+  }
+}
+
 // This is the only way into a Memory.
 pub fn Memory.watch(edit self, water: Waterline) {
   claim every wave in @waves {
     (old @waves).has(wave) or (water.turning_wave() == wave and wave.turned_at < water.now)
   }
 
-  claim if water.turning_wave() is some(wave) and is_new(wave, old @waves) { @waves.last() == wave }
+  claim @has_watched(water, old @waves)
 
   wave = water.turning_wave() else return
   if is_new(wave, @waves) {
@@ -42,6 +54,17 @@ pub fn Memory.watch(edit self, water: Waterline) {
 
 // Water is a surprise when it's rising well above where the plan said that a bird would be safe.
 pub fn Memory.is_surprised_by(self, water: Waterline) -> Bool {
+  claim if @waves.size < 2 or not water.is_rising { not result }
+  claim if @plan is some(plan) and @waves.last() is some(last) and water.is_rising {
+    has_just_turned = water.now < last.turned_at + 90
+    result == (water.level - 25 > if has_just_turned { plan.refuge } else { plan.limit(water.now) })
+  }
+
+  // A bird never ignores water that's climbing well past its refuge, and never takes fright at
+  // water that's below everywhere it's allowed to be.
+  claim if @plan is some(plan) and water.is_rising and water.level > plan.refuge + 25 { result }
+  claim if @plan is some(plan) and water.level <= plan.limit(water.now) { not result }
+
   plan = @plan else return false
 
   // A wave that has just turned in one place may still be rising a step away.

@@ -42,6 +42,11 @@ test "a surprise is forgotten after four more waves" {
   expect calmed.memory.plan?.doubt == 0
 }
 
+test "a bird keeps the last four waves, oldest first" {
+  watcher = after_waves([310, 360, 320, 350, 330, 340].map(reach => (480, Level(reach))))
+  expect watcher.memory.waves.map(wave => wave.reach) == [320, 350, 330, 340]
+}
+
 test "one wave isn't enough for a plan" {
   expect after_waves([]).memory.plan is none
   expect after_waves([(480, 340)]).memory.plan is none

@@ -18,6 +18,9 @@ pub fn plan_from(waves: [SeenWave]) -> Plan? {
     plan.back_by < plan.due and every wave in waves { wave.reach < plan.refuge }
   }
 
+  // There's always somewhere to feed below the refuge.
+  claim if result is some(plan) { 0 <= plan.deepest <= plan.reach < plan.refuge }
+
   if waves.size < 2 { return none }
   (first, last) = (waves[0], waves[waves.size - 1])
   gap = (last.turned_at - first.turned_at) / (waves.size - 1)
@@ -65,6 +68,7 @@ fn doubt_about(waves: [SeenWave], gap: Int, reach: Int) -> Doubt {
 pub fn Plan.limit(self, now: Int) -> Int {
   // From there, a bird that runs at its pace is back at its refuge in time.
   claim result + pace * max(@back_by - now, 0) >= @refuge
+  claim result >= @deepest
 
   // And it's no more timid than that, or than its doubt, demands.
   claim result == @deepest or result + pace * max(@back_by - now, 0) == @refuge
