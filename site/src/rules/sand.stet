@@ -16,7 +16,7 @@ pub unique type Morsel { pub readonly row: Row }
 // `dry_at` has the tick at which each row will have finished draining.
 pub type Strip {
   now: Size = 0,
-  flood: Flood = 0,
+  pub readonly flood: Flood = 0,
   dry_at: List<Size>,
   pub readonly has_morsel: List<Bool>,
   pub readonly washed_in: Size = 0,

@@ -2,7 +2,7 @@
 import random
 import shading { noise, smoothstep, vec2 }
 import /site/src/rules/sand { Strip, row_count }
-import /site/src/rules/waterline { Waterline, top_level }
+import /site/src/rules/waterline { Level, Waterline, top_level }
 import ./layout { StripIndex, strip_count }
 import ./wave { Wave }
 
@@ -16,7 +16,45 @@ pub type Beach {
   luck: random.Rng,
 }
 
+// The sand counts as flooded just those rows that have water on some part of them. These go by
+// centimeters, so that a slip in `rows_under` can't hide here too.
+spec fn is_flooded_by(strip: Strip, water: Waterline) -> Bool {
+  strip.flood * 10 - 10 < water.level <= strip.flood * 10
+}
+
+// A row doesn't drain while there's water on any of it, and starts to when the last of that leaves.
+spec fn has_followed(
+  strip: Strip,
+  water: Waterline,
+  earlier: Strip,
+  earlier_water: Waterline,
+) -> Bool {
+  every row in 0..row_count {
+    strip.ticks_to_drain(row)
+      == if water.level > row * 10 {
+        0
+      } else if earlier_water.level > row * 10 {
+        130
+      } else {
+        max(earlier.ticks_to_drain(row) - 1, 0)
+      }
+  }
+}
+
+pub spec fn Beach.is_in_step(self) -> Bool {
+  @strips.size == @waterlines.size == strip_count
+    and every k in 0..strip_count { is_flooded_by(@strips[k], @waterlines[k]) }
+}
+
+pub spec fn Beach.is_one_tick_after(self, earlier: Beach) -> Bool {
+  @is_in_step() and earlier.is_in_step() and every k in 0..strip_count {
+    has_followed(@strips[k], @waterlines[k], earlier.strips[k], earlier.waterlines[k])
+  }
+}
+
 pub fn Beach.new(seed: Int) -> Beach {
+  claim result.is_in_step()
+
   Beach {
     strips: List.filled(strip_count, Strip()),
     waterlines: List.filled(strip_count, Waterline()),
@@ -35,27 +73,61 @@ pub fn Beach.send(edit self, take wave: Wave) {
 }
 
 pub fn Beach.tick(edit self) {
+  claim if old @is_in_step() { @is_one_tick_after(old self) }
+
   for edit wave in @waves { wave.tick() }
   @waves.retain(wave => not wave.has_dried())
-  for strip in 0..strip_count { @move_water(strip) }
+  for strip in 0..strip_count {
+    invariant @strips.size == old @strips.size and @waterlines.size == old @waterlines.size
+    invariant if old @is_in_step() {
+      every k in 0..strip_count {
+        (earlier, earlier_water) = ((old @strips)[k], (old @waterlines)[k])
+        is_flooded_by(@strips[k], @waterlines[k])
+          and if k < strip {
+            has_followed(@strips[k], @waterlines[k], earlier, earlier_water)
+          } else {
+            identical(@strips[k], earlier) and identical(@waterlines[k], earlier_water)
+          }
+      }
+    }
+
+    move_water(
+      edit @strips[strip],
+      edit @waterlines[strip],
+      @level_on(strip),
+      F32(strip),
+      edit @luck,
+    )
+  }
 }
 
-fn Beach.move_water(edit self, strip: StripIndex) {
+fn Beach.level_on(self, strip: StripIndex) -> Level {
   var edge: F32 = 0
   for wave in @waves { edge = max(edge, wave.fronts[strip].edge()) }
+  (edge * 10).to_int_clamped(0, top_level)
+}
 
-  flood_before = rows_under(@waterlines[strip].level)
-  @waterlines[strip].tick((edge * 10).to_int_clamped(0, top_level))
-  flood = rows_under(@waterlines[strip].level)
-  @strips[strip].tick(flood)
-  for row in flood_before..flood {
-    chance = richness(F32(strip), F32(row), @waterlines[strip].now)
-    if @luck.chance(F64(chance)) { @strips[strip].wash_in(row) }
+// Moves the water's edge on the strip at `x` to `level`.
+fn move_water(
+  edit strip: Strip,
+  edit water: Waterline,
+  level: Level,
+  x: F32,
+  edit luck: random.Rng,
+) {
+  claim water.level == level and is_flooded_by(strip, water)
+  claim if old is_flooded_by(strip, water) { has_followed(strip, water, old strip, old water) }
+
+  flood_before = strip.flood
+  water.tick(level)
+  strip.tick(rows_under(level))
+  for row in flood_before..strip.flood {
+    if luck.chance(F64(richness(x, F32(row), water.now))) { strip.wash_in(row) }
   }
 }
 
 // A row counts as covered while there's water on any of it.
-fn rows_under(level: waterline.Level) -> sand.Flood { level.ceil_div(top_level / row_count) }
+fn rows_under(level: Level) -> sand.Flood { level.ceil_div(top_level / row_count) }
 
 // The chance that a wave leaves a morsel here. They lie in beds that shift over some minutes, and
 // are thickest near the sea, which is what makes daring pay.

@@ -55,3 +55,27 @@ test "a front knows when its backwash left each level" {
   front = Front { age: each(3.0, 4.5, 6.0), reach: 40 }
   expect front.seconds_since_leaving(front.edge()).abs() < 0.001
 }
+
+test "the sand drains just where the highest of the waves has left it" {
+  var beach = Beach(1)
+  beach.send(Wave(1, x => Front { age: -1 - x * 0.01, reach: 10 + x * 0.25 }))
+  beach.send(Wave(2, x => Front { age: -4, reach: 50 - x * 0.25 }))
+
+  // This is worked out from the waves, as they're drawn, and not from the waterlines.
+  var last_wet_at = List.filled(200, List.filled(80, -1000)), draining = 0
+  for now in 0..900 {
+    beach.tick()
+    for index, strip in beach.strips {
+      edge = max(beach.waves[0].fronts[index].edge(), beach.waves[1].fronts[index].edge())
+      centimeters = max(edge * 10, 0).floor()
+      expect F32(beach.waterlines[index].level) == centimeters
+      for row in 0..80 {
+        if F32(row * 10) < centimeters { last_wet_at[index][row] = now }
+        expect strip.is_draining(row) == (1 <= now - last_wet_at[index][row] <= 130)
+        if strip.is_draining(row) { draining += 1 }
+      }
+    }
+  }
+
+  expect draining > 200 * 30 * 130
+}
