@@ -86,8 +86,25 @@ pub fn Bird.place_behind(self, front_y: F32) -> F32 {
 
 pub fn Bird.bill(self) -> Vec2 { @at + @facing * (0.55 * stature) }
 
+// Claims about floats need a limit, to rule out an overflow. This one is far beyond any bird.
+pub spec fn is_moderate(velocity: Vec2) -> Bool {
+  velocity.x.abs() <= 1000 and velocity.y.abs() <= 1000
+}
+
 // Moves on foot for one tick, as near to the `wanted` velocity as its legs and its energy allow.
 pub fn Bird.stride(edit self, wanted: Vec2) {
+  // A bird that has any energy pays exactly when it goes faster than a walk.
+  claim if old @energy.left > 0 and @velocity.length() > 3 {
+    @energy.has_paid_for(:running, old @energy)
+  } else {
+    @energy == old @energy
+  }
+
+  // One that doesn't pay goes no faster than a walk, give or take some rounding.
+  claim if @energy == old @energy and is_moderate(old @velocity) and is_moderate(wanted) {
+    @velocity.length() <= 3.001
+  }
+
   @velocity = @velocity.mix(at_most(wanted, sprinting_speed), 0.2)
   if @velocity.length() > walking_speed and not @energy.spend(:running) {
     @velocity = at_most(@velocity, walking_speed)

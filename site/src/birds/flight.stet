@@ -2,7 +2,7 @@
 import shading { Vec2, mix }
 import /site/src/rules/waterline { Waterline }
 import /site/src/shore/layout { from_centimeters, tick_seconds }
-import ./bird { Bird, at_most }
+import ./bird { Bird, at_most, is_moderate }
 import ./party { Party }
 
 const top_speed: F32 = 62
@@ -16,7 +16,23 @@ pub fn should_take_off(bird: Bird, water: Waterline, party: Party) -> Bool {
   bird.energy.left >= reserve and (is_startled or party.is_fright_felt(distance))
 }
 
+// A glide loses height, and gains no speed.
+spec fn has_glided(bird: Bird, earlier: Bird) -> Bool {
+  is_no_faster = bird.velocity.x.abs() <= earlier.velocity.x.abs()
+    and bird.velocity.y.abs() <= earlier.velocity.y.abs()
+  bird.activity != :flying
+    and (if 0 < earlier.height <= 1000 { bird.height < earlier.height })
+    and (if bird.is_airborne() and is_moderate(earlier.velocity) { is_no_faster })
+}
+
 pub fn tick(edit bird: Bird, water: Waterline, party: Party) {
+  // A bird pays for the tick if it can. If it can't, it gets no more than a glide.
+  claim if old bird.energy.left >= 2 {
+    bird.energy.has_paid_for(:flying, old bird.energy)
+  } else {
+    bird.energy == old bird.energy and has_glided(bird, old bird)
+  }
+
   if not bird.energy.spend(:flying) {
     glide(edit bird)
   } else if bird.energy.left > 2 * reserve and party.place_in_wheel(bird) is some(place) {

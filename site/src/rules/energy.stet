@@ -50,12 +50,23 @@ fn Energy.eat(edit self, take _morsel: Morsel) {
   @meals += 1
 }
 
+// Whether all that has happened since `earlier` is that one tick of an effort was paid for.
+pub spec fn Energy.has_paid_for(self, effort: Effort, earlier: Energy) -> Bool {
+  changes =
+    (@left - earlier.left, @ticks_run - earlier.ticks_run, @ticks_flown - earlier.ticks_flown)
+  @meals == earlier.meals and match effort {
+    :running => changes == (-1, 1, 0)
+    :flying => changes == (-2, 0, 1)
+  }
+}
+
 // Pays for one tick of an effort. If the bird can't afford it, this takes nothing and returns
 // false.
 pub fn Energy.spend(edit self, effort: Effort) -> Bool {
   claim result == (old @left >= effort.cost)
   claim if result { @left == old @left - effort.cost } else { identical(self, old self) }
   claim @meals == old @meals
+  claim if result { @has_paid_for(effort, old self) }
 
   if @left < effort.cost { return false }
   @left -= effort.cost
