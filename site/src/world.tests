@@ -1,6 +1,7 @@
 import shading { vec2 }
 import ./birds/bird { Activity, Bird }
 import ./census { Census }
+import ./rules/plan { Plan }
 import ./rules/sand { Strip }
 import ./shore/layout { row_at, strip_at }
 
@@ -95,6 +96,59 @@ test "a person who keeps a rhythm makes the birds bolder than a choppy sea does"
   expect Census.of(rhythmic).temper() == "Bold" and Census.of(choppy).boldness < 45
 }
 
+// Short, quick waves with a long one among them, which leave the birds little to eat.
+fn harass(edit world: World, tick: Int) {
+  if tick % 240 == 0 {
+    stroke_across(edit world, if tick % 1200 == 960 { 64 } else { 16 })
+  }
+}
+
+// A bird may start out below a plan that it has just made, or has just landed with.
+type Keeping { plan: Plan? = none, ticks: Int = 0, has_caught_up: Bool = false }
+
+// Sets a bird's place beside its own plan. Distances are in centimeters.
+fn Keeping.check(edit self, bird: Bird, now: Int) {
+  if bird.is_airborne() or bird.memory.plan != @plan {
+    self = Keeping { plan: bird.memory.plan }
+    return
+  }
+
+  plan = @plan else panic("every bird has seen two waves")
+  place = (bird.at.y * 10).to_int_clamped()
+  can_walk_back = place + max(plan.back_by - now, 0) / 2 >= plan.refuge
+  can_run = bird.energy.left > 0
+  @ticks += 1
+  if place >= plan.limit(now + 22) and (can_walk_back or bird.energy.left >= 900) {
+    @has_caught_up = true
+  }
+
+  // Its neighbors can push a bird a little way over the line, and a worn-out one a little more.
+  if @has_caught_up or (can_run and @ticks > 180) {
+    expect plan.limit(now) - place <= if can_run { 25 } else { 40 }
+  }
+}
+
+type Sea = rolling | choppy | harassed
+
+test "in any sea, every bird on foot keeps to its own plan" {
+  set_time_limit(5m)
+  sea = each(Sea.rolling, :choppy, :harassed)
+  var world = World(1), keepings = List.filled(bird_count, Keeping {}), strong = 0, tired = 0
+  if sea == :choppy { world.grant(:set_mood(:choppy)) }
+  for tick in 0..6000 {
+    if sea == :harassed { harass(edit world, tick) }
+    world.tick()
+    for index, bird in world.flock.birds {
+      keepings[index].check(bird, world.now)
+      if not keepings[index].has_caught_up { continue }
+      if bird.is_tired() { tired += 1 } else { strong += 1 }
+    }
+  }
+
+  // Most of the birds were held to their plans most of the time, and tired ones were among them.
+  expect strong + tired > 6000 * bird_count / 2 and tired > 1000
+}
+
 // Checks one bird's tick against what it was seen to do.
 fn expect_fair_tick(before: Bird, after: Bird, sand_before: [Strip], sand_after: [Strip]) {
   meals_eaten = after.energy.meals - before.energy.meals
@@ -139,9 +193,9 @@ test "under a barrage of waves, birds pay for every stride and wingbeat until th
 test "a flock that has been worn out feeds itself back to strength" {
   set_time_limit(5m)
   var world = World(1)
-  for round in 0..40 {
-    stroke_across(edit world, if round % 5 == 4 { 64 } else { 16 })
-    run(edit world, 240)
+  for tick in 0..9600 {
+    harass(edit world, tick)
+    world.tick()
   }
 
   expect world.flock.birds.count(bird => bird.is_tired()) > 900

@@ -40,6 +40,9 @@ pub fn tick(edit bird: Bird, water: Waterline, edit strips: [Strip], lane_x: F32
 
 // A bird keeps to its plan, and out of the water. It gives rising water more room.
 fn lowest_y(bird: Bird, water: Waterline) -> F32 {
+  claim result >= F32(water.level) / 10 + 1
+  claim if bird.memory.plan is some(plan) { result >= F32(plan.limit(water.now)) / 10 }
+
   room: F32 = if water.is_rising { 3.5 } else { 1.2 }
   max(planned_y(bird, water.now), from_centimeters(water.level) + room)
 }
