@@ -38,26 +38,55 @@ pub fn Flock.tick(
   @crowd.update(@birds)
   for edit party in @parties { party.tick(now) }
   for index, edit bird in @birds {
-    edit party = @parties[index % party_count]
-    water = waterlines[strip_at(bird.at.x)]
-    bird.count_tick()
-    if not bird.is_airborne() and flight.should_take_off(bird, water, party) {
-      bird.start(:flying)
-      party.hear_takeoff()
-    }
+    tick_bird(
+      edit bird,
+      edit @parties[index % party_count],
+      @crowd,
+      waterlines,
+      edit strips,
+      edit tracks,
+    )
+  }
+}
 
-    if bird.is_airborne() {
-      // From the air, it keeps an eye on the stretch of shore that it will come back to.
-      home_water = waterlines[strip_at(party.lane_x(bird))]
-      bird.memory.watch(home_water)
-      flight.tick(edit bird, home_water, party)
-    } else {
-      (meals_before, traveled_before) = (bird.energy.meals, bird.traveled)
-      bird.memory.watch(water)
-      foraging.tick(edit bird, water, edit strips, party.lane_x(bird), @crowd.jostle(bird.at))
-      if bird.energy.meals > meals_before { party.drift_toward(bird.at.x) }
-      leave_marks(bird, traveled_before, edit tracks)
-    }
+fn tick_bird(
+  edit bird: Bird,
+  edit party: Party,
+  crowd: Crowd,
+  waterlines: [Waterline],
+  edit strips: [Strip],
+  edit tracks: Tracks,
+) {
+  // It learns from one strip's water, which is at its feet, or in its own lane if it's in the air.
+  spec underfoot = strip_at(old bird.at.x)
+  spec home = strip_at(old party.lane_x(bird))
+  claim if waterlines.size == layout.strip_count {
+    is_aloft =
+      old (bird.is_airborne() or flight.should_take_off(bird, waterlines[underfoot], party))
+    bird.memory.has_watched(
+      waterlines[if is_aloft { home } else { underfoot }],
+      old bird.memory.waves,
+    )
+  }
+
+  water = waterlines[strip_at(bird.at.x)]
+  bird.count_tick()
+  if not bird.is_airborne() and flight.should_take_off(bird, water, party) {
+    bird.start(:flying)
+    party.hear_takeoff()
+  }
+
+  if bird.is_airborne() {
+    // From the air, it keeps an eye on the stretch of shore that it will come back to.
+    home_water = waterlines[strip_at(party.lane_x(bird))]
+    bird.memory.watch(home_water)
+    flight.tick(edit bird, home_water, party)
+  } else {
+    (meals_before, traveled_before) = (bird.energy.meals, bird.traveled)
+    bird.memory.watch(water)
+    foraging.tick(edit bird, water, edit strips, party.lane_x(bird), crowd.jostle(bird.at))
+    if bird.energy.meals > meals_before { party.drift_toward(bird.at.x) }
+    leave_marks(bird, traveled_before, edit tracks)
   }
 }
 
