@@ -41,6 +41,10 @@ pub fn World.tick(edit self) {
 }
 
 fn World.move_water(edit self) {
+  // A pointer that's held still lets its wave go here, and this is the first tick of the pause.
+  claim if Hand.tick returned some(_) { @swell.ticks_to_wait() == 599 }
+  claim after Hand.tick(_) returned some(_) { Swell.tick returned none }
+
   @now += 1
   if @hand.tick() is some(wave) { @send_by_hand(wave) }
   if @swell.tick() is some(wave) { @beach.send(wave) }
@@ -51,6 +55,9 @@ fn World.move_water(edit self) {
 pub type Request = press_at(Vec2) | lift | cancel_stroke | long_wave | set_mood(Mood)
 
 pub fn World.grant(edit self, request: Request) {
+  // Every request that sends a wave pauses the sea, and no other cuts a pause short.
+  claim @swell.ticks_to_wait() == if Beach.send called { 600 } else { old @swell.ticks_to_wait() }
+
   match request {
     :press_at(at) => @hand.press_at(at)
     :lift => if @hand.lift() is some(wave) { @send_by_hand(wave) }

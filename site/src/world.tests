@@ -96,6 +96,41 @@ test "a person who keeps a rhythm makes the birds bolder than a choppy sea does"
   expect Census.of(rhythmic).temper() == "Bold" and Census.of(choppy).boldness < 45
 }
 
+type Gesture = stroke | hold_still | button
+
+test "however a person sends a wave, the sea's next one starts ten seconds later" {
+  set_time_limit(2m)
+  var world = World(1)
+  earlier = world.beach.waves.size
+  match each(Gesture.stroke, :hold_still, :button) {
+    :stroke => stroke_across(edit world, 30)
+    :button => world.grant(:long_wave)
+    :hold_still => {
+      world.grant(:press_at(vec2(60, 30)))
+      run(edit world, 39)
+      expect world.beach.waves.size == earlier
+    }
+  }
+
+  for _ in 1..600 {
+    world.tick()
+    expect world.beach.waves.size == earlier + 1
+  }
+
+  world.tick()
+  expect world.beach.waves.size == earlier + 2
+}
+
+test "a stroke that's canceled sends no wave, and doesn't hold up the sea" {
+  var untouched = World(1)
+  var canceled = copy untouched
+  for request in [Request.press_at(vec2(60, 30)), :cancel_stroke, :lift] { canceled.grant(request) }
+  run(edit untouched, 400)
+  run(edit canceled, 400)
+  expect canceled.beach.waves == untouched.beach.waves
+  expect untouched.beach.waves.any(wave => wave.ticks < 400)
+}
+
 // Short, quick waves with a long one among them, which leave the birds little to eat.
 fn harass(edit world: World, tick: Int) {
   if tick % 240 == 0 {

@@ -20,10 +20,23 @@ pub type Swell { pub mood: Mood = :rolling, now: Int = 0, next_at: Int = 0, sent
 
 pub fn Swell.new() -> Swell { Swell {} }
 
-pub fn Swell.pause(edit self) { @next_at = @now + pause_ticks }
+// The sea sends nothing until it has ticked this many more times.
+pub spec fn Swell.ticks_to_wait(self) -> Int { @next_at - @now }
+
+pub fn Swell.pause(edit self) {
+  claim @ticks_to_wait() == 10 * 60
+
+  @next_at = @now + pause_ticks
+}
 
 // Returns a wave if it's time for one. It starts out of sight.
 pub fn Swell.tick(edit self) -> Wave? {
+  claim if old @ticks_to_wait() > 1 {
+    result is none and @ticks_to_wait() == old @ticks_to_wait() - 1
+  }
+
+  claim if old @ticks_to_wait() <= 1 { (result is none) == (@mood == :still) }
+
   @now += 1
   if @now < @next_at { return none }
   (reach, gap) = match @mood {
