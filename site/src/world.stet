@@ -1,7 +1,9 @@
 // Everything that moves. It needs no GPU, and the same seed and input always give the same world.
 import shading { Vec2 }
 import ./birds/flock { Flock }
+import ./rules/sand { row_count, taken_from }
 import ./shore/beach { Beach }
+import ./shore/layout { strip_count }
 import ./shore/stroke { Hand }
 import ./shore/swell { Mood, Swell, long_wave }
 import ./shore/tracks { Tracks }
@@ -22,6 +24,7 @@ pub type World {
   pub readonly hand: Hand = Hand(),
   swell: Swell = Swell(),
 }
+  claim @beach.is_in_step()
 
 pub fn World.new(seed: Int) -> World {
   var world = World { beach: Beach(seed), flock: Flock(seed, bird_count) }
@@ -35,12 +38,29 @@ pub fn World.new(seed: Int) -> World {
 }
 
 pub fn World.tick(edit self) {
+  claim @beach.is_one_tick_after(old @beach)
+
+  // A morsel leaves only sand that's draining, with no water on it, and is then one bird's meal.
+  claim every k in 0..strip_count {
+    (strip, earlier) = (@beach.strips[k], (old @beach.strips)[k])
+    every row in 0..row_count {
+      if earlier.has_morsel[row] and not strip.has_morsel[row] {
+        strip.ticks_to_drain(row) > 0 and @beach.waterlines[k].level <= row * 10
+      }
+    }
+  }
+
+  claim @flock.meals() - old @flock.meals()
+    == taken_from(@beach.strips) - old taken_from(@beach.strips)
+
   @move_water()
   @flock.tick(@now, @beach.waterlines, edit @beach.strips, edit @tracks)
   @tracks.wear(@now, @beach.waterlines)
 }
 
 fn World.move_water(edit self) {
+  claim @beach.is_one_tick_after(old @beach) and @beach.has_every_morsel_of(old @beach)
+
   // A pointer that's held still lets its wave go here, and this is the first tick of the pause.
   claim if Hand.tick returned some(_) { @swell.ticks_to_wait() == 599 }
   claim after Hand.tick(_) returned some(_) { Swell.tick returned none }

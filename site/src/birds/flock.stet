@@ -1,6 +1,8 @@
 // All of the birds.
 import shading { sin }
-import /site/src/rules/sand { Strip }
+import /site/src/rules/energy { Energy }
+import /site/src/rules/memory { Memory }
+import /site/src/rules/sand { Strip, taken_from, were_only_probed }
 import /site/src/rules/waterline { Waterline }
 import /site/src/shore/layout { strip_at }
 import /site/src/shore/tracks { Tracks }
@@ -23,6 +25,8 @@ pub fn Flock.new(seed: Int, size: Size) -> Flock {
   Flock { birds, parties }
 }
 
+pub spec fn Flock.meals(self) -> Int { @birds.sum(bird => Int(bird.energy.meals)) }
+
 // Has the birds look at the water without moving.
 pub fn Flock.watch(edit self, waterlines: [Waterline]) {
   for edit bird in @birds { bird.memory.watch(waterlines[strip_at(bird.at.x)]) }
@@ -35,6 +39,15 @@ pub fn Flock.tick(
   edit strips: [Strip],
   edit tracks: Tracks,
 ) {
+  // Birds can't make up water to watch, or give themselves a fresh memory or store of energy.
+  claim never uses Waterline.tick
+  claim never uses Memory.new
+  claim never uses Energy.new
+
+  // All that they do to the sand is take morsels from where it's draining, and each is one meal.
+  claim were_only_probed(strips, old strips)
+  claim @meals() - old @meals() == taken_from(strips) - old taken_from(strips)
+
   @crowd.update(@birds)
   for edit party in @parties { party.tick(now) }
   for index, edit bird in @birds {
@@ -68,6 +81,9 @@ fn tick_bird(
       old bird.memory.waves,
     )
   }
+
+  claim were_only_probed(strips, old strips)
+  claim bird.energy.meals - old bird.energy.meals == taken_from(strips) - old taken_from(strips)
 
   water = waterlines[strip_at(bird.at.x)]
   bird.count_tick()

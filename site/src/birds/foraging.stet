@@ -1,7 +1,7 @@
 // What a bird does on foot. It's given the sand and the water's edge as they are now, and never the
 // waves themselves.
 import shading { Vec2, direction, sign, sin, vec2 }
-import /site/src/rules/sand { Strip }
+import /site/src/rules/sand { Strip, taken_from, were_only_probed }
 import /site/src/rules/waterline { Waterline }
 import /site/src/shore/layout { from_centimeters, row_at, strip_at, tick_seconds }
 import ./bird { Bird, at_most, sprinting_speed, walking_speed }
@@ -19,6 +19,9 @@ const reaction_ticks = 22
 // `lane_x` is where its party would have it be along the shore, and `jostle` is its neighbors'
 // push.
 pub fn tick(edit bird: Bird, water: Waterline, edit strips: [Strip], lane_x: F32, jostle: Vec2) {
+  claim were_only_probed(strips, old strips)
+  claim bird.energy.meals - old bird.energy.meals == taken_from(strips) - old taken_from(strips)
+
   lowest = lowest_y(bird, water)
   is_safe = bird.at.y > lowest - 0.5
   if bird.at.y < from_centimeters(water.level) {

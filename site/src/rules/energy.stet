@@ -37,6 +37,7 @@ pub fn Energy.feed(edit self, edit strip: Strip, row: Row) {
   claim @meals - old @meals == strip.taken - old strip.taken
 
   claim if is_fed { not strip.has_morsel[row] } else { identical(strip, old strip) }
+  claim strip.was_only_probed(old strip)
 
   if @has_room_for_meal() and strip.probe(row) is some(morsel) { @eat(morsel) }
 }

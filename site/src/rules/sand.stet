@@ -43,6 +43,18 @@ spec fn Strip.is_as_wet_as(self, other: Strip) -> Bool {
     and every row in 0..row_count { @ticks_to_drain(row) == other.ticks_to_drain(row) }
 }
 
+pub spec fn Strip.has_every_morsel_of(self, earlier: Strip) -> Bool {
+  every row in 0..row_count { @has_morsel[row] or not earlier.has_morsel[row] }
+}
+
+// Whether all that has happened since `earlier` is that some morsels were taken from draining sand.
+pub spec fn Strip.was_only_probed(self, earlier: Strip) -> Bool {
+  @is_as_wet_as(earlier) and every row in 0..row_count {
+    @has_morsel[row] == earlier.has_morsel[row]
+      or (earlier.has_morsel[row] and @ticks_to_drain(row) > 0)
+  }
+}
+
 // Lets one tick pass, after which the water covers `flood` rows.
 pub fn Strip.tick(edit self, flood: Flood) {
   // Sand starts to drain only when the water leaves it, and from then on it can only dry.
@@ -97,3 +109,10 @@ pub fn Strip.probe(edit self, row: Row) -> Morsel? {
   @taken += 1
   Morsel { row }
 }
+
+pub spec fn were_only_probed(strips: [Strip], earlier: [Strip]) -> Bool {
+  strips.size == earlier.size
+    and every k in 0..strips.size { strips[k].was_only_probed(earlier[k]) }
+}
+
+pub spec fn taken_from(strips: [Strip]) -> Int { strips.sum(strip => Int(strip.taken)) }

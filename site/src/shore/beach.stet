@@ -52,6 +52,11 @@ pub spec fn Beach.is_one_tick_after(self, earlier: Beach) -> Bool {
   }
 }
 
+pub spec fn Beach.has_every_morsel_of(self, earlier: Beach) -> Bool {
+  @strips.size == earlier.strips.size
+    and every k in 0..@strips.size { @strips[k].has_every_morsel_of(earlier.strips[k]) }
+}
+
 pub fn Beach.new(seed: Int) -> Beach {
   claim result.is_in_step()
 
@@ -74,6 +79,7 @@ pub fn Beach.send(edit self, take wave: Wave) {
 
 pub fn Beach.tick(edit self) {
   claim if old @is_in_step() { @is_one_tick_after(old self) }
+  claim @has_every_morsel_of(old self)
 
   for edit wave in @waves { wave.tick() }
   @waves.retain(wave => not wave.has_dried())
@@ -117,6 +123,7 @@ fn move_water(
 ) {
   claim water.level == level and is_flooded_by(strip, water)
   claim if old is_flooded_by(strip, water) { has_followed(strip, water, old strip, old water) }
+  claim strip.has_every_morsel_of(old strip) and strip.taken == old strip.taken
 
   flood_before = strip.flood
   water.tick(level)
