@@ -62,6 +62,18 @@ pub fn Flock.tick(
   }
 }
 
+// In a tick, a bird pays for one effort at most, and that's the one that it's seen to make.
+spec fn has_paid_fairly(bird: Bird, earlier: Bird, is_aloft: Bool) -> Bool {
+  ticks_run = bird.energy.ticks_run - earlier.energy.ticks_run
+  ticks_flown = bird.energy.ticks_flown - earlier.energy.ticks_flown
+  if is_aloft {
+    ticks_run == 0 and ticks_flown == (if earlier.energy.left >= 2 { 1 } else { 0 })
+  } else {
+    is_running = bird.velocity.length() > 3 and earlier.energy.left > 0
+    ticks_flown == 0 and ticks_run == (if is_running { 1 } else { 0 })
+  }
+}
+
 fn tick_bird(
   edit bird: Bird,
   edit party: Party,
@@ -70,18 +82,14 @@ fn tick_bird(
   edit strips: [Strip],
   edit tracks: Tracks,
 ) {
-  // It learns from one strip's water, which is at its feet, or in its own lane if it's in the air.
-  spec underfoot = strip_at(old bird.at.x)
-  spec home = strip_at(old party.lane_x(bird))
-  claim if waterlines.size == layout.strip_count {
-    is_aloft =
-      old (bird.is_airborne() or flight.should_take_off(bird, waterlines[underfoot], party))
-    bird.memory.has_watched(
-      waterlines[if is_aloft { home } else { underfoot }],
-      old bird.memory.waves,
-    )
-  }
+  require waterlines.size == layout.strip_count
+  spec underfoot = waterlines[strip_at(old bird.at.x)]
+  spec in_lane = waterlines[strip_at(old party.lane_x(bird))]
+  spec is_aloft = old (bird.is_airborne() or flight.should_take_off(bird, underfoot, party))
 
+  claim bird.memory.has_watched(if is_aloft { in_lane } else { underfoot }, old bird.memory.waves)
+  claim has_paid_fairly(bird, old bird, is_aloft)
+  claim if is_aloft { identical(strips, old strips) } else { not bird.is_airborne() }
   claim were_only_probed(strips, old strips)
   claim bird.energy.meals - old bird.energy.meals == taken_from(strips) - old taken_from(strips)
 
