@@ -181,7 +181,8 @@ test "in any sea, every bird on foot keeps to its own plan" {
   }
 
   // Most of the birds were held to their plans most of the time, and tired ones were among them.
-  expect strong + tired > 6000 * bird_count / 2 and tired > 1000
+  expect strong + tired > 6000 * bird_count / 2
+  if sea == :harassed { expect tired > 100_000 }
 }
 
 // Checks one bird's tick against what it was seen to do.

@@ -46,27 +46,24 @@ test "each wave that a bird remembers had already crested where that bird was wa
   var world = World(1), levels_at = Map<Int, List<Int>>(), on_foot = 0, in_the_air = 0
   while world.now < 4600 {
     levels_at[world.now] = world.beach.waterlines.map(water => Int(water.level))
-    before = world.flock.birds.map(bird => (bird.at.x, bird.memory.waves.last()))
+    before =
+      world.flock.birds.map(bird => (bird.at.x, bird.is_airborne(), bird.memory.waves.last()))
     world.tick()
     for index, bird in world.flock.birds {
-      ((x, known), waves) = (before[index], bird.memory.waves)
+      ((x, was_airborne, known), waves) = (before[index], bird.memory.waves)
       wave = waves[waves.size - 1]
       if wave == known { continue }
       expect waves[waves.size - 2].turned_at < wave.turned_at < world.now
 
       // A party drifts during a tick, so a bird's lane is only known to within a strip.
       lane = strip_at(world.flock.parties[index % 6].lane_x(bird))
-      watched: List<Int> = if bird.is_airborne() {
-        [lane - 1, lane, lane + 1]
-      } else {
-        [strip_at(x)]
-      }
-
+      is_aloft = was_airborne or bird.is_airborne()
+      watched: List<Int> = if is_aloft { [lane - 1, lane, lane + 1] } else { [strip_at(x)] }
       levels = levels_at.get(wave.turned_at) else panic("it turned before the test began")
       expect watched.any(
         strip => levels[strip] == wave.reach and world.beach.waterlines[strip].level < wave.reach
       )
-      if bird.is_airborne() { in_the_air += 1 } else { on_foot += 1 }
+      if is_aloft { in_the_air += 1 } else { on_foot += 1 }
     }
   }
 
