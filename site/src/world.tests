@@ -4,6 +4,7 @@ import ./census { Census }
 import ./rules/plan { Plan }
 import ./rules/sand { Strip }
 import ./shore/layout { row_at, strip_at }
+import ./shore/tracks { Mark }
 
 const before_the_sneaker = 3200
 
@@ -32,6 +33,25 @@ test "the birds' meals are exactly the morsels that left the sand" {
   run(edit world, 1000)
   expect meals(world) - meals_before == world.beach.morsels_taken() - taken_before
   expect meals(world) - meals_before > 1500
+}
+
+fn marks_near_the_sea(marks: [u32]) -> Int {
+  marks.chunks(tracks.rows)
+    .list()
+    .sum(column => column[..32].count(mark => Mark.unpack(mark).depth > 0))
+}
+
+test "a wave erases most of the marks that the birds left low on the beach" {
+  var world = World(1)
+  run(edit world, 150)
+  before = copy world.tracks
+  run(edit world, 360)
+  for (earlier, left) in [
+    (before.prints, world.tracks.prints),
+    (before.holes, world.tracks.holes),
+  ] {
+    expect marks_near_the_sea(left) < marks_near_the_sea(earlier) / 2
+  }
 }
 
 fn airborne(world: World) -> Int { world.flock.birds.count(bird => bird.is_airborne()) }

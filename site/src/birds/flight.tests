@@ -28,3 +28,36 @@ test "each tick of a glide is lower and shorter than the last, down to the landi
     last_step = step
   }
 }
+
+// It expects a wave of 400 centimeters at tick 1440. Its refuge is at 420, and until tick 1259 it
+// thinks that it's safe as low as 47. The water has been gone for 200 ticks.
+fn between_waves() -> (Bird, Waterline) {
+  var bird = Bird(1, 100), water = Waterline()
+  for now in 1..=1160 {
+    water.tick(if now % 480 == 0 { 400 } else { 0 })
+    bird.memory.watch(water)
+  }
+
+  (bird, water)
+}
+
+test "a bird flies from an early wave that's near, but from one that's on time only at its feet" {
+  (ticks_later, y, takes_off) =
+    each((0, 28.5, true), (0, 29.5, false), (250, 20.5, false), (250, 20.2, true))
+  var (bird, water) = between_waves()
+  for _ in 0..ticks_later { water.tick(0) }
+  water.tick(200)
+  bird.at.y = F32(y)
+  expect should_take_off(bird, water, Party(100)) == takes_off
+}
+
+test "a bird lands at its refuge, though the sand below is bare" {
+  var (bird, water) = between_waves()
+  bird = Bird { ..bird, at: vec2(100, 5), activity: :flying, height: 6, shyness: 0 }
+  while bird.is_airborne() {
+    bird.count_tick()
+    tick(edit bird, water, Party(100))
+  }
+
+  expect 41.5 < bird.at.y < 42.5
+}

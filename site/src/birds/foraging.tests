@@ -17,6 +17,11 @@ fn after_two_waves(seed: Int, energy: Int, activity: Activity) -> (Bird, Waterli
   (bird, water)
 }
 
+fn tick_alone(edit bird: Bird, water: Waterline, edit strips: [Strip]) {
+  bird.count_tick()
+  tick(edit bird, water, edit strips, 100, Vec2.zero())
+}
+
 // No water comes, and no neighbor pushes, so only its plan can bring it back.
 test "a lone bird stays above its plan's limit, and is at its refuge on time" {
   (energy, activity) =
@@ -26,8 +31,7 @@ test "a lone bird stays above its plan's limit, and is at its refuge on time" {
     var strips = List.filled(200, Strip())
     while water.now < 1700 {
       water.tick(0)
-      bird.count_tick()
-      tick(edit bird, water, edit strips, 100, Vec2.zero())
+      tick_alone(edit bird, water, edit strips)
       limit = (420 - 3 * (1384 - water.now)).clamp(47, 420)
       expect bird.at.y * 10 > F32(limit - 5)
     }
@@ -40,8 +44,7 @@ fn lowest_reached(energy: Int) -> F32 {
   bird.shyness = 0
   while water.now < 1384 {
     water.tick(0)
-    bird.count_tick()
-    tick(edit bird, water, edit strips, 100, Vec2.zero())
+    tick_alone(edit bird, water, edit strips)
     lowest = min(lowest, bird.at.y)
   }
 
@@ -58,8 +61,36 @@ test "a strong bird goes as deep as its plan allows, and a tired one only as far
 test "a bird with no plan stays up the beach" {
   var bird = Bird(each(0..10), 100), strips = List.filled(200, Strip())
   for _ in 0..600 {
-    bird.count_tick()
-    tick(edit bird, Waterline(), edit strips, 100, Vec2.zero())
+    tick_alone(edit bird, Waterline(), edit strips)
     expect bird.at.y > 53.5
   }
+}
+
+test "a bird breaks off a probe when its plan says to go" {
+  (y, activity) = each((5, Activity.probing), (2, :waiting))
+  var (bird, water) = after_two_waves(1, 5000, :probing)
+  var strips = List.filled(200, Strip())
+  (bird.at.y, bird.shyness) = (F32(y), 0)
+  tick_alone(edit bird, water, edit strips)
+  expect bird.activity == activity and (bird.at.y > F32(y)) == (activity != :probing)
+}
+
+test "a bird takes the morsel under its bill, and if that fills it, goes up the beach to rest" {
+  (energy, is_filled) = each((7200, false), (7201, true))
+  var (bird, water) = after_two_waves(1, energy, :probing)
+  var strip = Strip()
+  strip.tick(80)
+  for row in 0..80 { strip.wash_in(row) }
+  strip.tick(0)
+
+  var strips = List.filled(200, strip)
+  (bird.at, bird.facing) = (vec2(100.5, 30.5), vec2(0, -1))
+  for _ in 0..probe_ticks / 2 { tick_alone(edit bird, water, edit strips) }
+
+  expect bird.energy.left == energy + 900 and not strips[100].has_morsel[29]
+  expect (bird.activity == :resting) == is_filled
+  if not is_filled { return }
+  for _ in 0..1000 { tick_alone(edit bird, water, edit strips) }
+
+  expect bird.activity == :resting and bird.at.y > 55
 }

@@ -33,3 +33,9 @@ test "the sea waits ten seconds after a person's wave" {
   swell.pause()
   expect waves_during(edit swell, 700).map(wave => wave.0) == [599]
 }
+
+test "the tide ebbs for a hundred seconds, and comes back" {
+  var swell = Swell()
+  reaches = waves_during(edit swell, 12_001).map(wave => wave.1)
+  expect reaches[0] - reaches[12] > 6 and reaches[25] - reaches[12] > 6
+}
