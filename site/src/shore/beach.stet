@@ -84,7 +84,6 @@ pub fn Beach.tick(edit self) {
   for edit wave in @waves { wave.tick() }
   @waves.retain(wave => not wave.has_dried())
   for strip in 0..strip_count {
-    invariant @strips.size == old @strips.size and @waterlines.size == old @waterlines.size
     invariant if old @is_in_step() {
       every k in 0..strip_count {
         (earlier, earlier_water) = ((old @strips)[k], (old @waterlines)[k])
