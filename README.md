@@ -16,21 +16,33 @@ To run it:
 ## The rules
 
 **A bird plans its retreat only from waves that it has already seen.**
-- Proved: its plan is worked out from the waves in its memory and nothing else. A wave gets into that memory only after it has turned, on the waterline that the bird is watching.
-- Proved: the plan's refuge is above every wave that's remembered, and the plan never allows a place from which the refuge can't be reached in time at the planned pace. After four waves that are alike and evenly spaced, the fifth is expected on the same beat and at the same reach, with no doubt.
-- Only tested: that birds keep to their plans, that they do nothing about a wave until it's on the sand, that a rhythm makes them bold, and that a surprise sends them flying and leaves them wary.
+- Proved: its plan is worked out from the waves in its memory and nothing else. It keeps the last four, in the order that it saw them. Two sightings that are under 90 ticks apart count as one wave, with the higher reach.
+- Proved: a wave gets into that memory only after it has turned. In each tick a bird learns from one strip's water, which is at its feet, or in its own lane of the shore if it's in the air. The compiler checks that the flock's tick can't make up water to watch, or a fresh memory.
+- Proved: the plan's refuge is above every wave that's remembered, with somewhere to feed below it. The plan never allows a place that's below its deepest, or from which the refuge can't be reached in time at the planned pace. After four waves that are alike and evenly spaced, the fifth is expected on the same beat and at the same reach, with no doubt.
+- Proved: the lowest place that a bird works out for itself is clear of the water, and isn't below its plan's limit.
+- Proved: water surprises a bird that has a plan exactly when it's rising more than 25 cm above the plan's limit. For 90 ticks after the last wave turned, that's measured from the refuge.
+- Only tested: that its legs keep it to its plan. A lone bird stays within 5 cm of the limit, and a tired one within a walk of its refuge. In the flock, neighbors push a bird up to 25 cm below the limit, or 40 cm if it's worn out. A bird may start out lower when it lands or its plan changes. It's back within three seconds if it can run, and one that can't may be caught.
+- Only tested: that birds do nothing about a wave until it's on the sand, that a rhythm makes them bold, that a surprise sends them flying and leaves them wary, where they land, and what they learn from the waves before the page opens.
 
 **Morsels can be taken only from draining sand, and each is taken once.**
-- Proved: sand drains for 130 ticks after the water leaves it, unless it's covered again. A probe finds a morsel exactly when one is there and the sand is draining, and it removes that one alone. Every morsel that has washed in is either still buried or was taken once.
-- Only tested: that the sand is told where the water really is, and that a bird probes the sand under its own bill.
+- Proved, for each tick of the whole world: a row of sand doesn't drain while the water's edge is above any of it, and drains for 130 ticks after that, unless it's covered again. A morsel leaves only a row that's draining, and the flock gains as many meals as the sand counts taken.
+- Proved: a probe finds a morsel exactly when one is there and the sand is draining, and it removes that one alone. A bird in the air takes none. Every morsel that has washed in is either still buried or was taken once.
+- Only tested: that the water's edge, in whole centimeters, is where the highest wave is, and that a bird probes the sand under its own bill.
 
 **Running and flying deduct fixed whole amounts from the energy that meals provide.**
 - Proved: energy is always 900 for each meal, less 1 for each tick of running and 2 for each tick of flying that was paid for, and stays from 0 to 9,000. Feeding adds a meal exactly when a morsel leaves the sand. A bird arrives with a few earlier meals, and a tick is 1/60 of a second.
-- Only tested: that a bird pays for each tick in which it runs or beats its wings, and that a worn-out flock recovers.
+- Proved: a bird that can afford it pays for each tick in the air, and for each tick on foot in which it's faster than a walk, and for nothing else. A stride that isn't paid for is no faster than a walk. A tick in the air that isn't paid for loses height, and gains no speed while the bird stays up. Those two assume speeds and heights of at most 1,000 units, which is far beyond any bird's.
+- Only tested: that a walking or gliding bird moves no farther than its speed allows, that a glide gains no speed as it lands, and that a worn-out flock recovers.
 
 Walking, gliding and paddling are free, so no bird dies. One that's worn out walks, and floats if a wave catches it. One that's full rests up the beach.
 
-Nothing about the picture, the tracks or the controls is proved. The tests in site/src/app.tests look in the picture for water, foam, wet sand, birds on foot and in the air, morsels, footprints, holes, grass, moonlight and the guide lines, and they read the panels. Sunset, dawn and the reflections have only been checked by eye, and all of it only on a software GPU.
+**The sea waits ten seconds after a person's wave.**
+- Proved: a wave sets the sea's wait to 600 ticks, whether it's sent by a stroke, by a pointer that's held still or by the button. The sea starts no wave until that has run out, and no other request shortens it.
+- Only tested: that each of those sends a wave, that a canceled stroke sends none, and that the wait is counted down once in each of the world's ticks.
+
+The proofs about a bird are about one turn of that bird, so it's only tested that each gets one turn in a tick, with its own party. A proof says nothing of a call that panics. Indexes, sums and the number of strips are checked at run time, where the compiler can't show that they're safe.
+
+Nothing about the picture, the tracks, the tide or the page's controls is proved. The tests in site/src/app.tests look in the picture for water, foam, wet sand, birds on foot and in the air, morsels, footprints, holes, grass, moonlight and the guide lines, and they read the panels. Sunset, dawn and the reflections have only been checked by eye, and all of it only on a software GPU.
 
 ## The code
 
@@ -38,7 +50,7 @@ It's all in site/src. Start with world.stet.
 
 | | |
 |-|-|
-| rules/ | The proved rules, in whole numbers |
+| rules/ | The rules, in whole numbers. The claims that tie them to the world are in world.stet, shore/ and birds/ |
 | shore/ | Waves, strokes, the beach and its tracks |
 | birds/ | What birds do. They're given the waterline and the sand, and never the waves |
 | picture/ | The shaders, which painter.stet draws in order. There are no images |
