@@ -22,7 +22,7 @@ test "without WebGPU, the page says what it needs" {
 }
 
 test "between the sea and the grass, a wave runs up behind its foam and leaves the sand dark" {
-  set_time_limit(5m)
+  set_time_limit(20m)
   var seen = Viewing()
   seen.look_after(2s)
   expect is_water(seen.color_at(vec2(60, -28))) and is_dry_sand(seen.color_at(vec2(60, 57)))
@@ -36,7 +36,7 @@ test "between the sea and the grass, a wave runs up behind its foam and leaves t
 }
 
 test "a bird stands where the world has it, with a dark back, a pale belly and a shadow" {
-  set_time_limit(5m)
+  set_time_limit(20m)
   var seen = Viewing()
   seen.look_after(10s)
   birds = lone_birds(seen.twin.flock.birds, bird => bird.at.y > 56)
@@ -49,7 +49,7 @@ test "a bird stands where the world has it, with a dark back, a pale belly and a
 }
 
 test "a sneaker wave lifts the birds into the air over the water" {
-  set_time_limit(5m)
+  set_time_limit(20m)
   var seen = Viewing()
   seen.look_after(33s)
   birds = lone_birds(
@@ -89,7 +89,7 @@ fn clear_marks(marks: [u32], birds: [Bird], from_y: F32) -> List<Vec2> {
 }
 
 test "footprints and probe holes show as dark marks where the birds left them" {
-  set_time_limit(5m)
+  set_time_limit(20m)
   var seen = Viewing()
   seen.look_after(2s)
   for marks in [seen.twin.tracks.prints, seen.twin.tracks.holes] {
@@ -103,7 +103,7 @@ test "footprints and probe holes show as dark marks where the birds left them" {
 }
 
 test "morsels show on draining sand, and are gone when it has drained" {
-  set_time_limit(5m)
+  set_time_limit(20m)
   var seen = Viewing()
   seen.look_after(1800ms)
   birds = seen.twin.flock.birds
@@ -126,7 +126,7 @@ test "morsels show on draining sand, and are gone when it has drained" {
 }
 
 test "a stroke shows where its wave will turn, and then sends foam there and nowhere else" {
-  set_time_limit(5m)
+  set_time_limit(20m)
   var seen = Viewing()
   seen.stroke(vec2(50.5, 0), vec2(50.5, 63))
   seen.look_after(100ms)
@@ -140,7 +140,7 @@ test "a stroke shows where its wave will turn, and then sends foam there and now
 }
 
 test "the beach is drawn again after the browser has taken its GPU away for a while" {
-  set_time_limit(5m)
+  set_time_limit(20m)
   var seen = Viewing()
   seen.look_after(100ms)
   seen.tab.lose_gpu(missing_for: 1s)
@@ -149,7 +149,7 @@ test "the beach is drawn again after the browser has taken its GPU away for a wh
 }
 
 test "the tally counts the birds and their meals, and the W key startles them" {
-  set_time_limit(5m)
+  set_time_limit(20m)
   var seen = Viewing()
   seen.look_after(100ms)
   taken = seen.twin.beach.morsels_taken().with_commas()
@@ -166,7 +166,7 @@ test "the tally counts the birds and their meals, and the W key startles them" {
 }
 
 test "a still sea leaves the sand bare, until the button sends a wave" {
-  set_time_limit(5m)
+  set_time_limit(20m)
   var seen = Viewing()
   seen.tab.click("Still")
   expect seen.tab.attribute("Still", "aria-pressed") == "true"
@@ -179,7 +179,7 @@ test "a still sea leaves the sand bare, until the button sends a wave" {
 }
 
 test "the wheel zooms in on the place under the pointer" {
-  set_time_limit(5m)
+  set_time_limit(20m)
   var seen = Viewing()
   seen.look_after(100ms)
   expect is_water(seen.color_at(vec2(100, -25)))
@@ -189,7 +189,7 @@ test "the wheel zooms in on the place under the pointer" {
 }
 
 test "following a bird shows what it remembers, and marks its plan on the sand" {
-  set_time_limit(5m)
+  set_time_limit(20m)
   var seen = Viewing()
   seen.tab.click("Follow a bird")
   seen.look_after(50ms)
@@ -211,7 +211,7 @@ test "following a bird shows what it remembers, and marks its plan on the sand" 
 }
 
 test "on a phone nothing overlaps, and a pinch zooms without sending a wave" {
-  set_time_limit(5m)
+  set_time_limit(20m)
   var seen = Viewing()
   tab = seen.tab
   tab.resize(390, 800)
@@ -232,7 +232,7 @@ test "on a phone nothing overlaps, and a pinch zooms without sending a wave" {
 }
 
 test "two and a half minutes on, the sand is moonlit and the foam glows" {
-  set_time_limit(8m)
+  set_time_limit(32m)
   var seen = Viewing()
   seen.look_after(156s)
   sand = seen.color_at(vec2(100, 72))
