@@ -151,6 +151,18 @@ test "a stroke that's canceled sends no wave, and doesn't hold up the sea" {
   expect untouched.beach.waves.any(wave => wave.ticks < 400)
 }
 
+test "a stroke sends its wave even after a flurry of taps" {
+  set_time_limit(2m)
+  var world = World(1)
+  for _ in 0..16 {
+    for request in [Request.press_at(vec2(30, 30)), :lift] { world.grant(request) }
+    run(edit world, 15)
+  }
+
+  for request in [Request.press_at(vec2(160, 62)), :lift] { world.grant(request) }
+  expect most_during(edit world, 300, later => later.beach.waterlines[160].level) > 580
+}
+
 // Short, quick waves with a long one among them, which leave the birds little to eat.
 fn harass(edit world: World, tick: Int) {
   if tick % 240 == 0 {
