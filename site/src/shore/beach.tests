@@ -1,3 +1,4 @@
+import ./stroke { Hand }
 import ./wave { Front }
 
 fn even_wave(reach: F32) -> Wave { Wave(1, _ => Front { age: -1, reach }) }
@@ -49,6 +50,43 @@ test "no number of waves floods the dunes, or cuts short one that's running" {
   run(edit beach, 268)
   expect beach.waves.size == 16
   expect beach.waterlines.all(water => 605 <= water.level <= 660)
+}
+
+type Tip = Int where 14 <= it <= 64
+type Pause = Int where 0 <= it <= 45
+data Tap { strip: StripIndex, tip: Tip, pause: Pause }
+
+fn Tap.wave(self) -> Wave {
+  var hand = Hand()
+  hand.press_at(vec2(F32(@strip), F32(@tip)))
+  hand.lift() else panic("a tap makes a wave")
+}
+
+test "however quickly waves are sent, each runs as far as it should, and the water never jumps" (
+  taps: [Tap; 40],
+) {
+  set_time_limit(5m)
+  var beach = Beach(1), sent = List<(Int, Wave)>(), levels = List.filled(1, List.filled(200, 0))
+  for index, tap in taps {
+    sent.push((levels.size, tap.wave()))
+    beach.send(tap.wave())
+    for _ in 0..(if index == taps.size - 1 { 360 } else { Int(tap.pause) }) {
+      beach.tick()
+      levels.push(beach.waterlines.map(water => Int(water.level)))
+    }
+  }
+
+  // The slowest wave turns within six seconds.
+  for (sent_at, wave) in sent {
+    for strip, front in wave.fronts {
+      expect levels[sent_at..sent_at + 360].any(level => F32(level[strip] + 2) > front.reach * 10)
+    }
+  }
+
+  // The fastest covers about six centimeters in a tick.
+  for tick in 1..levels.size {
+    for strip, level in levels[tick] { expect (level - levels[tick - 1][strip]).abs() <= 7 }
+  }
 }
 
 test "a front knows when its backwash left each level" {
