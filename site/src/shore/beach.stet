@@ -6,9 +6,11 @@ import /site/src/rules/waterline { Level, Waterline, top_level }
 import ./layout { StripIndex, strip_count }
 import ./wave { Wave }
 
-const most_waves = 16
+// Every wave is drawn at every pixel, so the beach tries to keep no more than this many.
+const crowded = 16
 
-// `waves` go from oldest to newest, and each is kept until the sand that it wetted has dried.
+// `waves` go from oldest to newest. Each is kept until the sand that it wetted has dried, unless
+// the beach is crowded.
 pub type Beach {
   pub strips: List<Strip>,
   pub readonly waterlines: List<Waterline>,
@@ -67,14 +69,19 @@ pub fn Beach.new(seed: Int) -> Beach {
   }
 }
 
-// Water never vanishes from the sand, so a wave is dropped if too many are still running.
+// No water is ever lost. A crowded beach forgets waves that are over, and if that isn't enough, the
+// new one joins one that's still at sea. So from then on it gains at most about two in a second.
 pub fn Beach.send(edit self, take wave: Wave) {
-  if @waves.size == most_waves {
-    spent = @waves.find_where(earlier => not earlier.is_running()) else return
+  while @waves.size >= crowded {
+    spent = @waves.find_where(earlier => not earlier.is_running()) else break
     _ = @waves.remove(spent)
   }
 
-  @waves.push(wave)
+  if @waves.size >= crowded and @waves[@waves.size - 1].is_at_sea() {
+    @waves[@waves.size - 1].join(wave)
+  } else {
+    @waves.push(wave)
+  }
 }
 
 pub fn Beach.tick(edit self) {

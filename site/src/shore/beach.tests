@@ -89,6 +89,17 @@ test "however quickly waves are sent, each runs as far as it should, and the wat
   }
 }
 
+test "no rate of tapping piles up more waves than can be drawn" {
+  set_time_limit(2m)
+  tap = Tap { strip: 0, tip: 64, pause: each(2, 14, 33) }
+  var beach = Beach(1)
+  for _ in 0..1500 / tap.pause {
+    beach.send(tap.wave())
+    run(edit beach, tap.pause)
+    expect beach.waves.size < 40
+  }
+}
+
 test "a front knows when its backwash left each level" {
   front = Front { age: each(3.0, 4.5, 6.0), reach: 40 }
   expect front.seconds_since_leaving(front.edge()).abs() < 0.001

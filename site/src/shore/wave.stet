@@ -65,6 +65,13 @@ pub fn Wave.tick(edit self) {
   for edit front in @fronts { front.age += tick_seconds }
 }
 
+pub fn Wave.is_at_sea(self) -> Bool { @fronts.all(front => front.age < 0) }
+
+// Makes this wave run as far as the other would have. That doesn't move the edge of one at sea.
+pub fn Wave.join(edit self, other: Wave) {
+  for strip, edit front in @fronts { front.reach = max(front.reach, other.fronts[strip].reach) }
+}
+
 pub fn Wave.is_running(self) -> Bool {
   @fronts.any(front => front.reach > 0 and front.stage() < 2.2)
 }
