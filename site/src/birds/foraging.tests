@@ -24,8 +24,13 @@ fn tick_alone(edit bird: Bird, water: Waterline, edit strips: [Strip]) {
 
 // No water comes, and no neighbor pushes, so only its plan can bring it back.
 test "a lone bird stays above its plan's limit, and is at its refuge on time" {
-  (energy, activity) =
-    each((5000, Activity.waiting), (950, :waiting), (400, :waiting), (9000, :resting))
+  (energy, activity) = each(
+    (5000, Activity.waiting),
+    (950, :waiting),
+    (400, :waiting),
+    (0, :waiting),
+    (9000, :resting),
+  )
   for seed in 0..40 {
     var (bird, water) = after_two_waves(seed, energy, activity)
     var strips = List.filled(200, Strip())
