@@ -43,6 +43,35 @@ test "a lone bird stays above its plan's limit, and is at its refuge on time" {
   }
 }
 
+type Reach = Int where 140 <= it <= 660
+type Gap = Int where 90 <= it <= 2400
+type LowEnergy = Int where 0 <= it <= 1200
+
+test "whatever the surf, and whenever its energy runs out, a lone bird keeps to its plan" (
+  seed: u16,
+  reach: Reach,
+  gap: Gap,
+  energy: LowEnergy,
+) {
+  set_time_limit(2m)
+  var bird = Bird { ..Bird(seed, 100), energy: Energy(2) }
+  var water = Waterline(), strips = List.filled(200, Strip())
+  left = energy / each(1, 10, 1000)
+  while bird.energy.left > left { _ = bird.energy.spend(:running) }
+  for now in 1..=2 * gap + 1 {
+    water.tick(if now % gap == 0 { reach } else { 0 })
+    bird.memory.watch(water)
+  }
+
+  plan = bird.memory.plan else panic("it has seen two waves")
+  bird.at.y = F32(plan.refuge) / 10
+  while water.now < plan.due {
+    water.tick(0)
+    tick_alone(edit bird, water, edit strips)
+    expect bird.at.y * 10 > F32(plan.limit(water.now) - 5)
+  }
+}
+
 fn lowest_reached(energy: Int) -> F32 {
   var (bird, water) = after_two_waves(1, energy, :waiting)
   var strips = List.filled(200, Strip()), lowest = bird.at.y
