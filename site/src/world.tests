@@ -191,7 +191,7 @@ fn Keeping.check(edit self, bird: Bird, now: Int) {
 
   // Its neighbors can push a bird a little way over the line, and a worn-out one a little more.
   if @has_caught_up or (can_run and @ticks > 180) {
-    expect plan.limit(now) - place <= if can_run { 25 } else { 40 }
+    expect plan.limit(now) - place <= if can_run { 25 } else { 30 }
   }
 }
 

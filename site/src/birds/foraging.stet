@@ -16,6 +16,9 @@ const safe_y: F32 = 54
 // It takes this many ticks to get up to speed, so a bird looks that far ahead in its plan.
 const reaction_ticks = 22
 
+// A bird also keeps to its lane and stops to probe, so it counts on only this much of a walk.
+const walking_headway = walking_speed * 0.9
+
 // `lane_x` is where its party would have it be along the shore, and `jostle` is its neighbors'
 // push.
 pub fn tick(edit bird: Bird, water: Waterline, edit strips: [Strip], lane_x: F32, jostle: Vec2) {
@@ -55,13 +58,15 @@ fn planned_y(bird: Bird, now: Int) -> F32 {
   plan = bird.memory.plan else return safe_y
   limit = from_centimeters(plan.limit(now + reaction_ticks))
   if not bird.is_tired() { return limit }
-  walk = F32(max(plan.back_by - now, 0)) * tick_seconds * walking_speed
+  walk = F32(max(plan.back_by - now - reaction_ticks, 0)) * tick_seconds * walking_headway
   max(limit, from_centimeters(plan.refuge) - walk)
 }
 
 fn follow_the_edge(edit bird: Bird, goal: Vec2, nudge: Vec2) {
   climb = (goal.y - bird.at.y) * 5
-  haste = min(climb.abs(), 14)
+
+  // A tired bird has no speed to spare for swerving on its way back.
+  haste: F32 = if bird.is_tired() and climb > 0 { 0 } else { min(climb.abs(), 14) }
 
   // It casts about on the way down, and runs straighter with a wave behind it.
   swerve =
