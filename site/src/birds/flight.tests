@@ -61,3 +61,18 @@ test "a bird lands at its refuge, though the sand below is bare" {
 
   expect 41.5 < bird.at.y < 42.5
 }
+
+test "a bird that glides past the end of the beach walks back, and doesn't jump" {
+  var bird = Bird { ..Bird(1, 100), activity: :flying, height: 8, energy: Energy(0) }
+  (bird.at, bird.velocity) = (vec2(5, 50), vec2(-15, 0))
+  while bird.is_airborne() { tick(edit bird, Waterline(), Party(100)) }
+
+  expect bird.at.x < -1
+  for _ in 0..120 {
+    before = bird.at
+    bird.stride(vec2(3, 0))
+    expect (bird.at - before).length() * 60 < 3.01
+  }
+
+  expect bird.at.x > 1
+}
