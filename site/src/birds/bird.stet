@@ -87,8 +87,10 @@ pub fn Bird.place_behind(self, front_y: F32) -> F32 {
 pub fn Bird.bill(self) -> Vec2 { @at + @facing * (0.55 * stature) }
 
 // Claims about floats need a limit, to rule out an overflow. This one is far beyond any bird.
-pub spec fn is_moderate(velocity: Vec2) -> Bool {
-  velocity.x.abs() <= 1000 and velocity.y.abs() <= 1000
+pub spec fn is_moderate(vector: Vec2) -> Bool { vector.x.abs() <= 1000 and vector.y.abs() <= 1000 }
+
+spec fn is_between(from: F32, value: F32, to: F32) -> Bool {
+  from <= value <= to or to <= value <= from
 }
 
 // Moves on foot for one tick, as near to the `wanted` velocity as its legs and its energy allow.
@@ -103,6 +105,12 @@ pub fn Bird.stride(edit self, wanted: Vec2) {
   // One that doesn't pay goes no faster than a walk, give or take some rounding.
   claim if @energy == old @energy and is_moderate(old @velocity) and is_moderate(wanted) {
     @velocity.length() <= 3.001
+  }
+
+  // It gets no farther than that velocity takes it.
+  claim if is_moderate(old @at) and is_moderate(@velocity) {
+    (from, to) = (old @at, old @at + @velocity * tick_seconds)
+    is_between(from.x, @at.x, to.x) and is_between(from.y, @at.y, to.y)
   }
 
   @velocity = @velocity.mix(at_most(wanted, sprinting_speed), 0.2)
