@@ -93,6 +93,12 @@ spec fn is_between(from: F32, value: F32, to: F32) -> Bool {
   from <= value <= to or to <= value <= from
 }
 
+spec fn is_on_the_way(from: Vec2, place: Vec2, to: Vec2) -> Bool {
+  if is_moderate(from) and is_moderate(to) {
+    is_between(from.x, place.x, to.x) and is_between(from.y, place.y, to.y)
+  }
+}
+
 // Moves on foot for one tick, as near to the `wanted` velocity as its legs and its energy allow.
 pub fn Bird.stride(edit self, wanted: Vec2) {
   // A bird that has any energy pays exactly when it goes faster than a walk.
@@ -108,20 +114,26 @@ pub fn Bird.stride(edit self, wanted: Vec2) {
   }
 
   // It gets no farther than that velocity takes it.
-  claim if is_moderate(old @at) and is_moderate(@velocity) {
-    (from, to) = (old @at, old @at + @velocity * tick_seconds)
-    is_between(from.x, @at.x, to.x) and is_between(from.y, @at.y, to.y)
-  }
+  claim is_on_the_way(old @at, @at, old @at + @velocity * tick_seconds)
 
   @velocity = @velocity.mix(at_most(wanted, sprinting_speed), 0.2)
   if @velocity.length() > walking_speed and not @energy.spend(:running) {
     @velocity = at_most(@velocity, walking_speed)
   }
 
-  @at = (@at + @velocity * tick_seconds).max(vec2(0.5, -40))
-    .min(vec2(layout.width - 0.5, dune_edge - 1))
+  @at = stop_at_edge(@at, @at + @velocity * tick_seconds)
   @traveled = (@traveled + @velocity.length() * tick_seconds).floor_mod(1000)
   @turn_toward(at_most(@velocity * 0.05, 0.3))
+}
+
+// A bird can't walk off the beach, but it may have landed there, and then has to walk back.
+fn stop_at_edge(from: Vec2, to: Vec2) -> Vec2 {
+  claim is_on_the_way(from, result, to)
+
+  vec2(
+    min(max(to.x, min(from.x, 0.5)), max(from.x, layout.width - 0.5)),
+    min(max(to.y, min(from.y, -40)), max(from.y, dune_edge - 1)),
+  )
 }
 
 pub fn Bird.turn_toward(edit self, pull: Vec2) {
