@@ -1,4 +1,5 @@
 import shading { vec2 }
+import /site/src/shore/tracks { Mark, cell_at }
 import /site/src/world { World }
 import ./bird { Activity }
 
@@ -68,4 +69,30 @@ test "each wave that a bird remembers had already crested where that bird was wa
   }
 
   expect on_foot > 5000 and in_the_air > 1500
+}
+
+fn has_hole_under(bird: Bird, marks: Tracks) -> Bool {
+  Mark.unpack(marks.holes[cell_at(bird.bill())]).depth > 0
+}
+
+test "the probe that fills a bird leaves a hole too" {
+  var strip = Strip()
+  strip.tick(80)
+  strip.wash_in(60)
+  strip.tick(0)
+
+  var flock = Flock(1, 1), strips = List.filled(200, strip), marks = Tracks()
+  flock.birds[0] = Bird {
+    ..flock.birds[0],
+    at: vec2(20, 60.5),
+    activity: :probing,
+    energy: Energy(9),
+  }
+
+  for now in 0..foraging.probe_ticks / 2 {
+    flock.tick(now, List.filled(200, Waterline()), edit strips, edit marks)
+  }
+
+  expect flock.birds[0].activity == :resting
+  expect has_hole_under(flock.birds[0], marks)
 }
