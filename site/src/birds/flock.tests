@@ -96,3 +96,19 @@ test "the probe that fills a bird leaves a hole too" {
   expect flock.birds[0].activity == :resting
   expect has_hole_under(flock.birds[0], marks)
 }
+
+test "every meal leaves a hole where it was found" {
+  set_time_limit(2m)
+  var world = World(1), meals = 0
+  for _ in 0..600 {
+    before = world.flock.birds.map(bird => bird.energy.meals)
+    world.tick()
+    for index, bird in world.flock.birds {
+      if bird.energy.meals == before[index] { continue }
+      expect has_hole_under(bird, world.tracks)
+      meals += 1
+    }
+  }
+
+  expect meals > 1000
+}
