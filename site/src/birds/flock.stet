@@ -109,13 +109,14 @@ fn tick_bird(
     (meals_before, traveled_before) = (bird.energy.meals, bird.traveled)
     bird.memory.watch(water)
     foraging.tick(edit bird, water, edit strips, party.lane_x(bird), crowd.jostle(bird.at))
-    if bird.energy.meals > meals_before { party.drift_toward(bird.at.x) }
-    leave_marks(bird, traveled_before, edit tracks)
+    has_eaten = bird.energy.meals > meals_before
+    if has_eaten { party.drift_toward(bird.at.x) }
+    leave_marks(bird, traveled_before, has_eaten, edit tracks)
   }
 }
 
 // Most birds tread so lightly that single trails stand out among them.
-fn leave_marks(bird: Bird, traveled_before: F32, edit tracks: Tracks) {
+fn leave_marks(bird: Bird, traveled_before: F32, has_eaten: Bool, edit tracks: Tracks) {
   if bird.activity == :paddling { return }
   step = (bird.traveled / step_length).floor()
   if step != (traveled_before / step_length).floor() {
@@ -123,7 +124,7 @@ fn leave_marks(bird: Bird, traveled_before: F32, edit tracks: Tracks) {
     tracks.add_print(foot, bird.facing, if bird.quirk > 0.982 { 1 } else { 0.12 })
   }
 
-  if bird.activity == :probing and bird.ticks == foraging.probe_ticks / 2 {
+  if has_eaten or (bird.activity == :probing and bird.ticks == foraging.probe_ticks / 2) {
     tracks.add_hole(bird.bill(), 0.3 + bird.quirk * 0.7)
   }
 }
