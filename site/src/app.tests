@@ -21,6 +21,15 @@ test "without WebGPU, the page says what it needs" {
   expect open_tab("/").is_visible("This page needs WebGPU.")
 }
 
+// A faded title is wholly transparent, though `is_visible` still counts it.
+const readable_notice = css(".title:not(.faded) p", text: "This page needs WebGPU.")
+
+test "without WebGPU, pressing F doesn't blank the page" {
+  tab = open_tab("/")
+  tab.press("f")
+  expect tab.is_visible(readable_notice)
+}
+
 test "between the sea and the grass, a wave runs up behind its foam and leaves the sand dark" {
   set_time_limit(20m)
   var seen = Viewing()
