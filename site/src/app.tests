@@ -1,5 +1,5 @@
 import shading { Vec2, vec2 }
-import test_tabs { css, open_tab }
+import test_tabs { css, open_tab, wait }
 import ./birds/bird { Bird }
 import ./picture/morsels
 import ./portrait { choose_subject }
@@ -28,6 +28,21 @@ test "without WebGPU, pressing F doesn't blank the page" {
   tab = open_tab("/")
   tab.press("f")
   expect tab.is_visible(readable_notice)
+}
+
+test "the notice shows for just as long as there's no GPU, however far the camera has zoomed" {
+  set_time_limit(20m)
+  tab = Viewing().tab
+  wait(100ms)
+  for _ in 0..3 {
+    tab.lose_gpu(missing_for: 3s)
+    wait(2500ms)
+    expect tab.is_visible(readable_notice)
+    tab.click("Zoom in")
+    expect tab.is_visible(readable_notice)
+    wait(2s)
+    expect not tab.is_visible("This page needs WebGPU.") and tab.count(css(".title.faded")) == 1
+  }
 }
 
 test "between the sea and the grass, a wave runs up behind its foam and leaves the sand dark" {
