@@ -30,7 +30,7 @@ view Page() {
     on.keydown={if not event.repeat and @listener.press(event, @commands) is some(id) { run(id) }}
   >
     <Beach/>
-    <hgroup class="title" class.faded={stage.zoom > 1.3}>
+    <hgroup class="title" class.faded={stage.zoom > 1.3 and not stage.lacks_gpu}>
       <h1>"Running the Wave’s Edge"</h1>
       if stage.lacks_gpu {
         <p>"This page needs WebGPU."</p>
