@@ -163,6 +163,16 @@ test "a stroke shows where its wave will turn, and then sends foam there and now
   expect seen.colors_down(150, 54, 60).any(is_dry_sand)
 }
 
+test "a right click sends no wave" {
+  set_time_limit(20m)
+  var seen = Viewing()
+  seen.point_at(vec2(50, 63))
+  seen.tab.right_click(css("canvas"))
+  seen.look_after(3500ms)
+  expect seen.colors_down(50, 54, 60).any(is_dry_sand)
+    and seen.tab.texts(css(".tally dd"))[2] == "0"
+}
+
 test "the beach is drawn again after the browser has taken its GPU away for a while" {
   set_time_limit(20m)
   var seen = Viewing()

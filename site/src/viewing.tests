@@ -39,7 +39,7 @@ pub fn Viewing.lift(edit self) {
   @twin.grant(:lift)
 }
 
-fn Viewing.point_at(self, place: Vec2) {
+pub fn Viewing.point_at(self, place: Vec2) {
   @tab.point_at(css("canvas"), F64(place.x * 5), F64((place.y + 32) * 5))
 }
 
