@@ -62,6 +62,8 @@ view Beach() {
   var is_pinching = false
 
   fn press(event: PointerEvent) {
+    // The other buttons are the browser's, and its menu may swallow their release.
+    if event.button != 0 { return }
     @pointers.press(event)
     stage.ask(
       if @pointers.count() == 1 { :press_at(stage.place_under(event)) } else { :cancel_stroke }
