@@ -265,6 +265,14 @@ test "on a phone nothing overlaps, and a pinch zooms without sending a wave" {
   expect tab.count(css(".title.faded")) == 1 and tab.texts(css(".tally dd"))[2] == "0"
 }
 
+test "on a small phone, the tally doesn't cover the instructions" {
+  set_time_limit(20m)
+  tab = Viewing().tab
+  tab.resize(320, 568)
+  wait(100ms)
+  expect not tab.bounding_box(css(".title")).overlaps(tab.bounding_box(css(".tally")))
+}
+
 test "two and a half minutes on, the sand is moonlit and the foam glows" {
   set_time_limit(32m)
   var seen = Viewing()
