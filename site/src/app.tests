@@ -265,12 +265,24 @@ test "on a phone nothing overlaps, and a pinch zooms without sending a wave" {
   expect tab.count(css(".title.faded")) == 1 and tab.texts(css(".tally dd"))[2] == "0"
 }
 
-test "on a small phone, the tally doesn't cover the instructions" {
+test "in any window, with or without a bird's card, all the words and buttons are in the clear" {
   set_time_limit(20m)
   tab = Viewing().tab
-  tab.resize(320, 568)
   wait(100ms)
-  expect not tab.bounding_box(css(".title")).overlaps(tab.bounding_box(css(".tally")))
+  for button in ["Still", "Follow a bird", "Show all"] {
+    tab.click(button)
+    wait(100ms)
+    for width in [320, 360, 390, 568, 760, 761, 844, 1280] {
+      height = if width < 500 { 568 } else { 360 }
+      tab.resize(width, height)
+      boxes = tab.bounding_boxes(css(".title:not(.faded) p, .panel, .zoom button"))
+      for index, box in boxes {
+        expect box.x >= 0.0 and box.x + box.width <= F64(width)
+        expect box.y >= 0.0 and box.y + box.height <= F64(height)
+        expect not boxes[..index].any(other => other.overlaps(box))
+      }
+    }
+  }
 }
 
 test "two and a half minutes on, the sand is moonlit and the foam glows" {
