@@ -7,26 +7,27 @@ main, canvas { position: fixed; inset: 0; width: 100%; height: 100%; }
 canvas { touch-action: none; cursor: crosshair; }
 
 /* Only the buttons take the pointer, so a stroke can begin anywhere else. */
-.title, .panel { position: fixed; margin: 0; color: white; pointer-events: none; user-select: none; }
+header { position: fixed; inset: 0.8rem 0.8rem auto; pointer-events: none; }
+header { display: grid; grid-template: auto 1fr / 1fr auto; gap: 0.7rem 2rem; align-items: start; }
+.title, .panel { margin: 0; color: white; user-select: none; }
 .panel { padding: 0.55rem 0.9rem; border-radius: 14px; background: rgb(8 36 50 / 0.74); }
-.controls { pointer-events: auto; }
 .controls > [aria-pressed="true"] { color: #ffd23f; }
 
-.title { top: 0.8rem; left: 1.2rem; right: 1.2rem; text-shadow: 0 1px 3px #04202e, 0 0 14px #04202e; }
+.title { grid-row: span 2; margin-inline: 0.4rem; text-shadow: 0 1px 3px #04202e, 0 0 14px #04202e; }
 .title { transition: opacity 0.6s; }
 .title.faded { opacity: 0; }
 .title h1 { margin: 0; font-size: 1.6rem; font-weight: 500; font-style: italic; }
-.title p { margin: 0; max-width: calc(100vw - 27rem); color: inherit; }
+.title p { margin: 0; color: inherit; }
 
-.tally { top: 0.8rem; right: 0.8rem; display: flex; gap: 1.1rem; }
+.tally { display: flex; gap: 1.1rem; }
 .tally > :first-child { width: 5rem; }
 .panel dt { font-size: 0.75rem; color: #b5d9de; }
 .panel dd { margin: 0; font-variant-numeric: tabular-nums; }
 .panel meter { display: block; width: 100%; height: 0.3rem; margin-top: 0.15rem; }
 
-.controls { bottom: 0.8rem; left: 50%; translate: -50%; width: max-content; max-width: calc(100vw - 1rem); padding: 0.4rem; justify-content: center; }
+.controls { position: fixed; bottom: 0.8rem; left: 50%; translate: -50%; width: max-content; max-width: calc(100vw - 1rem); padding: 0.4rem; justify-content: center; }
 
-.bird { top: 5.4rem; right: 0.8rem; width: 17.5rem; }
+.bird { justify-self: end; width: 17.5rem; }
 .bird h2 { margin: 0 0 0.4rem; font-size: 1.1rem; font-weight: 500; font-style: italic; }
 .bird dl { margin: 0; display: grid; grid-template-columns: auto 1fr; gap: 0.25rem 1rem; align-items: baseline; }
 .key::before { content: ""; display: inline-block; width: 1rem; height: 3px; margin: 0 0.4rem 3px 0; background: var(--key); }
@@ -37,9 +38,10 @@ canvas { touch-action: none; cursor: crosshair; }
 /* A phone zooms by pinching, and has room for only one panel at a time. */
 @media (max-width: 760px) {
   .title h1 { font-size: 1.3rem; }
-  .title p { max-width: none; }
+  header { grid-template: none / 1fr; }
+  .title { grid-row: auto; }
   .zoom, main:has(.bird) .tally { display: none; }
-  .bird { top: 0.8rem; }
+  main:has(.bird) .title.faded { position: absolute; }
   .controls { max-width: 19rem; }
-  .tally { top: 5.6rem; left: 0.8rem; justify-content: space-between; gap: 0.5rem; }
+  .tally { justify-content: space-between; gap: 0.5rem; }
 }

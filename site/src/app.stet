@@ -30,18 +30,21 @@ view Page() {
     on.keydown={if not event.repeat and @listener.press(event, @commands) is some(id) { run(id) }}
   >
     <Beach/>
-    <hgroup class="title" class.faded={stage.zoom > 1.3 and not stage.lacks_gpu}>
-      <h1>"Running the Wave’s Edge"</h1>
-      if stage.lacks_gpu {
-        <p>"This page needs WebGPU."</p>
-      } else {
-        <p>
-          "Stroke the sand to send a wave. Keep a rhythm to make the birds bold, and then break it."
-        </p>
-      }
-    </hgroup>
-    if stage.latest_census is some(census) {
-      <Tally census={census}/>
+    <header>
+      <hgroup class="title" class.faded={stage.zoom > 1.3 and not stage.lacks_gpu}>
+        <h1>"Running the Wave’s Edge"</h1>
+        if stage.lacks_gpu {
+          <p>"This page needs WebGPU."</p>
+        } else {
+          <p>
+            "Stroke the sand to send a wave. Keep a rhythm to make the birds bold, and then break it."
+          </p>
+        }
+      </hgroup>
+      if stage.latest_census is some(census) { <Tally census={census}/> }
+      if stage.latest_portrait is some(bird) { <BirdCard bird={bird}/> }
+    </header>
+    if stage.latest_census is not none {
       <Controls/>
       <div class="zoom">
         <buttons.Buttons
@@ -51,7 +54,6 @@ view Page() {
         />
       </div>
     }
-    if stage.latest_portrait is some(bird) { <BirdCard bird={bird}/> }
     <Tooltips/>
   </main>
 }
