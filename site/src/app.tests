@@ -222,6 +222,38 @@ test "the wheel zooms in on the place under the pointer" {
   expect not is_water(seen.color_at(vec2(100, -25)))
 }
 
+test "keys alone bring the sea or the dunes close, even where there are no zoom buttons" {
+  set_time_limit(20m)
+  var seen = Viewing()
+  seen.tab.resize(640, 360)
+  seen.look_after(50ms)
+  for _ in 0..8 { seen.tab.press("+") }
+  for (key, is_sea) in [("up", true), ("down", false)] {
+    for _ in 0..50 { seen.tab.press(key) }
+    seen.look_after(500ms)
+    for y in [20.0, 180.0] {
+      color = seen.tab.color_at(css("canvas"), 320.0, y)
+      expect is_water(color) == is_sea and is_dry_sand(color) != is_sea
+    }
+  }
+}
+
+test "keys alone send a wave to a chosen part of the shore, as far up as is asked" {
+  set_time_limit(20m)
+  var seen = Viewing()
+  seen.look_after(50ms)
+  for _ in 0..8 { seen.tab.press("+") }
+  for _ in 0..15 { seen.tab.press("left") }
+  seen.look_after(500ms)
+  seen.tab.press("6")
+  seen.tab.press("0")
+  seen.look_after(3500ms)
+  expect seen.colors_down(50, 55, 63).any(is_white)
+  expect not seen.colors_down(50, 50, 55).any(is_dry_sand)
+  expect seen.colors_down(50, 63, 68).any(is_dry_sand)
+  expect seen.colors_down(110, 52, 56).any(is_dry_sand)
+}
+
 test "following a bird shows what it remembers, and marks its plan on the sand" {
   set_time_limit(20m)
   var seen = Viewing()
