@@ -17,6 +17,7 @@ header { display: grid; grid-template: auto 1fr / 1fr auto; gap: 0.7rem 2rem; al
 .title { transition: opacity 0.6s; }
 .title.faded { opacity: 0; }
 .title h1 { margin: 0; font-size: 1.6rem; font-weight: 500; font-style: italic; }
+main:not(:has(:focus-visible)) .keys { display: none; }
 .title p { margin: 0; color: inherit; }
 
 .tally { display: flex; gap: 1.1rem; }

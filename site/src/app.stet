@@ -6,18 +6,24 @@ import widgets/shortcuts { Command }
 import widgets/tooltips { Tooltips }
 import ./camera { closest_zoom }
 import ./panels { BirdCard, Controls, Tally }
+import ./shore/layout { from_centimeters }
 import ./stage
 
-type Action = send_wave | follow
+type Action = send_wave | stroke(meters: Int) | follow
 
-live commands = [
+live commands = List.filled_by(6, k => stroke_command(k + 1)) + [
   Command { id: Action.send_wave, label: "Send a wave", keys: "w" },
   Command { id: Action.follow, label: "Follow a bird", keys: "f" },
 ]
 
+fn stroke_command(meters: Int) -> Command<Action> {
+  Command { id: Action.stroke(meters), label: "Send a wave {meters} m", keys: "{meters}" }
+}
+
 fn run(action: Action) {
   match action {
     :send_wave => stage.ask(:long_wave)
+    :stroke(meters) => stage.stroke_across_view(from_centimeters(meters * 100))
     :follow => stage.toggle_following()
   }
 }
@@ -25,10 +31,16 @@ fn run(action: Action) {
 view Page() {
   var listener = shortcuts.Listener()
 
-  <main
-    class="dark"
-    on.keydown={if not event.repeat and @listener.press(event, @commands) is some(id) { run(id) }}
-  >
+  fn press_key(event: KeyEvent) {
+    // No control has a use for the camera's keys, so they work wherever the focus is.
+    if gestures.key(KeyEvent { ..event, target_is_self: true }, 1.0, 1.0) is some(motion) {
+      stage.move_camera(motion, 1.0, 1.0)
+    } else if not event.repeat and @listener.press(event, @commands) is some(id) {
+      run(id)
+    }
+  }
+
+  <main class="dark" on.keydown={press_key(event)}>
     <Beach/>
     <header>
       <hgroup class="title" class.faded={stage.zoom > 1.3 and not stage.lacks_gpu}>
@@ -38,6 +50,9 @@ view Page() {
         } else {
           <p>
             "Stroke the sand to send a wave. Keep a rhythm to make the birds bold, and then break it."
+          </p>
+          <p class="keys">
+            "1 to 6 send a wave that many meters. The arrows, + and − move the view."
           </p>
         }
       </hgroup>
@@ -76,7 +91,7 @@ view Beach() {
   fn drag(event: PointerEvent) {
     motion = @pointers.move(event) else return
     if @is_pinching {
-      stage.move_camera(motion, event)
+      stage.move_camera(motion, event.width, event.height)
     } else {
       stage.ask(:press_at(stage.place_under(event)))
     }
@@ -96,6 +111,10 @@ view Beach() {
       @pointers.cancel(event)
       stage.ask(:cancel_stroke)
     }
-    on.wheel.prevent={stage.move_camera(gestures.wheel(event, always_zooms: true), event)}
+    on.wheel.prevent={stage.move_camera(
+      gestures.wheel(event, always_zooms: true),
+      event.width,
+      event.height,
+    )}
   ></canvas>
 }

@@ -39,11 +39,18 @@ pub fn ask(request: Request) {
   if @has_begun { @requests.push(request) }
 }
 
-pub fn place_under(event: PointerEvent) -> Vec2 { @lens.place_under(spot(event.x, event.y, event)) }
+pub fn place_under(event: PointerEvent) -> Vec2 { @lens.place_under(spot(event.x, event.y, event.width, event.height)) }
 
-pub fn move_camera(motion: Motion, event: PointerEvent) {
-  from = spot(motion.x - motion.dx, motion.y - motion.dy, event)
-  @aim.move(from, spot(motion.x, motion.y, event), F32(motion.scale))
+// This stands in for the pointer, for someone who has only keys.
+pub fn stroke_across_view(y: F32) {
+  for side in [vec2(0, 0), vec2(1, 0)] { ask(:press_at(vec2(@lens.place_under(side).x, y))) }
+  ask(:lift)
+}
+
+// The motion is in a window of this width and height.
+pub fn move_camera(motion: Motion, width: F64, height: F64) {
+  from = spot(motion.x - motion.dx, motion.y - motion.dy, width, height)
+  @aim.move(from, spot(motion.x, motion.y, width, height), F32(motion.scale))
 }
 
 pub fn zoom_by(scale: F32) { @aim.move(vec2(0.5, 0.7), vec2(0.5, 0.7), scale) }
@@ -53,8 +60,8 @@ pub fn toggle_following() {
   @aim.zoom = if @is_following { 2.4 } else { 1 }
 }
 
-fn spot(x: F64, y: F64, event: PointerEvent) -> Vec2 {
-  vec2(F32(x / max(event.width, 1.0)), F32(y / max(event.height, 1.0)))
+fn spot(x: F64, y: F64, width: F64, height: F64) -> Vec2 {
+  vec2(F32(x / max(width, 1.0)), F32(y / max(height, 1.0)))
 }
 
 // A browser may take its GPU away, as after a long sleep. The world goes on until it's back.
