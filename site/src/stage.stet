@@ -39,7 +39,9 @@ pub fn ask(request: Request) {
   if @has_begun { @requests.push(request) }
 }
 
-pub fn place_under(event: PointerEvent) -> Vec2 { @lens.place_under(spot(event.x, event.y, event.width, event.height)) }
+pub fn place_under(event: PointerEvent) -> Vec2 {
+  @lens.place_under(spot(event.x, event.y, event.width, event.height))
+}
 
 // This stands in for the pointer, for someone who has only keys.
 pub fn stroke_across_view(y: F32) {
