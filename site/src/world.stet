@@ -40,6 +40,9 @@ pub fn World.new(seed: Int) -> World {
 pub fn World.tick(edit self) {
   claim @beach.is_one_tick_after(old @beach)
 
+  // The birds see the water as it is now, and never as it's going to be.
+  claim @flock.has_had_one_turn(@beach.waterlines, old @flock)
+
   // A morsel leaves only sand that's draining, with no water on it, and is then one bird's meal.
   claim every k in 0..strip_count {
     (strip, earlier) = (@beach.strips[k], (old @beach.strips)[k])
@@ -77,6 +80,10 @@ pub type Request = press_at(Vec2) | lift | cancel_stroke | long_wave | set_mood(
 pub fn World.grant(edit self, request: Request) {
   // Every request that sends a wave pauses the sea, and no other cuts a pause short.
   claim @swell.ticks_to_wait() == if Beach.send called { 600 } else { old @swell.ticks_to_wait() }
+
+  // No request warns a bird, or touches the sand or the water's edge.
+  claim identical(@flock, old @flock)
+  claim identical((@beach.strips, @beach.waterlines), old (@beach.strips, @beach.waterlines))
 
   match request {
     :press_at(at) => @hand.press_at(at)

@@ -27,6 +27,20 @@ pub fn Flock.new(seed: Int, size: Size) -> Flock {
 
 pub spec fn Flock.meals(self) -> Int { @birds.sum(bird => Int(bird.energy.meals)) }
 
+// Whether each bird has looked at one of `waterlines`, and has paid for one tick.
+pub spec fn Flock.has_had_one_turn(self, waterlines: [Waterline], earlier: Flock) -> Bool {
+  @birds.size == earlier.birds.size
+    and every k in 0..@birds.size { has_had_turn(@birds[k], waterlines, earlier.birds[k]) }
+}
+
+spec fn has_had_turn(bird: Bird, waterlines: [Waterline], earlier: Bird) -> Bool {
+  // Nothing rules out a takeoff and a landing in one tick, which would be paid for as a flight.
+  has_hopped =
+    bird.activity == :waiting and bird.ticks == 0 and has_paid_fairly(bird, earlier, true)
+  (has_hopped or has_paid_fairly(bird, earlier, earlier.is_airborne() or bird.is_airborne()))
+    and any water in waterlines { bird.memory.has_watched(water, earlier.memory.waves) }
+}
+
 // Has the birds look at the water without moving.
 pub fn Flock.watch(edit self, waterlines: [Waterline]) {
   for edit bird in @birds { bird.memory.watch(waterlines[strip_at(bird.at.x)]) }
@@ -43,6 +57,8 @@ pub fn Flock.tick(
   claim never uses Waterline.tick
   claim never uses Memory.new
   claim never uses Energy.new
+
+  claim @has_had_one_turn(waterlines, old self)
 
   // All that they do to the sand is take morsels from where it's draining, and each is one meal.
   claim were_only_probed(strips, old strips)
@@ -89,6 +105,7 @@ fn tick_bird(
 
   claim bird.memory.has_watched(if is_aloft { in_lane } else { underfoot }, old bird.memory.waves)
   claim has_paid_fairly(bird, old bird, is_aloft)
+  claim has_had_turn(bird, waterlines, old bird)
   claim if is_aloft { identical(strips, old strips) } else { not bird.is_airborne() }
   claim were_only_probed(strips, old strips)
   claim bird.energy.meals - old bird.energy.meals == taken_from(strips) - old taken_from(strips)
