@@ -13,6 +13,7 @@ pub data Plan { due: Int, reach: Int, doubt: Doubt, deepest: Int, refuge: Int, b
 
 // It takes two waves to make a rhythm, so there's no plan until then.
 pub fn plan_from(waves: [SeenWave]) -> Plan? {
+  claim never panics
   claim (result is none) == (waves.size < 2)
   claim if result is some(plan) {
     plan.back_by < plan.due and every wave in waves { wave.reach < plan.refuge }
@@ -47,6 +48,7 @@ fn highest_reach(waves: [SeenWave]) -> Level {
 
 // Doubt grows with the worst miss that the average gap and reach would have made.
 fn doubt_about(waves: [SeenWave], gap: Int, reach: Int) -> Doubt {
+  proved require 0 <= reach <= 800 and -(1 << 56) <= gap <= 1 << 56
   spec is_regular = every k in 0..waves.size {
     waves[k].reach == reach and (k == 0 or waves[k].turned_at == waves[k - 1].turned_at + gap)
   }
@@ -55,6 +57,8 @@ fn doubt_about(waves: [SeenWave], gap: Int, reach: Int) -> Doubt {
 
   var centimeters_off = 0, ticks_off = 0
   for k, wave in waves {
+    invariant 0 <= centimeters_off <= 800 and 0 <= ticks_off <= 1 << 57
+
     centimeters_off = max(centimeters_off, (wave.reach - reach).abs())
     if k > 0 {
       ticks_off = max(ticks_off, (wave.turned_at - waves[k - 1].turned_at - gap).abs())
