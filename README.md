@@ -2,16 +2,26 @@
 
 A beach with 2,100 sandpipers, drawn in the browser by WebGPU. As each wave drains, morsels show in the sand for about two seconds, and the birds race down after them. Each bird guesses the next wave from the last four that it saw. A regular surf makes them bold, and a surprise sends them wheeling out over the sea. They leave footprints and probe holes, which each wave partly erases. The tide turns, and a day passes in under five minutes.
 
-- **Stroke the sand** to send a wave as far as the stroke went. A stroke up the beach sends a tongue of foam, and one along it sends a broad sheet. **Send a wave**, or W, sends one along the whole shore.
+- **Stroke the sand** to send a wave as far as the dotted line shows. That's as far as the stroke went, from 1.4 to 6.4 m, but a run-up at sea can raise it to 4.2 m. A stroke up the beach sends a tongue of foam, and one along it sends a broad sheet. **Send a wave**, or W, sends one along the whole shore.
 - **Keep a rhythm, and then break it.** The sea starts no wave of its own for ten seconds after yours. It can also be set to Rolling, Choppy or Still.
 - **Follow a bird**, or press F, to see the waves that it remembers, the one that it expects and how low it dares to go.
 - **Zoom** with the wheel, two fingers or the buttons.
+- **With keys alone,** + and − zoom, 0 shows all, and the arrows move the view. 1 to 6 stroke across the view, that many meters up the sand.
 
 To run it:
 
     stet run     # serves it at http://127.0.0.1:8080
     stet prove   # proves the claims
     stet test    # runs the tests, some of which need Chromium
+
+## Questions for the owner
+
+The spec doesn't settle these.
+
+1. **Should a choppy sea starve the flock?** After a few minutes of it, most birds are worn out, and a surprise can no longer send them flying. They recover in a rolling sea. More food high on the beach would keep them flying, but would make daring pay less.
+2. **Should a wave be able to catch a bird?** One with under 200 energy can't take off, and floats. It can then be 3 m below where its plan allows. To prevent that, birds would have to stop running while they still had enough for a flight.
+3. **Should a run-up at sea count once a stroke reaches the sand?** It does, so a stroke from the top of the picture to 1.5 m up the sand sends a wave of 3.4 m. Otherwise the dotted line would jump back as the pointer came ashore.
+4. **Should wet sand always dry gradually?** With more than sixteen waves in 55 seconds, the dark patch of the oldest vanishes at once. Keeping them all would slow the drawing.
 
 ## The rules
 
@@ -21,7 +31,7 @@ To run it:
 - Proved: the plan's refuge is above every wave that's remembered, with somewhere to feed below it. The plan never allows a place that's below its deepest, or from which the refuge can't be reached in time at the planned pace. After four waves that are alike and evenly spaced, the fifth is expected on the same beat and at the same reach, with no doubt.
 - Proved: the lowest place that a bird works out for itself is clear of the water, and isn't below its plan's limit.
 - Proved: water surprises a bird that has a plan exactly when it's rising more than 25 cm above the plan's limit. For 90 ticks after the last wave turned, that's measured from the refuge.
-- Only tested: that its legs keep it to its plan. A lone bird stays within 5 cm of the limit, and a tired one within a walk of its refuge. In the flock, neighbors push a bird up to 25 cm below the limit, or 40 cm if it's worn out. A bird may start out lower when it lands or its plan changes. It's back within three seconds if it can run, and one that can't may be caught.
+- Only tested: that its legs keep it to its plan. A lone bird stays within 5 cm of the limit, even with no energy, since a tired one keeps within a walk of its refuge. In the three seas that are tested, neighbors push a bird up to 25 cm below the limit, or 30 cm if it's worn out, and one that starts out lower, after a landing or a new plan, is back within three seconds if it can run. Those aren't limits for every sea, and don't hold for a bird that a wave has caught.
 - Only tested: that birds do nothing about a wave until it's on the sand, that a rhythm makes them bold, that a surprise sends them flying and leaves them wary, where they land, and what they learn from the waves before the page opens.
 
 **Morsels can be taken only from draining sand, and each is taken once.**
@@ -31,16 +41,18 @@ To run it:
 
 **Running and flying deduct fixed whole amounts from the energy that meals provide.**
 - Proved: energy is always 900 for each meal, less 1 for each tick of running and 2 for each tick of flying that was paid for, and stays from 0 to 9,000. Feeding adds a meal exactly when a morsel leaves the sand. A bird arrives with a few earlier meals, and a tick is 1/60 of a second.
-- Proved: a bird that can afford it pays for each tick in the air, and for each tick on foot in which it's faster than a walk, and for nothing else. A stride that isn't paid for is no faster than a walk. A tick in the air that isn't paid for loses height, and gains no speed while the bird stays up. Those two assume speeds and heights of at most 1,000 units, which is far beyond any bird's.
-- Only tested: that a walking or gliding bird moves no farther than its speed allows, that a glide gains no speed as it lands, and that a worn-out flock recovers.
+- Proved: a bird that can afford it pays for each tick in the air, and for each tick on foot in which it's faster than a walk, and for nothing else. A stride that isn't paid for is no faster than a walk, and no stride moves a bird farther than its speed allows. A tick in the air that isn't paid for loses height, and gains no speed while the bird stays up. Those assume places, speeds and heights of at most 1,000 units, which is far beyond any bird's.
+- Only tested: that a gliding bird moves no farther than its speed allows, that a glide gains no speed as it lands, and that a worn-out flock recovers.
 
-Walking, gliding and paddling are free, so no bird dies. One that's worn out walks, and floats if a wave catches it. One that's full rests up the beach.
+Walking, gliding and paddling are free, so no bird dies. One that's worn out walks, and floats if a wave catches it. One that a meal has filled rests up the beach for twenty seconds, unless it's startled.
 
 **The sea waits ten seconds after a person's wave.**
 - Proved: a wave sets the sea's wait to 600 ticks, whether it's sent by a stroke, by a pointer that's held still or by the button. The sea starts no wave until that has run out, and no other request shortens it.
-- Only tested: that each of those sends a wave, that a canceled stroke sends none, and that the wait is counted down once in each of the world's ticks.
+- Only tested: that each of those sends a wave, however many are running, that a canceled stroke sends none, and that the wait is counted down once in each of the world's ticks.
 
-The proofs about a bird are about one turn of that bird, so it's only tested that each gets one turn in a tick, with its own party. A proof says nothing of a call that panics. Indexes, sums and the number of strips are checked at run time, where the compiler can't show that they're safe.
+With sixteen waves running, a new one joins the last if that's still at sea, and they run up as one.
+
+It's proved that in each tick of the whole world, every bird learns only from the water's edge as it is then on one strip, and pays for one tick, and that a person's request changes no bird and no sand. The other proofs about a bird are about one turn of that bird, so it's only tested that it gets that turn with its own party. A proof says nothing of a call that panics. Indexes, sums and the number of strips are checked at run time, where the compiler can't show that they're safe.
 
 Nothing about the picture, the tracks, the tide or the page's controls is proved. The tests in site/src/app.tests look in the picture for water, foam, wet sand, birds on foot and in the air, morsels, footprints, holes, grass, moonlight and the guide lines, and they read the panels. Sunset, dawn and the reflections have only been checked by eye, and all of it only on a software GPU.
 
