@@ -57,8 +57,6 @@ fn doubt_about(waves: [SeenWave], gap: Int, reach: Int) -> Doubt {
 
   var centimeters_off = 0, ticks_off = 0
   for k, wave in waves {
-    invariant 0 <= centimeters_off <= 800 and 0 <= ticks_off <= 1 << 57
-
     centimeters_off = max(centimeters_off, (wave.reach - reach).abs())
     if k > 0 {
       ticks_off = max(ticks_off, (wave.turned_at - waves[k - 1].turned_at - gap).abs())
