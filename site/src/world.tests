@@ -270,3 +270,70 @@ test "a flock that has been worn out feeds itself back to strength" {
   run(edit world, 15_000)
   expect world.flock.birds.count(bird => bird.is_tired()) < 300
 }
+
+const second = 60
+const minute = 60 * second
+
+fn worn_out(world: World) -> Int { world.flock.birds.count(bird => bird.energy.left < 200) }
+
+fn floating(world: World) -> Int { world.flock.birds.count(bird => bird.activity == :paddling) }
+
+test "through ten minutes of the sea's own waves, nine birds in ten can always take off" {
+  set_time_limit(10m)
+  var world = World(1)
+  world.grant(:set_mood(each(Mood.choppy, :rolling)))
+  expect most_during(edit world, 10 * minute, worn_out) <= 210
+}
+
+test "after five minutes of a choppy sea, a surprise still sends the flock flying" {
+  set_time_limit(10m)
+  var world = World(1)
+  world.grant(:set_mood(:choppy))
+  run(edit world, 5 * minute)
+  stroke_across(edit world, 60)
+  var rerun = copy world
+  expect most_during(edit world, 6 * second, airborne) > 1000
+  expect most_during(edit rerun, 6 * second, floating) <= 210
+}
+
+test "through five minutes of a key every six seconds, the flock can still be sent flying" {
+  set_time_limit(10m)
+  var world = World(1), lifted_by_last_six = 0
+  for press in 0..50 {
+    meters = [3, 5, 2, 6, 4][press % 5]
+    stroke_across(edit world, F32(meters * 10))
+    if meters == 6 { lifted_by_last_six = 0 }
+    for _ in 0..6 * second {
+      world.tick()
+      expect worn_out(world) <= 210
+      if meters == 6 {
+        lifted_by_last_six = max(lifted_by_last_six, airborne(world))
+      }
+    }
+  }
+
+  expect lifted_by_last_six > 1000
+}
+
+test "a well-fed flock wheels out over the sea, and a rolling sea feeds it best" {
+  set_time_limit(10m)
+  var rolling = World(1), wheelers = Set<Int>()
+  var choppy = copy rolling
+  choppy.grant(:set_mood(:choppy))
+  meals_before = meals(rolling)
+  for _ in 0..5 * minute {
+    rolling.tick()
+    choppy.tick()
+    if rolling.now > before_the_sneaker + 900 { continue }
+    for index, bird in rolling.flock.birds {
+      // No hop lasts three seconds, or heads for the water.
+      if bird.activity == :flying and bird.ticks > 3 * second and bird.at.y < 25 {
+        wheelers.add(index)
+      }
+    }
+  }
+
+  expect wheelers.size > 1500
+  expect meals(rolling) - meals_before >= 24_000
+  expect (meals(rolling) - meals_before) * 2 >= (meals(choppy) - meals_before) * 3
+}
