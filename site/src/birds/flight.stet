@@ -11,6 +11,16 @@ const top_speed: F32 = 62
 const reserve = 200
 
 pub fn should_take_off(bird: Bird, water: Waterline, party: Party) -> Bool {
+  spec clearance = bird.at.y - F32(water.level) / 10
+
+  // Any bird with 200 energy gets out of the way of water at its feet, and no other takes off.
+  claim if bird.energy.left < 200 { not result } else if clearance < 0.3 { result }
+
+  // One that's low on energy spends none on a fright unless it's near water that's a threat to it.
+  claim if result and bird.energy.left < 3600 {
+    clearance < 0.3 or (clearance < 9 and bird.memory.is_surprised_by(water))
+  }
+
   distance = bird.at.y - from_centimeters(water.level)
   is_startled = distance < 0.3 or (distance < 9 and bird.memory.is_surprised_by(water))
   bird.energy.left >= reserve and (is_startled or party.is_fright_felt(distance))

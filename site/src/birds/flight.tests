@@ -76,3 +76,30 @@ test "a bird that glides past the end of the beach walks back, and doesn't jump"
 
   expect bird.at.x > 1
 }
+
+type LowEnergy = Int where 200 <= it < 3600
+type Along = Int where 82 <= it <= 118
+type Up = Int where 5 <= it <= 70
+
+test "while its party wheels, a bird that's low on energy makes only a short hop to its refuge" (
+  seed: u16,
+  energy: LowEnergy,
+  x: Along,
+  y: Up,
+) {
+  var (watcher, water) = between_waves()
+  var bird = Bird { ..Bird(seed, 100), memory: watcher.memory, energy: Energy(4) }
+  (bird.at, bird.activity) = (vec2(F32(x), F32(y)), :flying)
+  while bird.energy.left > energy { _ = bird.energy.spend(:running) }
+
+  var party = Party(100)
+  for _ in 0..350 { party.hear_takeoff() }
+  while bird.is_airborne() {
+    party.tick(water.now)
+    bird.count_tick()
+    tick(edit bird, water, party)
+  }
+
+  expect energy - bird.energy.left <= 300
+  expect bird.at.y > 40
+}

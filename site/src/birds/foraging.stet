@@ -25,6 +25,15 @@ pub fn tick(edit bird: Bird, water: Waterline, edit strips: [Strip], lane_x: F32
   claim were_only_probed(strips, old strips)
   claim bird.energy.meals - old bird.energy.meals == taken_from(strips) - old taken_from(strips)
 
+  // A bird that's low on energy pays to follow the water's edge only if it trusts its plan, and one
+  // that's nearly out doesn't even then. They still pay to get back to where they're safe.
+  spec is_bold = old (bird.memory.plan is some(plan) and plan.doubt <= 25)
+  spec is_low = old bird.energy.left < (if is_bold { 900 } else { 3600 })
+  spec is_clear = old (bird.at.y > lowest_y(bird, water) - 0.5)
+  claim if is_low and is_clear and bird.activity is :waiting | :chasing | :retreating {
+    bird.energy.left >= old bird.energy.left
+  }
+
   lowest = lowest_y(bird, water)
   is_safe = bird.at.y > lowest - 0.5
   if bird.at.y < from_centimeters(water.level) {

@@ -128,3 +128,33 @@ test "a bird takes the morsel under its bill, and if that fills it, goes up the 
 
   expect bird.activity == :resting and bird.at.y > 55
 }
+
+type Hunger = Int where 0 <= it < 3600
+
+// The two waves differ by at least 110 centimeters, so the bird has reason to doubt its plan.
+test "between uneven waves, a bird that's low on energy spends none unless it has to get back" (
+  seed: u16,
+  reach: Reach,
+  gap: Gap,
+  energy: Hunger,
+) {
+  set_time_limit(2m)
+  var bird = Bird { ..Bird(seed, 100), energy: Energy(4) }
+  var water = Waterline(), strips = List.filled(200, Strip())
+  while bird.energy.left > energy { _ = bird.energy.spend(:running) }
+  for now in 1..=2 * gap + 1 {
+    water.tick(if now == gap { 30 } else if now == 2 * gap { reach } else { 0 })
+    bird.memory.watch(water)
+  }
+
+  plan = bird.memory.plan else panic("it has seen two waves")
+  bird.at.y = F32(plan.refuge) / 10
+  while water.now < plan.due {
+    water.tick(0)
+    tick_alone(edit bird, water, edit strips)
+    expect bird.at.y * 10 > F32(plan.limit(water.now) - 5)
+  }
+
+  // It may need a few quick steps to catch up after a probe.
+  expect energy - bird.energy.left <= 30
+}
