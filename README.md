@@ -16,12 +16,9 @@ To run it:
 
 ## Questions for the owner
 
-The spec doesn't settle these.
+The spec doesn't settle this.
 
-1. **Should a choppy sea starve the flock?** After a few minutes of it, most birds are worn out, and a surprise can no longer send them flying. They recover in a rolling sea. More food high on the beach would keep them flying, but would make daring pay less.
-2. **Should a wave be able to catch a bird?** One with under 200 energy can't take off, and floats. It can then be 3 m below where its plan allows. To prevent that, birds would have to stop running while they still had enough for a flight.
-3. **Should a run-up at sea count once a stroke reaches the sand?** It does, so a stroke from the top of the picture to 1.5 m up the sand sends a wave of 3.4 m. Otherwise the dotted line would jump back as the pointer came ashore.
-4. **Should wet sand always dry gradually?** With more than sixteen waves in 55 seconds, the dark patch of the oldest vanishes at once. Keeping them all would slow the drawing.
+1. **Should wet sand always dry gradually?** With more than sixteen waves in 55 seconds, the dark patch of the oldest vanishes at once. Keeping them all would slow the drawing.
 
 ## The rules
 
@@ -31,7 +28,7 @@ The spec doesn't settle these.
 - Proved: the plan's refuge is above every wave that's remembered, with somewhere to feed below it. The plan never allows a place that's below its deepest, or from which the refuge can't be reached in time at the planned pace. After four waves that are alike and evenly spaced, the fifth is expected on the same beat and at the same reach, with no doubt.
 - Proved: the lowest place that a bird works out for itself is clear of the water, and isn't below its plan's limit.
 - Proved: water surprises a bird that has a plan exactly when it's rising more than 25 cm above the plan's limit. For 90 ticks after the last wave turned, that's measured from the refuge.
-- Only tested: that its legs keep it to its plan. A lone bird stays within 5 cm of the limit, even with no energy, since a tired one keeps within a walk of its refuge. In the three seas that are tested, neighbors push a bird up to 25 cm below the limit, or 30 cm if it's worn out, and one that starts out lower, after a landing or a new plan, is back within three seconds if it can run. Those aren't limits for every sea, and don't hold for a bird that a wave has caught.
+- Only tested: that its legs keep it to its plan. A lone bird stays within 5 cm of the limit, even with no energy, since one that's saving its energy keeps within a walk of its refuge. In the four seas that are tested, neighbors push a bird up to 25 cm below the limit, or 30 cm if it's worn out, and one that starts out lower, after a landing or a new plan, is back within three seconds if it can run. Those aren't limits for every sea, and don't hold for a bird that a wave has caught.
 - Only tested: that birds do nothing about a wave until it's on the sand, that a rhythm makes them bold, that a surprise sends them flying and leaves them wary, where they land, and what they learn from the waves before the page opens.
 
 **Morsels can be taken only from draining sand, and each is taken once.**
@@ -42,9 +39,20 @@ The spec doesn't settle these.
 **Running and flying deduct fixed whole amounts from the energy that meals provide.**
 - Proved: energy is always 900 for each meal, less 1 for each tick of running and 2 for each tick of flying that was paid for, and stays from 0 to 9,000. Feeding adds a meal exactly when a morsel leaves the sand. A bird arrives with a few earlier meals, and a tick is 1/60 of a second.
 - Proved: a bird that can afford it pays for each tick in the air, and for each tick on foot in which it's faster than a walk, and for nothing else. A stride that isn't paid for is no faster than a walk, and no stride moves a bird farther than its speed allows. A tick in the air that isn't paid for loses height, and gains no speed while the bird stays up. Those assume places, speeds and heights of at most 1,000 units, which is far beyond any bird's.
-- Only tested: that a gliding bird moves no farther than its speed allows, that a glide gains no speed as it lands, and that a worn-out flock recovers.
+- Only tested: that a gliding bird moves no farther than its speed allows, and that a glide gains no speed as it lands.
 
-Walking, gliding and paddling are free, so no bird dies. One that's worn out walks, and floats if a wave catches it. One that a meal has filled rests up the beach for twenty seconds, unless it's startled.
+Walking, gliding and paddling are free, so no bird dies. One that a meal has filled rests up the beach for twenty seconds, unless it's startled.
+
+**Ordinary play leaves the flock able to fly.** A bird needs 200 energy to take off. With under 3,600 it's hungry, and saves what it has for getting clear of a wave. It sits out a fright that doesn't threaten it, makes a short hop in place of the wheel, and walks unless it's bold. With under 450 it walks even then. A walker still runs when it's late for its plan, or the water is close.
+- Proved: a bird on foot with 200 energy decides to take off when the water is at its feet, and one with less never does. A hungry one does so only then, or when water that surprises it is within 90 cm.
+- Proved: a walker pays nothing to follow the water's edge while it's above the lowest place that it works out for itself. That assumes speeds of at most 1,000 units.
+- Only tested: that nine birds in ten can take off at every moment of ten minutes of Choppy or Rolling, and of five minutes of the keys 3, 5, 2, 6, 4, one every six seconds. After five minutes of Choppy or of those keys, a 6 still puts over 1,000 in the air. A hop costs at most 300 once the water has stopped rising, and a well-fed flock still races down and wheels.
+- Those are the limits, and each counts from when the page opens. An irregular surf gives less food than it costs, so longer play goes on draining the flock. Over a tenth of it was measured to be worn out after nine minutes of those keys, or seven of 3, 3, 3, 3, 6.
+
+**A wave can catch a bird, as a last resort.** Someone who harries the flock can wear it out, which takes about three minutes of ripples with a long wave after every seven. A bird that can't afford to take off then floats, and can be 3 m below where its plan allows.
+- Only tested: that such birds float, and that after five minutes of a rolling sea nine in ten can take off again.
+
+**A run-up at sea counts toward a stroke's reach,** since the dotted line shows what will happen. So a stroke from the top of the picture to 1.5 m up the sand sends a wave of 3.4 m.
 
 **The sea waits ten seconds after a person's wave.**
 - Proved: a wave sets the sea's wait to 600 ticks, whether it's sent by a stroke, by a pointer that's held still or by the button. The sea starts no wave until that has run out, and no other request shortens it.

@@ -7,6 +7,8 @@ import ./shore/layout { row_at, strip_at }
 import ./shore/tracks { Mark }
 
 const before_the_sneaker = 3200
+const second = 60
+const minute = 60 * second
 
 fn run(edit world: World, ticks: Int) {
   for _ in 0..ticks { world.tick() }
@@ -170,6 +172,20 @@ fn harass(edit world: World, tick: Int) {
   }
 }
 
+// Seven ripples make the birds forget the last long wave, so that every one is a surprise.
+fn harry(edit world: World, tick: Int) {
+  if tick % 120 == 0 and tick % 1200 <= 840 {
+    stroke_across(edit world, if tick % 1200 == 840 { 64 } else { 14 })
+  }
+}
+
+fn harry_for(edit world: World, ticks: Int) {
+  for tick in 0..ticks {
+    harry(edit world, tick)
+    world.tick()
+  }
+}
+
 // A bird may start out below a plan that it has just made, or has just landed with.
 type Keeping { plan: Plan? = none, ticks: Int = 0, has_caught_up: Bool = false }
 
@@ -195,26 +211,31 @@ fn Keeping.check(edit self, bird: Bird, now: Int) {
   }
 }
 
-type Sea = rolling | choppy | harassed
+fn has_under_a_meal(bird: Bird) -> Bool { bird.energy.left < 900 }
+
+type Sea = rolling | choppy | harassed | harassed_when_weary
 
 test "in any sea, every bird on foot keeps to its own plan" {
   set_time_limit(5m)
-  sea = each(Sea.rolling, :choppy, :harassed)
-  var world = World(1), keepings = List.filled(bird_count, Keeping {}), strong = 0, tired = 0
+  sea = each(Sea.rolling, :choppy, :harassed, :harassed_when_weary)
+  var world = World(1), keepings = List.filled(bird_count, Keeping {})
+  var strong = 0, tired = 0, spent = 0
+  if sea == :harassed_when_weary { harry_for(edit world, 7200) }
   if sea == :choppy { world.grant(:set_mood(:choppy)) }
   for tick in 0..6000 {
-    if sea == :harassed { harass(edit world, tick) }
+    if sea is :harassed | :harassed_when_weary { harass(edit world, tick) }
     world.tick()
     for index, bird in world.flock.birds {
       keepings[index].check(bird, world.now)
       if not keepings[index].has_caught_up { continue }
-      if bird.is_tired() { tired += 1 } else { strong += 1 }
+      if has_under_a_meal(bird) { tired += 1 } else { strong += 1 }
+      if bird.energy.left == 0 { spent += 1 }
     }
   }
 
   // Most of the birds were held to their plans most of the time, and tired ones were among them.
   expect strong + tired > 6000 * bird_count / 2
-  if sea == :harassed { expect tired > 100_000 }
+  if sea == :harassed_when_weary { expect tired > 100_000 and spent > 50_000 }
 }
 
 // Checks one bird's tick against what it was seen to do.
@@ -242,37 +263,31 @@ fn expect_fair_tick(before: Bird, after: Bird, sand_before: [Strip], sand_after:
 test "under a barrage of waves, birds pay for every stride and wingbeat until they're worn out" {
   set_time_limit(5m)
   var world = World(1), seen_doing = Set<Activity>()
-  for tick in 0..5400 {
-    if tick % 330 == 0 {
+  for tick in 0..14_400 {
+    if tick >= 5400 {
+      harry(edit world, tick - 5400)
+    } else if tick % 330 == 0 {
       stroke_across(edit world, if tick % 1650 == 1320 { 64 } else { 30 })
     }
 
-    (birds, sand) = (copy world.flock.birds[..120], copy world.beach.strips)
+    // Few birds ever run out of energy in the air, so all of those are watched too.
+    var watched = List<(Int, Bird)>()
+    for index, bird in world.flock.birds {
+      if index < 120 or (bird.is_airborne() and bird.energy.left < 10) {
+        watched.push((index, bird))
+      }
+    }
+
+    sand = copy world.beach.strips
     world.tick()
-    for index, before in birds {
+    for (index, before) in watched {
       expect_fair_tick(before, world.flock.birds[index], sand, world.beach.strips)
       seen_doing.add(before.activity)
     }
   }
 
-  expect seen_doing.has(:flying) and seen_doing.has(:paddling)
+  expect seen_doing.has(:flying) and seen_doing.has(:gliding) and seen_doing.has(:paddling)
 }
-
-test "a flock that has been worn out feeds itself back to strength" {
-  set_time_limit(5m)
-  var world = World(1)
-  for tick in 0..9600 {
-    harass(edit world, tick)
-    world.tick()
-  }
-
-  expect world.flock.birds.count(bird => bird.is_tired()) > 900
-  run(edit world, 15_000)
-  expect world.flock.birds.count(bird => bird.is_tired()) < 300
-}
-
-const second = 60
-const minute = 60 * second
 
 fn worn_out(world: World) -> Int { world.flock.birds.count(bird => bird.energy.left < 200) }
 
@@ -336,4 +351,29 @@ test "a well-fed flock wheels out over the sea, and a rolling sea feeds it best"
   expect wheelers.size > 1500
   expect meals(rolling) - meals_before >= 24_000
   expect (meals(rolling) - meals_before) * 2 >= (meals(choppy) - meals_before) * 3
+}
+
+test "a flock that has been worn out floats on a wave, and feeds itself back to strength" {
+  set_time_limit(10m)
+  var world = World(1), most_floating = 0
+  harry_for(edit world, 10_800 + 840)
+  expect world.flock.birds.count(has_under_a_meal) > 900 and worn_out(world) > 1000
+
+  // It's time for the next long wave.
+  stroke_across(edit world, 64)
+  for _ in 0..6 * second {
+    before = world.flock.birds.map(bird => (bird.is_airborne(), bird.energy))
+    world.tick()
+    most_floating = max(most_floating, floating(world))
+    for index, bird in world.flock.birds {
+      (was_airborne, earlier) = before[index]
+      if bird.activity == :flying { expect bird.energy.left == earlier.left - 2 }
+      if earlier.left < 200 and not was_airborne { expect not bird.is_airborne() }
+    }
+  }
+
+  expect most_floating > 1000
+  run(edit world, 15_000)
+  expect world.flock.birds.count(has_under_a_meal) < 300
+  expect most_during(edit world, 5 * minute - 15_000, worn_out) <= 210
 }

@@ -1,12 +1,18 @@
 // One sandpiper.
 import shading { Vec2, random, sqrt, vec2 }
-import /site/src/rules/energy { Energy, capacity }
+import /site/src/rules/energy { Energy, capacity, meal_value }
 import /site/src/rules/memory { Memory }
 import /site/src/shore/layout { dune_edge, tick_seconds }
 
 // These are in units a second. Anything faster than a walk is running, and has to be paid for.
 pub const walking_speed: F32 = 3
 pub const sprinting_speed: F32 = 24
+
+// This is a little under a walk, so that rounding can't make it a run.
+const strolling_speed: F32 = 2.99
+
+// The page calls a bird bold if it has no more doubt than this.
+const slight_doubt = 25
 
 // A bird is about this many units tall.
 pub const stature: F32 = 1.3
@@ -72,7 +78,17 @@ pub fn Bird.is_airborne(self) -> Bool { @activity is :flying | :gliding }
 
 pub fn Bird.fullness(self) -> F32 { F32(@energy.left) / F32(capacity) }
 
-pub fn Bird.is_tired(self) -> Bool { @fullness() < 0.1 }
+// A hungry bird flies only to get clear of a wave. What it has left is enough for a dozen hops.
+pub fn Bird.is_hungry(self) -> Bool { @energy.left < 4 * meal_value }
+
+// This is about what it takes to run back up the beach, and then make one hop.
+pub fn Bird.is_tired(self) -> Bool { @energy.left < meal_value / 2 }
+
+// A run down the beach pays only in a regular surf, so a hungry bird won't stake its energy on a
+// plan that it doubts. A tired bird has none to stake.
+pub fn Bird.spares_its_legs(self) -> Bool {
+  @is_tired() or (@is_hungry() and @memory.plan is some(plan) and plan.doubt > slight_doubt)
+}
 
 // How far it keeps behind the front of its party. Hunger pushes a bird forward, to the first pick.
 fn Bird.hanging_back(self) -> F32 {
@@ -100,7 +116,12 @@ spec fn is_on_the_way(from: Vec2, place: Vec2, to: Vec2) -> Bool {
 }
 
 // Moves on foot for one tick, as near to the `wanted` velocity as its legs and its energy allow.
-pub fn Bird.stride(edit self, wanted: Vec2) {
+pub fn Bird.stride(edit self, wanted: Vec2, may_run: Bool = true) {
+  // Walking is free.
+  claim if not may_run and is_moderate(old @velocity) and is_moderate(wanted) {
+    @energy == old @energy
+  }
+
   // A bird that has any energy pays exactly when it goes faster than a walk.
   claim if old @energy.left > 0 and @velocity.length() > 3 {
     @energy.has_paid_for(:running, old @energy)
@@ -117,6 +138,7 @@ pub fn Bird.stride(edit self, wanted: Vec2) {
   claim is_on_the_way(old @at, @at, old @at + @velocity * tick_seconds)
 
   @velocity = @velocity.mix(at_most(wanted, sprinting_speed), 0.2)
+  if not may_run { @velocity = at_most(@velocity, strolling_speed) }
   if @velocity.length() > walking_speed and not @energy.spend(:running) {
     @velocity = at_most(@velocity, walking_speed)
   }

@@ -7,7 +7,7 @@ import ./party { Party }
 
 const top_speed: F32 = 62
 
-// A bird won't take off with less energy than this, and leaves the wheel early with twice as much.
+// A bird won't take off with less energy than this.
 const reserve = 200
 
 pub fn should_take_off(bird: Bird, water: Waterline, party: Party) -> Bool {
@@ -23,7 +23,8 @@ pub fn should_take_off(bird: Bird, water: Waterline, party: Party) -> Bool {
 
   distance = bird.at.y - from_centimeters(water.level)
   is_startled = distance < 0.3 or (distance < 9 and bird.memory.is_surprised_by(water))
-  bird.energy.left >= reserve and (is_startled or party.is_fright_felt(distance))
+  joins_the_others = not bird.is_hungry() and party.is_fright_felt(distance)
+  bird.energy.left >= reserve and (is_startled or joins_the_others)
 }
 
 // A glide loses height, and gains no speed.
@@ -45,7 +46,7 @@ pub fn tick(edit bird: Bird, water: Waterline, party: Party) {
 
   if not bird.energy.spend(:flying) {
     glide(edit bird)
-  } else if bird.energy.left > 2 * reserve and party.place_in_wheel(bird) is some(place) {
+  } else if not bird.is_hungry() and party.place_in_wheel(bird) is some(place) {
     fly_toward(edit bird, place, 7 + bird.quirk * 5)
   } else {
     spot = landing_spot(bird, water, party)

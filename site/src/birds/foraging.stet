@@ -4,7 +4,7 @@ import shading { Vec2, direction, sign, sin, vec2 }
 import /site/src/rules/sand { Strip, taken_from, were_only_probed }
 import /site/src/rules/waterline { Waterline }
 import /site/src/shore/layout { from_centimeters, row_at, strip_at, tick_seconds }
-import ./bird { Bird, at_most, sprinting_speed, walking_speed }
+import ./bird { Bird, at_most, is_moderate, sprinting_speed, walking_speed }
 
 // The bill is deepest halfway through a probe.
 pub const probe_ticks = 14
@@ -25,16 +25,20 @@ pub fn tick(edit bird: Bird, water: Waterline, edit strips: [Strip], lane_x: F32
   claim were_only_probed(strips, old strips)
   claim bird.energy.meals - old bird.energy.meals == taken_from(strips) - old taken_from(strips)
 
-  // A bird that's low on energy pays to follow the water's edge only if it trusts its plan, and one
-  // that's nearly out doesn't even then. They still pay to get back to where they're safe.
-  spec is_bold = old (bird.memory.plan is some(plan) and plan.doubt <= 25)
-  spec is_low = old bird.energy.left < (if is_bold { 900 } else { 3600 })
+  // A bird that's low on energy doesn't pay to follow the water's edge if it doubts its plan, and
+  // one that's nearly out never does. They still pay to get back to where they're safe.
+  spec is_in_doubt = old (bird.memory.plan is some(plan) and plan.doubt > 25)
+  spec is_low = old bird.energy.left < (if is_in_doubt { 3600 } else { 450 })
   spec is_clear = old (bird.at.y > lowest_y(bird, water) - 0.5)
-  claim if is_low and is_clear and bird.activity is :waiting | :chasing | :retreating {
-    bird.energy.left >= old bird.energy.left
+  claim after Bird.stride(_, wanted, _) returned _ {
+    if is_low and is_clear and is_moderate(old bird.velocity) and is_moderate(wanted) {
+      bird.activity is :probing | :resting or bird.energy == old bird.energy
+    }
   }
 
-  lowest = lowest_y(bird, water)
+  // Below the `brink` any bird has to hurry back, and a walker turns before it gets that far.
+  brink = lowest_y(bird, water)
+  lowest = if bird.spares_its_legs() { max(brink, walkable_y(bird, water.now)) } else { brink }
   is_safe = bird.at.y > lowest - 0.5
   if bird.at.y < from_centimeters(water.level) {
     bird.start(:paddling)
@@ -49,7 +53,8 @@ pub fn tick(edit bird: Bird, water: Waterline, edit strips: [Strip], lane_x: F32
     bird.start(:probing)
     bird.velocity = Vec2.zero()
   } else {
-    follow_the_edge(edit bird, vec2(lane_x, bird.place_behind(lowest)), jostle + lure(bird, strips))
+    goal = vec2(lane_x, bird.place_behind(lowest))
+    follow_the_edge(edit bird, goal, jostle + lure(bird, strips), bird.at.y > brink - 0.5)
   }
 }
 
@@ -62,26 +67,36 @@ fn lowest_y(bird: Bird, water: Waterline) -> F32 {
   max(planned_y(bird, water.now), from_centimeters(water.level) + room)
 }
 
-// A tired bird stays within a walk of its refuge.
 fn planned_y(bird: Bird, now: Int) -> F32 {
   plan = bird.memory.plan else return safe_y
-  limit = from_centimeters(plan.limit(now + reaction_ticks))
-  if not bird.is_tired() { return limit }
-  walk = F32(max(plan.back_by - now - reaction_ticks, 0)) * tick_seconds * walking_headway
-  max(limit, from_centimeters(plan.refuge) - walk)
+  from_centimeters(plan.limit(now + reaction_ticks))
 }
 
-fn follow_the_edge(edit bird: Bird, goal: Vec2, nudge: Vec2) {
+// The lowest place from which it could walk back to its refuge in time.
+fn walkable_y(bird: Bird, now: Int) -> F32 {
+  plan = bird.memory.plan else return safe_y
+  walk = F32(max(plan.back_by - now - reaction_ticks, 0)) * tick_seconds * walking_headway
+  from_centimeters(plan.refuge) - walk
+}
+
+fn follow_the_edge(edit bird: Bird, goal: Vec2, nudge: Vec2, is_clear: Bool) {
   climb = (goal.y - bird.at.y) * 5
 
-  // A tired bird has no speed to spare for swerving on its way back.
-  haste: F32 = if bird.is_tired() and climb > 0 { 0 } else { min(climb.abs(), 14) }
+  // A bird that walks has no speed to spare for swerving on its way back.
+  haste: F32 = if bird.spares_its_legs() and climb > 0 { 0 } else { min(climb.abs(), 14) }
 
   // It casts about on the way down, and runs straighter with a wave behind it.
   swerve =
     sin(bird.traveled * (0.07 + bird.shyness * 0.08)) * haste * (if climb < 0 { 1.05 } else { 0.6 })
   drift = (goal.x - bird.at.x).clamp(-14, 14) * (0.14 + haste * 0.025)
-  bird.stride(vec2(drift + swerve, climb.clamp(-19, 40)) + nudge)
+
+  // Walkers get back late and all at once, so one that isn't clear yet runs, and gives no ground.
+  is_late = bird.spares_its_legs() and not is_clear
+  push = if is_late { vec2(nudge.x, max(nudge.y, 0)) } else { nudge }
+  bird.stride(
+    vec2(drift + swerve, climb.clamp(-19, 40)) + push,
+    may_run: is_late or not bird.spares_its_legs(),
+  )
   bird.start(
     if bird.velocity.y < -1 {
       :chasing
@@ -114,11 +129,11 @@ fn wants_to_probe(bird: Bird, strips: [Strip]) -> Bool {
     or F32(bird.ticks) > 200 + bird.quirk * 300
 }
 
-// The top of the wet sand is the poorest, so strong birds run past it, and leave it to tired ones.
+// The top of the wet sand is the poorest, so strong birds run past it, and leave it to walkers.
 fn is_racing_past(bird: Bird) -> Bool {
   plan = bird.memory.plan else return false
   bird.activity == :chasing
-    and not bird.is_tired()
+    and not bird.spares_its_legs()
     and bird.at.y > from_centimeters(plan.reach) * (0.45 + bird.shyness * 0.5)
 }
 

@@ -88,7 +88,8 @@ fn lowest_reached(energy: Int) -> F32 {
 
 test "a strong bird goes as deep as its plan allows, and a tired one only as far as it can walk back" {
   expect 4.2 < lowest_reached(5000) < 5.2
-  expect 23 < lowest_reached(800) < 28
+  expect 4.2 < lowest_reached(800) < 5.2
+  expect 29 < lowest_reached(400) < 34
   expect 29 < lowest_reached(0) < 34
 }
 
