@@ -14,12 +14,6 @@ To run it:
     stet prove   # proves the claims
     stet test    # runs the tests, some of which need Chromium
 
-## Questions for the owner
-
-The spec doesn't settle this.
-
-1. **Should wet sand always dry gradually?** With more than sixteen waves in 55 seconds, the dark patch of the oldest vanishes at once. Keeping them all would slow the drawing.
-
 ## The rules
 
 **A bird plans its retreat only from waves that it has already seen.**
@@ -60,6 +54,9 @@ Walking, gliding and paddling are free, so no bird dies. One that a meal has fil
 
 With sixteen waves running, a new one joins the last if that's still at sea, and they run up as one.
 
+**Wet sand always dries gradually,** in the 55 seconds after the last wave that covered it came ashore, however many waves follow, there or elsewhere. The thin line where a wave turned fades with it, unless a later wave washes it away. A wave never makes sand look drier than it would have, though one that joins another comes, and dries, on that one's time.
+- Only tested: that sand from 50 cm up looks as it would if every wave were still drawn, that more waves leave it no drier, and that the drawing stays bounded. A crowded beach keeps only what still shows of the waves that are over. In three minutes of the worst tapping that was found, no strip had more than 140 waves to draw.
+
 It's proved that in each tick of the whole world, every bird learns only from the water's edge as it is then on one strip, and pays for one tick, and that a person's request changes no bird and no sand. The other proofs about a bird are about one turn of that bird, so it's only tested that it gets that turn with its own party. A proof says nothing of a call that panics. Indexes, sums and the number of strips are checked at run time, where the compiler can't show that they're safe.
 
 Nothing about the picture, the tracks, the tide or the page's controls is proved. The tests in site/src/app.tests look in the picture for water, foam, wet sand, birds on foot and in the air, morsels, footprints, holes, grass, moonlight and the guide lines, and they read the panels. Sunset, dawn and the reflections have only been checked by eye, and all of it only on a software GPU.
@@ -71,7 +68,7 @@ It's all in site/src. Start with world.stet.
 | | |
 |-|-|
 | rules/ | The rules, in whole numbers. The claims that tie them to the world are in world.stet, shore/ and birds/ |
-| shore/ | Waves, strokes, the beach and its tracks |
+| shore/ | Waves, strokes, the beach, its stains and its tracks |
 | birds/ | What birds do. They're given the waterline and the sand, and never the waves |
 | picture/ | The shaders, which painter.stet draws in order. There are no images |
 | app.stet, panels.stet, stage.stet | The page, and the loop that runs the world |

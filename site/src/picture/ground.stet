@@ -3,9 +3,9 @@ import graphics { Fragment, Texture }
 import shading { Rgb, Vec2, exp, mix, rgb, sin, smoothstep, vec2 }
 import /site/src/rules/sand { drain_ticks }
 import /site/src/shore/layout { tick_seconds }
-import /site/src/shore/wave { damp_seconds }
+import /site/src/shore/wave { Front, damp_seconds }
 import ./scene { Scene }
-import ./surf { Surf }
+import ./surf { Surf, blend }
 
 const dry_sand = rgb(0.74, 0.6, 0.41)
 const damp_sand = rgb(0.36, 0.265, 0.17)
@@ -25,26 +25,34 @@ pub data Wetness {
 pub fn wetness_at(at: Vec2, surf: Surf, scene: Scene) -> Wetness {
   seepage = smoothstep(14, -2, at.y)
   var wet = Wetness { damp: smoothstep(34, 4, at.y), soaked: seepage, gloss: seepage * seepage }
-  for sheet in surf.sheets.items() {
-    front = surf.front_at(sheet, at.x)
-    strength = smoothstep(0, 4, front.reach)
-    wetted_to = if front.stage() < 1 { front.edge() } else { front.reach }
-    inside = wetted_to - at.y
-    was_covered = smoothstep(-0.5, 0.2, inside) * strength
-    seconds = max(front.seconds_since_leaving(at.y), 0)
-    fading = smoothstep(damp_seconds, 0, front.age)
-
-    wet.behind_edge =
-      max(wet.behind_edge, (front.edge() - at.y) * strength * smoothstep(2.2, 0.7, front.stage()))
-    wet.damp = max(wet.damp, was_covered * fading * fading)
-    wet.soaked = max(wet.soaked, was_covered * exp(seconds * -0.3))
-    wet.gloss =
-      max(wet.gloss, was_covered * smoothstep(drain_seconds * 1.3, drain_seconds * 0.3, seconds))
-    line = scene.coverage(inside.abs() - 0.06) * smoothstep(1, 1.2, front.stage())
-    wet.rim = max(wet.rim * (1 - was_covered), line * strength * fading)
+  span = surf.stains_at(at.x)
+  for index in span.from..span.to {
+    stain = surf.stains.items()[index]
+    if at.y > stain.farthest() + 1 { continue }
+    wet.add(blend(stain.left, stain.middle, stain.right, at.x), at.y, scene)
   }
 
+  for sheet in surf.sheets.items() { wet.add(surf.front_at(sheet, at.x), at.y, scene) }
+
   wet
+}
+
+// Adds what a later wave does at this level.
+fn Wetness.add(edit self, front: Front, y: F32, scene: Scene) {
+  strength = smoothstep(0, 4, front.reach)
+  wetted_to = if front.stage() < 1 { front.edge() } else { front.reach }
+  inside = wetted_to - y
+  was_covered = smoothstep(-0.5, 0.2, inside) * strength
+  seconds = max(front.seconds_since_leaving(y), 0)
+  fading = smoothstep(damp_seconds, 0, front.age)
+
+  @behind_edge =
+    max(@behind_edge, (front.edge() - y) * strength * smoothstep(2.2, 0.7, front.stage()))
+  @damp = max(@damp, was_covered * fading * fading)
+  @soaked = max(@soaked, was_covered * exp(seconds * -0.3))
+  @gloss = max(@gloss, was_covered * smoothstep(drain_seconds * 1.3, drain_seconds * 0.3, seconds))
+  line = scene.coverage(inside.abs() - 0.06) * smoothstep(1, 1.2, front.stage())
+  @rim = max(@rim * (1 - was_covered), line * strength * fading)
 }
 
 pub fn color_at(pixel: Fragment, wet: Wetness, scene: Scene, patterns: Texture) -> Rgb {

@@ -1,5 +1,6 @@
 import /site/src/shore/beach { Beach }
 import /site/src/shore/layout { StripIndex }
+import /site/src/shore/stains { Stains }
 import /site/src/shore/stroke { Hand }
 import /site/src/shore/wave { Wave }
 import ./daylight { light_at }
@@ -18,11 +19,11 @@ fn Dab.wave(self) -> Wave {
 
 const close_up = Scene { time: 0, pixel_size: 0.04, light: light_at(0) }
 
-fn surf_of(beach: Beach) -> Surf { Surf.of(beach.waves) }
+fn surf_of(beach: Beach) -> Surf { Surf.of(beach.waves, beach.stains) }
 
 // Places down the beach at x, with one on the line where each of the waves turned.
 fn places_at(x: F32, waves: [Wave]) -> List<Vec2> {
-  surf = Surf.of(waves)
+  surf = Surf.of(waves, Stains())
   List.filled_by(31, k => vec2(x, F32(k * 2 + 5)))
     + surf.sheets.items().map(sheet => vec2(x, max(surf.front_at(sheet, x).reach, 5)))
 }
@@ -41,7 +42,7 @@ test "whatever waves come, the sand looks as it would if every one were still dr
     if latest != dab.wave() { _ = every_wave.pop() }
     every_wave.push(latest)
 
-    (surf, whole_surf) = (surf_of(beach), Surf.of(every_wave))
+    (surf, whole_surf) = (surf_of(beach), Surf.of(every_wave, Stains()))
     for at in places_at(F32(x) + 0.3, every_wave) {
       (shown, wanted) = (wetness_at(at, surf, close_up), wetness_at(at, whole_surf, close_up))
       expect (shown.damp - wanted.damp).abs() < 0.001

@@ -54,7 +54,7 @@ pub fn Painter.draw(
 }
 
 fn Painter.draw_shore(self, edit pass: RenderPass, world: World, scene: Scene) {
-  (surf, lace) = (Surf.of(world.beach.waves), Lace.of(world.tracks))
+  (surf, lace) = (Surf.of(world.beach.waves, world.beach.stains), Lace.of(world.tracks))
   pass.fill(pixel => {
     wet = ground.wetness_at(pixel.position_2d(), surf, scene)
     sand = ground.color_at(pixel, wet, scene, @patterns) * lace.shade_at(pixel.position_2d(), scene)

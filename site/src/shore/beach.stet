@@ -4,17 +4,19 @@ import shading { noise, smoothstep, vec2 }
 import /site/src/rules/sand { Strip, row_count }
 import /site/src/rules/waterline { Level, Waterline, top_level }
 import ./layout { StripIndex, strip_count }
+import ./stains { Stains }
 import ./wave { Wave }
 
 // Every wave is drawn at every pixel, so the beach tries to keep no more than this many.
 const crowded = 16
 
 // `waves` go from oldest to newest. Each is kept until the sand that it wetted has dried, unless
-// the beach is crowded.
+// the beach is crowded, and then its `stains` are.
 pub type Beach {
   pub strips: List<Strip>,
   pub readonly waterlines: List<Waterline>,
   pub readonly waves: List<Wave> = [],
+  pub readonly stains: Stains = Stains(),
   luck: random.Rng,
 }
 
@@ -69,15 +71,15 @@ pub fn Beach.new(seed: Int) -> Beach {
   }
 }
 
-// No water is ever lost. A crowded beach forgets waves that are over, and if that isn't enough, the
-// new one joins one that's still at sea. So from then on it gains at most about two in a second.
+// No water is ever lost. A crowded beach turns waves that are over into stains, and if that isn't
+// enough, the new one joins one that's still at sea. So from then on it gains at most about two in
+// a second.
 pub fn Beach.send(edit self, take wave: Wave) {
-  while @waves.size >= crowded {
-    spent = @waves.find_where(earlier => not earlier.is_running()) else break
-    _ = @waves.remove(spent)
-  }
+  // Only the oldest can go, since stains are drawn first, and later waves wash away their lines.
+  while @waves.size >= crowded and not @waves[0].is_running() { @stains.add(@waves.remove(0)) }
 
-  if @waves.size >= crowded and @waves[@waves.size - 1].is_at_sea() {
+  running = @waves.count(earlier => earlier.is_running())
+  if running >= crowded and @waves[@waves.size - 1].is_at_sea() {
     @waves[@waves.size - 1].join(wave)
   } else {
     @waves.push(wave)
@@ -90,6 +92,7 @@ pub fn Beach.tick(edit self) {
 
   for edit wave in @waves { wave.tick() }
   @waves.retain(wave => not wave.has_dried())
+  @stains.tick()
   for strip in 0..strip_count {
     invariant if old @is_in_step() {
       every k in 0..strip_count {

@@ -100,6 +100,33 @@ test "no rate of tapping piles up more waves than can be drawn" {
   }
 }
 
+type Play = same_place | ever_lower | long_among_short
+
+// The second leaves the most stains, since none hides the last. In the third, waves that are over
+// have to wait longest for an older one.
+fn Play.wave(self, now: Int) -> Wave {
+  match self {
+    :same_place => Tap { strip: 5, tip: 15, pause: 0 }.wave()
+    :ever_lower => Wave(1, _ => Front { age: -0.55, reach: 64 - F32(now % 3600) / 72 })
+    :long_among_short =>
+      Tap { strip: 100, tip: if now % 600 == 0 { 64 } else { 14 }, pause: 0 }.wave()
+  }
+}
+
+test "however long someone taps, there's only so much to draw on a strip, and it all dries" {
+  set_time_limit(5m)
+  (play, most) = each((Play.same_place, 30), (:ever_lower, 140), (:long_among_short, 50))
+  var beach = Beach(1)
+  for now in 0..3 * 3600 by 4 {
+    beach.send(play.wave(now))
+    run(edit beach, 4)
+    expect beach.stains.strips.all(stains => beach.waves.size + stains.size <= most)
+  }
+
+  run(edit beach, 3600)
+  expect beach.waves.is_empty() and beach.stains.strips.all(stains => stains.is_empty())
+}
+
 test "a front knows when its backwash left each level" {
   front = Front { age: each(3.0, 4.5, 6.0), reach: 40 }
   expect front.seconds_since_leaving(front.edge()).abs() < 0.001
