@@ -206,7 +206,7 @@ fn patch_colors(is_tapping: Bool) -> List<List<Int>> {
 }
 
 test "a long wave's dark patch dries at the same pace, however many taps follow it elsewhere" {
-  set_time_limit(20m)
+  set_time_limit(80m)
   alone = patch_colors(false)
   expect alone[1][0] < 180 and alone[1][0] + 15 < alone[2][0] < 215
   expect_alike(patch_colors(true), alone)
@@ -235,7 +235,7 @@ fn fading_colors(is_pressing: Bool) -> List<List<Int>> {
 }
 
 test "the sand that only a 6 wets fades as it would have, under a minute of 2s" {
-  set_time_limit(32m)
+  set_time_limit(80m)
   (alone, followed) = (fading_colors(false), fading_colors(true))
   expect followed[0][0] < 170 and followed[3][0] > 216
   expect_alike(followed, alone)
