@@ -6,6 +6,9 @@ A beach with 2,100 sandpipers, drawn in the browser by WebGPU. As each wave drai
 - **Keep a rhythm, and then break it.** The sea starts no wave of its own for ten seconds after yours. It can also be set to Rolling, Choppy or Still.
 - **Follow a bird**, or press F, to see the waves that it remembers, the one that it expects and how low it dares to go.
 - **Zoom** with the wheel, two fingers or the buttons.
+- **Pause** (P) stops the beach, and **Slow** (S) runs it at a quarter of its speed. While it's paused, a drag moves the view, and a tap follows the nearest bird within 50 cm.
+- **Look back** over the last 30 seconds with the slider, which shows while the beach is paused or in the past. Comma and period step by a tenth of a second. Play repeats what happened, or you can try a different wave on the same birds.
+- **Bare sand** (B) hides the morsels and all but a followed bird, and draws the tracks strongly. **Save a picture** downloads the view as a PNG, without the words and panels.
 - **With keys alone,** + and − zoom, 0 shows all, and the arrows move the view. 1 to 6 stroke across the view, that many meters up the sand.
 
 To run it:
@@ -56,6 +59,12 @@ With sixteen waves running, a new one joins the last if that's still at sea, and
 
 **Wet sand always dries gradually,** in the 55 seconds after the last wave that covered it came ashore, however many waves follow, there or elsewhere. The thin line where a wave turned fades with it, unless a later wave washes it away. A wave never makes sand look drier than it would have, though one that joins another comes, and dries, on that one's time.
 - Only tested: that sand from 50 cm up looks as it would if every wave were still drawn, that more waves leave it no drier, and that the drawing stays bounded. A crowded beach keeps only what still shows of the waves that are over. In three minutes of the worst tapping that was found, no strip had more than 140 waves to draw.
+
+**Looking changes nothing, and nothing comes back from a later moment.** The same waves and seas at the same moments give the same birds, sand and tracks, however the beach was paused, slowed, wound back or shown. Every time in these rules is the beach's own.
+- Pausing cancels a stroke, and the pointer sends no wave while the beach is paused. Send a wave, W and 1 to 6 set it playing.
+- Sending a wave or choosing another sea at an earlier moment makes that the present, and drops all that followed. A pinch, a canceled stroke or the sea that's already chosen drops nothing.
+- Winding back leaves the view, the followed bird, Slow and Bare sand as they are.
+- Memory doesn't grow as the page stays open.
 
 It's proved that in each tick of the whole world, every bird learns only from the water's edge as it is then on one strip, and pays for one tick, and that a person's request changes no bird and no sand. The other proofs about a bird are about one turn of that bird, so it's only tested that it gets that turn with its own party. A proof says nothing of a call that panics. Indexes, sums and the number of strips are checked at run time, where the compiler can't show that they're safe.
 
