@@ -29,16 +29,18 @@ pub fn tick(edit bird: Bird, water: Waterline, edit strips: [Strip], lane_x: F32
   // one that's nearly out never does. They still pay to get back to where they're safe.
   spec is_in_doubt = old (bird.memory.plan is some(plan) and plan.doubt > 25)
   spec is_low = old bird.energy.left < (if is_in_doubt { 3600 } else { 450 })
-  spec is_clear = old (bird.at.y > lowest_y(bird, water) - 0.5)
+  spec is_clear = old (bird.at.y > brink_y(bird, water) - 0.5)
   claim after Bird.stride(_, wanted, _) returned _ {
     if is_low and is_clear and is_moderate(old bird.velocity) and is_moderate(wanted) {
       bird.activity is :probing | :resting or bird.energy == old bird.energy
     }
   }
 
-  // Below the `brink` any bird has to hurry back, and a walker turns before it gets that far.
-  brink = lowest_y(bird, water)
-  lowest = if bird.spares_its_legs() { max(brink, walkable_y(bird, water.now)) } else { brink }
+  // Whether it's feeding or resting, and whatever its energy, it takes its place from such a line.
+  claim before Bird.place_behind(_, front_y) { is_allowed(front_y, old bird, water) }
+
+  brink = brink_y(bird, water)
+  lowest = lowest_y(bird, water)
   is_safe = bird.at.y > lowest - 0.5
   if bird.at.y < from_centimeters(water.level) {
     bird.start(:paddling)
@@ -58,10 +60,25 @@ pub fn tick(edit bird: Bird, water: Waterline, edit strips: [Strip], lane_x: F32
   }
 }
 
-// A bird keeps to its plan, and out of the water. It gives rising water more room.
+// Whether a place is clear of the water, and isn't below the limit of the bird's plan.
+spec fn is_allowed(y: F32, bird: Bird, water: Waterline) -> Bool {
+  y >= F32(water.level) / 10 + 1
+    and if bird.memory.plan is some(plan) { y >= F32(plan.limit(water.now)) / 10 }
+}
+
+// The lowest place that a bird works out for itself. A walker turns before it gets to the brink.
 fn lowest_y(bird: Bird, water: Waterline) -> F32 {
-  claim result >= F32(water.level) / 10 + 1
-  claim if bird.memory.plan is some(plan) { result >= F32(plan.limit(water.now)) / 10 }
+  claim is_allowed(result, bird, water)
+  claim result >= brink_y(bird, water)
+
+  brink = brink_y(bird, water)
+  if bird.spares_its_legs() { max(brink, walkable_y(bird, water.now)) } else { brink }
+}
+
+// Below this any bird has to hurry back, to keep to its plan and out of the water. It gives rising
+// water more room.
+fn brink_y(bird: Bird, water: Waterline) -> F32 {
+  claim is_allowed(result, bird, water)
 
   room: F32 = if water.is_rising { 3.5 } else { 1.2 }
   max(planned_y(bird, water.now), from_centimeters(water.level) + room)
