@@ -22,7 +22,7 @@ fn stroke_command(meters: Int) -> Command<Action> {
 
 fn run(action: Action) {
   match action {
-    :send_wave => stage.ask(:long_wave)
+    :send_wave => stage.ask(:request(:long_wave))
     :stroke(meters) => stage.stroke_across_view(from_centimeters(meters * 100))
     :follow => stage.toggle_following()
   }

@@ -41,7 +41,7 @@ pub view Controls() {
 
   fn choose(mood: Mood) {
     @chosen = mood
-    stage.ask(:set_mood(mood))
+    stage.ask(:request(:set_mood(mood)))
   }
 
   <div class="controls panel row">
@@ -49,7 +49,7 @@ pub view Controls() {
       class="primary"
       data-tip="A wave along the whole beach"
       data-tip-keys="W"
-      on.click={stage.ask(:long_wave)}
+      on.click={stage.ask(:request(:long_wave))}
     >
       <Icon name={icons.waves}/>"Send a wave"
     </button>

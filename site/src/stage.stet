@@ -9,8 +9,9 @@ import ./birds/bird { Bird }
 import ./camera { Camera }
 import ./census { Census }
 import ./picture/painter { Painter }
+import ./player { Input, Player }
 import ./portrait { Portrait, choose_subject }
-import ./world { Request, World }
+import ./world { World }
 
 const tick_ms = 1000.0 / 60.0
 
@@ -30,13 +31,13 @@ pub var is_following = false
 pub var latest_portrait: Portrait? = none
 var subject: Int? = none
 
-// The world is too large and too busy to keep in a var, so requests wait here for the next frame.
-var requests: List<Request> = []
+// The world is too large and too busy to keep in a var, so inputs wait here for the next frame.
+var inputs: List<Input> = []
 
 pub fn show_on(canvas: HTMLCanvasElement) { @screen = canvas }
 
-pub fn ask(request: Request) {
-  if @has_begun { @requests.push(request) }
+pub fn ask(input: Input) {
+  if @has_begun { @inputs.push(input) }
 }
 
 pub fn place_under(event: PointerEvent) -> Vec2 {
@@ -83,23 +84,23 @@ task find_gpu {
 task play {
   run while @has_begun and @screen is some(canvas)
 
-  var world = World(1)
+  var player = Player(World(1))
   var last_frame = await Window.next_frame(), unspent = tick_ms / 4.0
   loop {
     now = await Window.next_frame()
-    for request in replace(edit @requests, []) { world.grant(request) }
+    for input in replace(edit @inputs, []) { player.handle(input) }
 
     // Ticks are all the same length. A hidden tab gets no frames, so the gap is limited.
     unspent = min(unspent + now - last_frame, 4.25 * tick_ms)
     last_frame = now
     while unspent >= tick_ms {
-      world.tick()
+      player.tick()
       @lens.ease_toward(@aim, if @is_following { 0.05 } else { 0.2 })
       unspent -= tick_ms
     }
 
-    report(world)
-    draw(canvas, world)
+    report(player.world)
+    draw(canvas, player.world, player.hand.outline())
   }
 }
 
@@ -110,7 +111,7 @@ fn report(world: World) {
   @latest_portrait = @subject.map(index => Portrait.of(birds[index], world.now))
 }
 
-fn draw(canvas: HTMLCanvasElement, world: World) {
+fn draw(canvas: HTMLCanvasElement, world: World, stroke: [F32]) {
   graphics.resize_to_display(canvas, most_pixels: 3_000_000)
   @lens.aspect = F32(max(canvas.width, 1)) / F32(max(canvas.height, 1))
   @aim.aspect = @lens.aspect
@@ -118,7 +119,7 @@ fn draw(canvas: HTMLCanvasElement, world: World) {
   followed = @subject.map(index => world.flock.birds[index])
   if followed is some(bird) { aim_at(bird) }
 
-  if @gpu_painter is some(painter) { painter.draw(canvas, world, @lens.shown(), followed) }
+  if @gpu_painter is some(painter) { painter.draw(canvas, world, @lens.shown(), followed, stroke) }
 }
 
 // The camera lags, so it's aimed ahead of the bird. It leans toward the middle of the wet sand, so

@@ -1,10 +1,11 @@
 // Helpers for tests that look at the picture.
 import shading { Vec2, vec2 }
 import test_tabs { BrowserTab, TestColor, css, open_blank_tab, wait }
+import ./shore/stroke { Hand }
 import ./world { World }
 
 // A tab that shows the beach, and a twin of its world, which tells a test where to look.
-pub data Viewing { tab: BrowserTab, twin: World }
+pub data Viewing { tab: BrowserTab, twin: World, hand: Hand = Hand() }
 
 // This window shows the whole beach, at five pixels to a unit.
 pub fn Viewing.new() -> Viewing {
@@ -31,12 +32,12 @@ pub fn Viewing.stroke(edit self, from: Vec2, to: Vec2) {
   @point_at(from)
   @tab.pointer_down()
   @point_at(to)
-  for at in [from, to] { @twin.grant(:press_at(at)) }
+  for at in [from, to] { @hand.press_at(at) }
 }
 
 pub fn Viewing.lift(edit self) {
   @tab.pointer_up()
-  @twin.grant(:lift)
+  if @hand.lift() is some(wave) { @twin.grant(:send(wave)) }
 }
 
 pub fn Viewing.point_at(self, place: Vec2) {

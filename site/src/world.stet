@@ -1,10 +1,8 @@
 // Everything that moves. It needs no GPU, and the same seed and input always give the same world.
-import shading { Vec2 }
 import ./birds/flock { Flock }
 import ./rules/sand { row_count, taken_from }
 import ./shore/beach { Beach }
 import ./shore/layout { strip_count }
-import ./shore/stroke { Hand }
 import ./shore/swell { Mood, Swell, long_wave }
 import ./shore/tracks { Tracks }
 import ./shore/wave { Wave }
@@ -21,7 +19,6 @@ pub type World {
   pub readonly beach: Beach,
   pub readonly flock: Flock,
   pub readonly tracks: Tracks = Tracks(),
-  pub readonly hand: Hand = Hand(),
   swell: Swell = Swell(),
 }
   claim @beach.is_in_step()
@@ -37,8 +34,13 @@ pub fn World.new(seed: Int) -> World {
   world
 }
 
+pub spec fn World.ticks_to_wait(self) -> Int { @swell.ticks_to_wait() }
+
 pub fn World.tick(edit self) {
   claim @beach.is_one_tick_after(old @beach)
+
+  // The sea's wait goes by the beach's own time.
+  claim if old @ticks_to_wait() > 1 { @ticks_to_wait() == old @ticks_to_wait() - 1 }
 
   // The birds see the water as it is now, and never as it's going to be.
   claim @flock.has_had_one_turn(@beach.waterlines, old @flock)
@@ -64,31 +66,30 @@ pub fn World.tick(edit self) {
 fn World.move_water(edit self) {
   claim @beach.is_one_tick_after(old @beach) and @beach.has_every_morsel_of(old @beach)
 
-  // A pointer that's held still lets its wave go here, and this is the first tick of the pause.
-  claim if Hand.tick returned some(_) { @swell.ticks_to_wait() == 599 }
-  claim after Hand.tick(_) returned some(_) { Swell.tick returned none }
+  // The sea starts no wave while it's waiting.
+  claim if old @ticks_to_wait() > 1 {
+    Beach.send never called and @ticks_to_wait() == old @ticks_to_wait() - 1
+  }
 
   @now += 1
-  if @hand.tick() is some(wave) { @send_by_hand(wave) }
   if @swell.tick() is some(wave) { @beach.send(wave) }
   @beach.tick()
 }
 
 // What a person can do to the world.
-pub type Request = press_at(Vec2) | lift | cancel_stroke | long_wave | set_mood(Mood)
+pub type Request = send(Wave) | long_wave | set_mood(Mood)
 
 pub fn World.grant(edit self, request: Request) {
   // Every request that sends a wave pauses the sea, and no other cuts a pause short.
-  claim @swell.ticks_to_wait() == if Beach.send called { 600 } else { old @swell.ticks_to_wait() }
+  claim @ticks_to_wait() == if Beach.send called { 600 } else { old @ticks_to_wait() }
+  claim if request is not :set_mood(_) { Beach.send called }
 
   // No request warns a bird, or touches the sand or the water's edge.
   claim identical(@flock, old @flock)
   claim identical((@beach.strips, @beach.waterlines), old (@beach.strips, @beach.waterlines))
 
   match request {
-    :press_at(at) => @hand.press_at(at)
-    :lift => if @hand.lift() is some(wave) { @send_by_hand(wave) }
-    :cancel_stroke => @hand = Hand()
+    :send(wave) => @send_by_hand(wave)
     :long_wave => @send_by_hand(long_wave(F32(@now % 97), 41))
     :set_mood(mood) => @swell.mood = mood
   }

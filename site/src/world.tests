@@ -1,9 +1,10 @@
-import shading { vec2 }
+import shading { Vec2, vec2 }
 import ./birds/bird { Activity, Bird }
 import ./census { Census }
 import ./rules/plan { Plan }
 import ./rules/sand { Strip }
 import ./shore/layout { row_at, strip_at }
+import ./shore/stroke { Hand }
 import ./shore/tracks { Mark }
 
 const before_the_sneaker = 3200
@@ -81,11 +82,13 @@ test "a sneaker wave sends the birds flying, and they're wary until they've forg
   expect most_during(edit world, 1500, near_the_sea) > 700
 }
 
-fn stroke_across(edit world: World, y: F32) {
-  for request in [Request.press_at(vec2(0, y)), :press_at(vec2(200, y)), :lift] {
-    world.grant(request)
-  }
+fn stroke(edit world: World, places: [Vec2]) {
+  var hand = Hand()
+  for at in places { hand.press_at(at) }
+  world.grant(:send(hand.lift() else panic("a stroke makes a wave")))
 }
+
+fn stroke_across(edit world: World, y: F32) { stroke(edit world, [vec2(0, y), vec2(200, y)]) }
 
 test "no bird does anything about a wave until it shows on the sand" {
   set_time_limit(2m)
@@ -118,50 +121,15 @@ test "a person who keeps a rhythm makes the birds bolder than a choppy sea does"
   expect Census.of(rhythmic).temper() == "Bold" and Census.of(choppy).boldness < 45
 }
 
-type Gesture = stroke | hold_still | button
-
-test "however a person sends a wave, the sea's next one starts ten seconds later" {
-  set_time_limit(2m)
-  var world = World(1)
-  earlier = world.beach.waves.size
-  match each(Gesture.stroke, :hold_still, :button) {
-    :stroke => stroke_across(edit world, 30)
-    :button => world.grant(:long_wave)
-    :hold_still => {
-      world.grant(:press_at(vec2(60, 30)))
-      run(edit world, 39)
-      expect world.beach.waves.size == earlier
-    }
-  }
-
-  for _ in 1..600 {
-    world.tick()
-    expect world.beach.waves.size == earlier + 1
-  }
-
-  world.tick()
-  expect world.beach.waves.size == earlier + 2
-}
-
-test "a stroke that's canceled sends no wave, and doesn't hold up the sea" {
-  var untouched = World(1)
-  var canceled = copy untouched
-  for request in [Request.press_at(vec2(60, 30)), :cancel_stroke, :lift] { canceled.grant(request) }
-  run(edit untouched, 400)
-  run(edit canceled, 400)
-  expect canceled.beach.waves == untouched.beach.waves
-  expect untouched.beach.waves.any(wave => wave.ticks < 400)
-}
-
 test "a stroke sends its wave even after a flurry of taps" {
   set_time_limit(2m)
   var world = World(1)
   for _ in 0..16 {
-    for request in [Request.press_at(vec2(30, 30)), :lift] { world.grant(request) }
+    stroke(edit world, [vec2(30, 30)])
     run(edit world, 15)
   }
 
-  for request in [Request.press_at(vec2(160, 62)), :lift] { world.grant(request) }
+  stroke(edit world, [vec2(160, 62)])
   expect most_during(edit world, 300, later => later.beach.waterlines[160].level) > 580
 }
 

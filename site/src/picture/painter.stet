@@ -26,12 +26,14 @@ pub fn Painter.new() -> Painter {
   Painter { patterns: patterns.make(), grass: gpu.Buffer.of(dunes.blades()) }
 }
 
+// `stroke` is the outline of the wave that the person is drawing.
 pub fn Painter.draw(
   self,
   canvas: HTMLCanvasElement,
   world: World,
   camera: Camera2d,
   followed: Bird?,
+  stroke: [F32],
 ) {
   frame = Frame.new(canvas)
   scene = Scene {
@@ -46,7 +48,7 @@ pub fn Painter.draw(
     draw_morsels(edit pass, world, scene)
     draw_birds(edit pass, world, scene)
     @draw_grass(edit pass, scene)
-    draw_guides(edit pass, guides.for_stroke(world.hand.outline()), scene)
+    draw_guides(edit pass, guides.for_stroke(stroke), scene)
     if followed is some(bird) {
       draw_guides(edit pass, guides.for_bird(bird, world.now), scene)
     }

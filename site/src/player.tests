@@ -1,0 +1,44 @@
+import shading { vec2 }
+
+fn run(edit player: Player, ticks: Int) {
+  for _ in 0..ticks { player.tick() }
+}
+
+fn stroke_across(edit player: Player, y: F32) {
+  for input in [Input.press_at(vec2(0, y)), :press_at(vec2(200, y)), :lift] { player.handle(input) }
+}
+
+type Gesture = stroke | hold_still | button
+
+test "however a person sends a wave, the sea's next one starts ten seconds later" {
+  set_time_limit(2m)
+  var player = Player(World(1))
+  earlier = player.world.beach.waves.size
+  match each(Gesture.stroke, :hold_still, :button) {
+    :stroke => stroke_across(edit player, 30)
+    :button => player.handle(:request(:long_wave))
+    :hold_still => {
+      player.handle(:press_at(vec2(60, 30)))
+      run(edit player, 39)
+      expect player.world.beach.waves.size == earlier
+    }
+  }
+
+  for _ in 1..600 {
+    player.tick()
+    expect player.world.beach.waves.size == earlier + 1
+  }
+
+  player.tick()
+  expect player.world.beach.waves.size == earlier + 2
+}
+
+test "a stroke that's canceled sends no wave, and doesn't hold up the sea" {
+  var untouched = Player(World(1))
+  var canceled = copy untouched
+  for input in [Input.press_at(vec2(60, 30)), :cancel_stroke, :lift] { canceled.handle(input) }
+  run(edit untouched, 400)
+  run(edit canceled, 400)
+  expect canceled.world.beach.waves == untouched.world.beach.waves
+  expect untouched.world.beach.waves.any(wave => wave.ticks < 400)
+}
