@@ -34,6 +34,8 @@ pub fn World.new(seed: Int) -> World {
   world
 }
 
+pub fn World.mood(self) -> Mood { @swell.mood }
+
 pub spec fn World.ticks_to_wait(self) -> Int { @swell.ticks_to_wait() }
 
 pub fn World.tick(edit self) {
