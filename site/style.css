@@ -11,7 +11,6 @@ header { position: fixed; inset: 0.8rem 0.8rem auto; pointer-events: none; }
 header { display: grid; grid-template: auto 1fr / 1fr auto; gap: 0.7rem 2rem; align-items: start; }
 .title, .panel { margin: 0; color: white; user-select: none; }
 .panel { padding: 0.55rem 0.9rem; border-radius: 14px; background: rgb(8 36 50 / 0.74); }
-.controls > [aria-pressed="true"] { color: #ffd23f; }
 
 .title { grid-row: span 2; margin-inline: 0.4rem; text-shadow: 0 1px 3px #04202e, 0 0 14px #04202e; }
 .title { transition: opacity 0.6s; }
@@ -26,7 +25,14 @@ main:not(:has(:focus-visible)) .keys { display: none; }
 .panel dd { margin: 0; font-variant-numeric: tabular-nums; }
 .panel meter { display: block; width: 100%; height: 0.3rem; margin-top: 0.15rem; }
 
-.controls { position: fixed; bottom: 0.8rem; left: 50%; translate: -50%; width: max-content; max-width: calc(100vw - 1rem); padding: 0.4rem; justify-content: center; }
+/* The controls are centered, unless that would put them over the zoom buttons. */
+.controls { position: fixed; inset: auto 8.2rem 0.8rem clamp(0.5rem, 100vw - 53rem, 8.2rem); margin-inline: auto; width: fit-content; }
+.controls { display: grid; grid-template-columns: auto auto; gap: 0.25rem 0.5rem; padding: 0.3rem; }
+.waves, .tools { display: flex; gap: 0.25rem; align-items: center; justify-content: space-between; }
+.controls button { white-space: nowrap; padding-inline: 0.55rem; }
+.tools button { flex: auto; flex-direction: column; gap: 0.1rem; height: 2.5rem; padding: 0 0.3rem; font-size: 0.7rem; line-height: 1; }
+.tools > :first-child { min-width: 2.8rem; }
+.tools > [aria-pressed="true"] { color: #ffd23f; }
 
 .bird { justify-self: end; width: 17.5rem; }
 .bird h2 { margin: 0 0 0.4rem; font-size: 1.1rem; font-weight: 500; font-style: italic; }
@@ -43,6 +49,11 @@ main:not(:has(:focus-visible)) .keys { display: none; }
   .title { grid-row: auto; }
   .zoom, main:has(.bird) .tally { display: none; }
   main:has(.bird) .title.faded { position: absolute; }
-  .controls { max-width: 19rem; }
+  .controls { inset: auto 0.25rem 0.4rem; }
   .tally { justify-content: space-between; gap: 0.5rem; }
+}
+
+@media (max-width: 660px) {
+  .controls { grid-template-columns: auto; }
+  .waves svg { display: none; }
 }

@@ -9,11 +9,13 @@ import ./panels { BirdCard, Controls, Tally }
 import ./shore/layout { from_centimeters }
 import ./stage
 
-type Action = send_wave | stroke(meters: Int) | follow
+type Action = send_wave | stroke(meters: Int) | follow | pause | slow
 
 live commands = List.filled_by(6, k => stroke_command(k + 1)) + [
   Command { id: Action.send_wave, label: "Send a wave", keys: "w" },
   Command { id: Action.follow, label: "Follow a bird", keys: "f" },
+  Command { id: Action.pause, label: "Pause or play", keys: "p" },
+  Command { id: Action.slow, label: "Slow", keys: "s" },
 ]
 
 fn stroke_command(meters: Int) -> Command<Action> {
@@ -22,9 +24,11 @@ fn stroke_command(meters: Int) -> Command<Action> {
 
 fn run(action: Action) {
   match action {
-    :send_wave => stage.ask(:request(:long_wave))
+    :send_wave => stage.send_long_wave()
     :stroke(meters) => stage.stroke_across_view(from_centimeters(meters * 100))
     :follow => stage.toggle_following()
+    :pause => stage.toggle_paused()
+    :slow => stage.toggle_slow()
   }
 }
 
@@ -73,27 +77,28 @@ view Page() {
   </main>
 }
 
-// One pointer draws a wave. Two fingers, or a wheel, move the camera.
+// One pointer draws a wave, unless the beach is paused. Any other drag, or a wheel, moves the
+// camera.
 view Beach() {
   var pointers = gestures.Pointers.new()
-  var is_pinching = false
 
   fn press(event: PointerEvent) {
     // The other buttons are the browser's, and its menu may swallow their release.
     if event.button != 0 { return }
     @pointers.press(event)
-    stage.ask(
-      if @pointers.count() == 1 { :press_at(stage.place_under(event)) } else { :cancel_stroke }
-    )
-    @is_pinching = @pointers.count() > 1
+    if @pointers.count() == 1 and not stage.is_paused {
+      stage.stroke_to(stage.place_under(event))
+    } else {
+      stage.cancel_stroke()
+    }
   }
 
   fn drag(event: PointerEvent) {
     motion = @pointers.move(event) else return
-    if @is_pinching {
-      stage.move_camera(motion, event.width, event.height)
+    if stage.is_stroking {
+      stage.stroke_to(stage.place_under(event))
     } else {
-      stage.ask(:press_at(stage.place_under(event)))
+      stage.move_camera(motion, event.width, event.height)
     }
   }
 
@@ -105,11 +110,11 @@ view Beach() {
     on.pointermove={drag(event)}
     on.pointerup={
       @pointers.lift(event)
-      stage.ask(:lift)
+      stage.end_stroke()
     }
     on.pointercancel={
       @pointers.cancel(event)
-      stage.ask(:cancel_stroke)
+      stage.cancel_stroke()
     }
     on.wheel.prevent={stage.move_camera(
       gestures.wheel(event, always_zooms: true),

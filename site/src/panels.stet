@@ -41,17 +41,52 @@ pub view Controls() {
 
   fn choose(mood: Mood) {
     @chosen = mood
-    stage.ask(:request(:set_mood(mood)))
+    stage.choose_sea(mood)
   }
 
-  <div class="controls panel row">
+  <div class="controls panel">
+    <div class="waves">
+      <button
+        class="primary"
+        data-tip="A wave along the whole beach"
+        data-tip-keys="W"
+        on.click={stage.send_long_wave()}
+      >
+        <Icon name={icons.waves}/>"Send a wave"
+      </button>
+      <div class="segmented" role="group" aria-label="The sea">
+        for mood in Mood.all {
+          <button
+            aria-pressed={@chosen == mood}
+            data-tip={mood.description}
+            on.click={choose(mood)}
+          >
+            {mood.label}
+          </button>
+        }
+      </div>
+    </div>
+    <Tools/>
+  </div>
+}
+
+// Ways of looking, none of which changes what happens.
+view Tools() {
+  <div class="tools">
+    <button data-tip="Stop or start the beach" data-tip-keys="P" on.click={stage.toggle_paused()}>
+      if stage.is_paused {
+        <Icon name={icons.play}/>"Play"
+      } else {
+        <Icon name={icons.pause}/>"Pause"
+      }
+    </button>
     <button
-      class="primary"
-      data-tip="A wave along the whole beach"
-      data-tip-keys="W"
-      on.click={stage.ask(:request(:long_wave))}
+      aria-pressed={stage.is_slow}
+      data-tip="A quarter of the speed"
+      data-tip-keys="S"
+      on.click={stage.toggle_slow()}
     >
-      <Icon name={icons.waves}/>"Send a wave"
+      <Icon name={icons.snail}/>"Slow"
     </button>
     <button
       aria-pressed={stage.is_following}
@@ -61,12 +96,5 @@ pub view Controls() {
     >
       <Icon name={icons.bird}/>"Follow a bird"
     </button>
-    <div class="segmented" role="group" aria-label="The sea">
-      for mood in Mood.all {
-        <button aria-pressed={@chosen == mood} data-tip={mood.description} on.click={choose(mood)}>
-          {mood.label}
-        </button>
-      }
-    </div>
   </div>
 }

@@ -5,7 +5,14 @@ import ./world { Request, World }
 
 pub type Input = press_at(Vec2) | lift | cancel_stroke | request(Request)
 
-pub type Player { pub readonly world: World, pub readonly hand: Hand = Hand() }
+// `quarters` is how many quarters of the beach's tick pass in one of the page's.
+pub table Pace | quarters: Int {
+  paused       | 0
+  slow         | 1
+  full         | 4
+}
+
+pub type Player { pub readonly world: World, pub readonly hand: Hand = Hand(), quarters: Int = 0 }
 
 pub fn Player.new(take world: World) -> Player { Player { world } }
 
@@ -20,7 +27,15 @@ pub fn Player.handle(edit self, input: Input) {
   }
 }
 
-pub fn Player.tick(edit self) {
+// The beach's ticks are the same at any pace, and only come less often.
+pub fn Player.pass_time(edit self, pace: Pace) {
+  @quarters += pace.quarters
+  if @quarters < 4 { return }
+  @quarters -= 4
+  @tick()
+}
+
+fn Player.tick(edit self) {
   // A pointer that's held still lets its wave go here, and this is the first tick of the sea's
   // wait.
   claim if Hand.tick returned some(_) { @world.ticks_to_wait() == 599 }

@@ -1,7 +1,8 @@
 import shading { vec2 }
+import ./comparing { expect_same }
 
 fn run(edit player: Player, ticks: Int) {
-  for _ in 0..ticks { player.tick() }
+  for _ in 0..ticks { player.pass_time(:full) }
 }
 
 fn stroke_across(edit player: Player, y: F32) {
@@ -41,4 +42,19 @@ test "a stroke that's canceled sends no wave, and doesn't hold up the sea" {
   run(edit canceled, 400)
   expect canceled.world.beach.waves == untouched.world.beach.waves
   expect untouched.world.beach.waves.any(wave => wave.ticks < 400)
+}
+
+test "the sea's wait stands still in a pause, and takes forty seconds when it's slow" {
+  set_time_limit(2m)
+  var plain = Player(World(1))
+  stroke_across(edit plain, 30)
+  var watched = copy plain
+  run(edit plain, 599)
+  for _ in 0..1200 { watched.pass_time(:paused) }
+  for _ in 1..2400 { watched.pass_time(:slow) }
+  expect_same(watched.world, plain.world)
+
+  waiting = watched.world.beach.waves.size
+  watched.pass_time(:slow)
+  expect watched.world.beach.waves.size == waiting + 1
 }

@@ -9,8 +9,9 @@ import ./birds/bird { Bird }
 import ./camera { Camera }
 import ./census { Census }
 import ./picture/painter { Painter }
-import ./player { Input, Player }
+import ./player { Input, Pace, Player }
 import ./portrait { Portrait, choose_subject }
+import ./shore/swell { Mood }
 import ./world { World }
 
 const tick_ms = 1000.0 / 60.0
@@ -20,6 +21,13 @@ pub var latest_census: Census? = none
 var has_begun = false
 var screen: HTMLCanvasElement? = none
 var gpu_painter: Painter? = none
+
+pub var is_paused = false
+pub var is_slow = false
+live pace: Pace = if @is_paused { :paused } else if @is_slow { :slow } else { :full }
+
+// Whether the pointer that's down is drawing a wave.
+pub var is_stroking = false
 
 // The camera glides to wherever it's aimed.
 var lens = Camera {}
@@ -36,8 +44,39 @@ var inputs: List<Input> = []
 
 pub fn show_on(canvas: HTMLCanvasElement) { @screen = canvas }
 
-pub fn ask(input: Input) {
+fn ask(input: Input) {
   if @has_begun { @inputs.push(input) }
+}
+
+pub fn pause() {
+  @is_paused = true
+  cancel_stroke()
+}
+
+pub fn toggle_paused() {
+  if @is_paused { @is_paused = false } else { pause() }
+}
+
+pub fn toggle_slow() { @is_slow = not @is_slow }
+
+pub fn choose_sea(mood: Mood) { ask(:request(:set_mood(mood))) }
+
+pub fn send_long_wave() {
+  @is_paused = false
+  ask(:request(:long_wave))
+}
+
+pub fn stroke_to(place: Vec2) {
+  @is_stroking = true
+  ask(:press_at(place))
+}
+
+pub fn end_stroke() {
+  if replace(edit @is_stroking, false) { ask(:lift) }
+}
+
+pub fn cancel_stroke() {
+  if replace(edit @is_stroking, false) { ask(:cancel_stroke) }
 }
 
 pub fn place_under(event: PointerEvent) -> Vec2 {
@@ -46,6 +85,7 @@ pub fn place_under(event: PointerEvent) -> Vec2 {
 
 // This stands in for the pointer, for someone who has only keys.
 pub fn stroke_across_view(y: F32) {
+  @is_paused = false
   for side in [vec2(0, 0), vec2(1, 0)] { ask(:press_at(vec2(@lens.place_under(side).x, y))) }
   ask(:lift)
 }
@@ -94,7 +134,7 @@ task play {
     unspent = min(unspent + now - last_frame, 4.25 * tick_ms)
     last_frame = now
     while unspent >= tick_ms {
-      player.tick()
+      player.pass_time(@pace)
       @lens.ease_toward(@aim, if @is_following { 0.05 } else { 0.2 })
       unspent -= tick_ms
     }
@@ -122,9 +162,9 @@ fn draw(canvas: HTMLCanvasElement, world: World, stroke: [F32]) {
   if @gpu_painter is some(painter) { painter.draw(canvas, world, @lens.shown(), followed, stroke) }
 }
 
-// The camera lags, so it's aimed ahead of the bird. It leans toward the middle of the wet sand, so
-// that it doesn't lurch with every wave.
+// The camera lags, so it's aimed ahead of a bird that's moving. It leans toward the middle of the
+// wet sand, so that it doesn't lurch with every wave.
 fn aim_at(bird: Bird) {
-  ahead = bird.at + bird.velocity * 0.25 - vec2(0, bird.height)
+  ahead = bird.at + bird.velocity * (F32(@pace.quarters) / 16) - vec2(0, bird.height)
   @aim.center = ahead.mix(vec2(ahead.x, 30), 1 / @aim.zoom)
 }

@@ -7,23 +7,30 @@ import ./world { World }
 // A tab that shows the beach, and a twin of its world, which tells a test where to look.
 pub data Viewing { tab: BrowserTab, twin: World, hand: Hand = Hand() }
 
+pub fn Viewing.new() -> Viewing { Viewing { tab: open_beach(), twin: World(1) } }
+
 // This window shows the whole beach, at five pixels to a unit.
-pub fn Viewing.new() -> Viewing {
+pub fn open_beach() -> BrowserTab {
   tab = open_blank_tab()
   tab.add_gpu()
   tab.resize(1000, 560)
   tab.set_frame_rate(20)
   tab.visit("/")
   tab.set_gpu_drawing(false)
-  Viewing { tab, twin: World(1) }
+  tab
 }
 
-// Drawing is slow here, so only the last frame is drawn. Each frame is three ticks.
-pub fn Viewing.look_after(edit self, time: Duration) {
+// Drawing is slow here, so only the last frame is drawn.
+pub fn draw_after(tab: BrowserTab, time: Duration) {
   wait(time - 50ms)
-  @tab.set_gpu_drawing(true)
+  tab.set_gpu_drawing(true)
   wait(50ms)
-  @tab.set_gpu_drawing(false)
+  tab.set_gpu_drawing(false)
+}
+
+// Each frame is three ticks.
+pub fn Viewing.look_after(edit self, time: Duration) {
+  draw_after(@tab, time)
   for _ in 0..time.ms() / 50 * 3 { @twin.tick() }
 }
 
@@ -57,6 +64,13 @@ pub fn Viewing.colors_down(self, x: F32, from: Int, to: Int) -> List<TestColor> 
 pub fn Viewing.colors_around(self, place: Vec2) -> List<TestColor> {
   List.filled_by(16, k => @color_at(place + (vec2(F32(k % 4), F32(k / 4)) - 1.5) / 5))
 }
+
+// Sixty colors from all over the picture.
+pub fn sample_picture(tab: BrowserTab) -> List<TestColor> {
+  List.filled_by(60, k => tab.color_at(css("canvas"), F64(k * 377 % 1000), F64(k * 9 + 10)))
+}
+
+pub fn tally(tab: BrowserTab) -> List<Text> { tab.texts(css(".tally dd")) }
 
 pub fn is_water(color: TestColor) -> Bool { color.g > color.r + 15 }
 pub fn is_white(color: TestColor) -> Bool { min(color.r, min(color.g, color.b)) > 200 }
