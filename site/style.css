@@ -31,6 +31,9 @@ main:not(:has(:focus-visible)) .keys { display: none; }
 .waves, .tools { display: flex; gap: 0.25rem; align-items: center; justify-content: space-between; }
 .controls button { white-space: nowrap; padding-inline: 0.55rem; }
 .tools button { flex: auto; flex-direction: column; gap: 0.1rem; height: 2.5rem; padding: 0 0.3rem; font-size: 0.7rem; line-height: 1; }
+.look-back { grid-column: 1 / -1; display: flex; gap: 0.4rem; align-items: center; }
+.look-back input { flex: 1; width: 0; margin: 0; }
+.look-back span { width: 4.4rem; text-align: center; white-space: nowrap; font-variant-numeric: tabular-nums; }
 .tools > :first-child { min-width: 2.8rem; }
 .tools > [aria-pressed="true"] { color: #ffd23f; }
 

@@ -9,13 +9,15 @@ import ./panels { BirdCard, Controls, Tally }
 import ./shore/layout { from_centimeters }
 import ./stage
 
-type Action = send_wave | stroke(meters: Int) | follow | pause | slow
+type Action = send_wave | stroke(meters: Int) | follow | pause | slow | step_back | step_forward
 
 live commands = List.filled_by(6, k => stroke_command(k + 1)) + [
   Command { id: Action.send_wave, label: "Send a wave", keys: "w" },
   Command { id: Action.follow, label: "Follow a bird", keys: "f" },
   Command { id: Action.pause, label: "Pause or play", keys: "p" },
   Command { id: Action.slow, label: "Slow", keys: "s" },
+  Command { id: Action.step_back, label: "Step back", keys: "," },
+  Command { id: Action.step_forward, label: "Step forward", keys: "." },
 ]
 
 fn stroke_command(meters: Int) -> Command<Action> {
@@ -29,6 +31,8 @@ fn run(action: Action) {
     :follow => stage.toggle_following()
     :pause => stage.toggle_paused()
     :slow => stage.toggle_slow()
+    :step_back => stage.step_back()
+    :step_forward => stage.step_forward()
   }
 }
 
@@ -39,8 +43,8 @@ view Page() {
     // No control has a use for the camera's keys, so they work wherever the focus is.
     if gestures.key(KeyEvent { ..event, target_is_self: true }, 1.0, 1.0) is some(motion) {
       stage.move_camera(motion, 1.0, 1.0)
-    } else if not event.repeat and @listener.press(event, @commands) is some(id) {
-      run(id)
+    } else if @listener.press(event, @commands) is some(id) {
+      if not event.repeat or id is :step_back | :step_forward { run(id) }
     }
   }
 

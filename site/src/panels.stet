@@ -37,14 +37,8 @@ pub view BirdCard(bird: Portrait) {
 }
 
 pub view Controls() {
-  var chosen = Mood.rolling
-
-  fn choose(mood: Mood) {
-    @chosen = mood
-    stage.choose_sea(mood)
-  }
-
   <div class="controls panel">
+    if stage.is_paused or stage.tenths_ago > 0 { <LookBack/> }
     <div class="waves">
       <button
         class="primary"
@@ -57,9 +51,9 @@ pub view Controls() {
       <div class="segmented" role="group" aria-label="The sea">
         for mood in Mood.all {
           <button
-            aria-pressed={@chosen == mood}
+            aria-pressed={stage.sea == mood}
             data-tip={mood.description}
-            on.click={choose(mood)}
+            on.click={stage.choose_sea(mood)}
           >
             {mood.label}
           </button>
@@ -67,6 +61,55 @@ pub view Controls() {
       </div>
     </div>
     <Tools/>
+  </div>
+}
+
+fn time_ago(tenths: Int) -> Text {
+  if tenths == 0 { "Now" } else { "{tenths / 10}.{tenths % 10} s ago" }
+}
+
+expect [0, 1, 42, 300].map(time_ago) == ["Now", "0.1 s ago", "4.2 s ago", "30.0 s ago"]
+
+// A finger can't pick one tenth out of three hundred, so there's a button at each end.
+view LookBack() {
+  fn press_key(event: KeyEvent) {
+    if event.key is "ArrowLeft" | "ArrowRight" | "ArrowUp" | "ArrowDown" {
+      event.stop_propagation()
+      stage.pause()
+    }
+  }
+
+  <div class="look-back">
+    <button
+      class="icon"
+      aria-label="Step back"
+      data-tip="Step back"
+      data-tip-keys=","
+      on.click={stage.step_back()}
+    >
+      <Icon name={icons.step_back}/>
+    </button>
+    <input
+      type="range"
+      aria-label="Look back"
+      aria-valuetext={time_ago(stage.tenths_ago)}
+      min={-stage.tenths_kept}
+      max="0"
+      value={-stage.tenths_ago}
+      on.input={stage.wind_to(-value)}
+      on.pointerdown={stage.pause()}
+      on.keydown={press_key(event)}
+    />
+    <button
+      class="icon"
+      aria-label="Step forward"
+      data-tip="Step forward"
+      data-tip-keys="."
+      on.click={stage.step_forward()}
+    >
+      <Icon name={icons.step_forward}/>
+    </button>
+    <span>{time_ago(stage.tenths_ago)}</span>
   </div>
 }
 

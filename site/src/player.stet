@@ -1,9 +1,11 @@
-// Runs the world for a person. A stroke is no part of the world until it has become a wave.
+// Runs the world for a person. A stroke changes nothing until it has become a wave, so it can be
+// drawn over a replay.
 import shading { Vec2 }
 import ./shore/stroke { Hand }
+import ./timeline { Timeline }
 import ./world { Request, World }
 
-pub type Input = press_at(Vec2) | lift | cancel_stroke | request(Request)
+pub type Input = press_at(Vec2) | lift | cancel_stroke | request(Request) | wind_to(tenths_ago: Int)
 
 // `quarters` is how many quarters of the beach's tick pass in one of the page's.
 pub table Pace | quarters: Int {
@@ -12,18 +14,23 @@ pub table Pace | quarters: Int {
   full         | 4
 }
 
-pub type Player { pub readonly world: World, pub readonly hand: Hand = Hand(), quarters: Int = 0 }
+pub type Player {
+  pub readonly timeline: Timeline,
+  pub readonly hand: Hand = Hand(),
+  quarters: Int = 0,
+}
 
-pub fn Player.new(take world: World) -> Player { Player { world } }
+pub fn Player.new(take world: World) -> Player { Player { timeline: Timeline(world) } }
 
 pub fn Player.handle(edit self, input: Input) {
-  claim if Hand.lift returned some(_) { @world.ticks_to_wait() == 600 }
+  claim if Hand.lift returned some(_) { @timeline.has_wave_to_send() }
 
   match input {
     :press_at(at) => @hand.press_at(at)
-    :lift => if @hand.lift() is some(wave) { @world.grant(:send(wave)) }
+    :lift => if @hand.lift() is some(wave) { @timeline.grant(:send(wave)) }
     :cancel_stroke => @hand = Hand()
-    :request(request) => @world.grant(request)
+    :request(request) => @timeline.grant(request)
+    :wind_to(tenths_ago) => @timeline.wind_to(tenths_ago)
   }
 }
 
@@ -38,8 +45,8 @@ pub fn Player.pass_time(edit self, pace: Pace) {
 fn Player.tick(edit self) {
   // A pointer that's held still lets its wave go here, and this is the first tick of the sea's
   // wait.
-  claim if Hand.tick returned some(_) { @world.ticks_to_wait() == 599 }
+  claim if Hand.tick returned some(_) { @timeline.world.ticks_to_wait() == 599 }
 
-  if @hand.tick() is some(wave) { @world.grant(:send(wave)) }
-  @world.tick()
+  if @hand.tick() is some(wave) { @timeline.grant(:send(wave)) }
+  @timeline.tick()
 }

@@ -14,24 +14,24 @@ type Gesture = stroke | hold_still | button
 test "however a person sends a wave, the sea's next one starts ten seconds later" {
   set_time_limit(2m)
   var player = Player(World(1))
-  earlier = player.world.beach.waves.size
+  earlier = player.timeline.world.beach.waves.size
   match each(Gesture.stroke, :hold_still, :button) {
     :stroke => stroke_across(edit player, 30)
     :button => player.handle(:request(:long_wave))
     :hold_still => {
       player.handle(:press_at(vec2(60, 30)))
       run(edit player, 39)
-      expect player.world.beach.waves.size == earlier
+      expect player.timeline.world.beach.waves.size == earlier
     }
   }
 
   for _ in 1..600 {
     player.tick()
-    expect player.world.beach.waves.size == earlier + 1
+    expect player.timeline.world.beach.waves.size == earlier + 1
   }
 
   player.tick()
-  expect player.world.beach.waves.size == earlier + 2
+  expect player.timeline.world.beach.waves.size == earlier + 2
 }
 
 test "a stroke that's canceled sends no wave, and doesn't hold up the sea" {
@@ -40,8 +40,8 @@ test "a stroke that's canceled sends no wave, and doesn't hold up the sea" {
   for input in [Input.press_at(vec2(60, 30)), :cancel_stroke, :lift] { canceled.handle(input) }
   run(edit untouched, 400)
   run(edit canceled, 400)
-  expect canceled.world.beach.waves == untouched.world.beach.waves
-  expect untouched.world.beach.waves.any(wave => wave.ticks < 400)
+  expect canceled.timeline.world.beach.waves == untouched.timeline.world.beach.waves
+  expect untouched.timeline.world.beach.waves.any(wave => wave.ticks < 400)
 }
 
 test "the sea's wait stands still in a pause, and takes forty seconds when it's slow" {
@@ -52,9 +52,9 @@ test "the sea's wait stands still in a pause, and takes forty seconds when it's 
   run(edit plain, 599)
   for _ in 0..1200 { watched.pass_time(:paused) }
   for _ in 1..2400 { watched.pass_time(:slow) }
-  expect_same(watched.world, plain.world)
+  expect_same(watched.timeline.world, plain.timeline.world)
 
-  waiting = watched.world.beach.waves.size
+  waiting = watched.timeline.world.beach.waves.size
   watched.pass_time(:slow)
-  expect watched.world.beach.waves.size == waiting + 1
+  expect watched.timeline.world.beach.waves.size == waiting + 1
 }

@@ -12,6 +12,7 @@ import ./picture/painter { Painter }
 import ./player { Input, Pace, Player }
 import ./portrait { Portrait, choose_subject }
 import ./shore/swell { Mood }
+import ./timeline { Timeline }
 import ./world { World }
 
 const tick_ms = 1000.0 / 60.0
@@ -25,6 +26,11 @@ var gpu_painter: Painter? = none
 pub var is_paused = false
 pub var is_slow = false
 live pace: Pace = if @is_paused { :paused } else if @is_slow { :slow } else { :full }
+
+// These follow the timeline, but a control sets them at once, without waiting for the next frame.
+pub var sea = Mood.rolling
+pub var tenths_ago = 0
+pub var tenths_kept = 0
 
 // Whether the pointer that's down is drawing a wave.
 pub var is_stroking = false
@@ -59,10 +65,25 @@ pub fn toggle_paused() {
 
 pub fn toggle_slow() { @is_slow = not @is_slow }
 
-pub fn choose_sea(mood: Mood) { ask(:request(:set_mood(mood))) }
+pub fn wind_to(tenths: Int) {
+  pause()
+  @tenths_ago = tenths.clamp(0, @tenths_kept)
+
+  // Winding takes a while, so a slider that's dragged skips the moments that no frame would show.
+  if @inputs.last() is some(:wind_to(_)) { _ = @inputs.pop() }
+  ask(:wind_to(@tenths_ago))
+}
+
+pub fn step_back() { wind_to(@tenths_ago + 1) }
+pub fn step_forward() { wind_to(@tenths_ago - 1) }
+
+pub fn choose_sea(mood: Mood) {
+  if mood != @sea { (@sea, @tenths_ago) = (mood, 0) }
+  ask(:request(:set_mood(mood)))
+}
 
 pub fn send_long_wave() {
-  @is_paused = false
+  (@is_paused, @tenths_ago) = (false, 0)
   ask(:request(:long_wave))
 }
 
@@ -85,7 +106,7 @@ pub fn place_under(event: PointerEvent) -> Vec2 {
 
 // This stands in for the pointer, for someone who has only keys.
 pub fn stroke_across_view(y: F32) {
-  @is_paused = false
+  (@is_paused, @tenths_ago) = (false, 0)
   for side in [vec2(0, 0), vec2(1, 0)] { ask(:press_at(vec2(@lens.place_under(side).x, y))) }
   ask(:lift)
 }
@@ -139,12 +160,15 @@ task play {
       unspent -= tick_ms
     }
 
-    report(player.world)
-    draw(canvas, player.world, player.hand.outline())
+    report(player.timeline)
+    draw(canvas, player.timeline.world, player.hand.outline())
   }
 }
 
-fn report(world: World) {
+fn report(timeline: Timeline) {
+  (@sea, @tenths_ago, @tenths_kept) =
+    (timeline.mood(), timeline.tenths_ago(), timeline.tenths_kept())
+  world = timeline.world
   birds = world.flock.birds
   if @is_following and @subject is none { @subject = choose_subject(birds, @lens.center) }
   @latest_census = Census.of(world)

@@ -1,5 +1,7 @@
-import test_tabs { css, wait }
-import ./viewing { Viewing, draw_after, is_white, open_beach, sample_picture, tally }
+import test_tabs { BrowserTab, css, wait }
+import ./viewing {
+  Viewing, draw_after, is_white, open_beach, reading, sample_picture, tally, wind_back,
+}
 
 with test_tabs
 
@@ -11,6 +13,16 @@ test "a pause stops the picture and the tally, and Slow plays at a quarter of th
   tab.click("Pause")
   draw_after(tab, 10s)
   expect sample_picture(tab) == picture and tally(tab) == ["Bold", "2,100", "0", "2,909"]
+
+  expect reading(tab) == "Now"
+  tab.press_in("Look back", "home")
+  tab.press(",")
+  wait(50ms)
+  expect reading(tab) == "5.0 s ago" and tally(tab)[3] == "1,824"
+  tab.press_in("Look back", "end")
+  tab.press(".")
+  wait(50ms)
+  expect reading(tab) == "Now" and tally(tab)[3] == "2,909"
 
   tab.click("Slow")
   tab.click("Play")
@@ -59,4 +71,99 @@ test "the button, W and the number keys each end a pause" {
 
   wait(4s)
   expect tally(tab)[0] == "Startled"
+}
+
+// Presses 6 at 4 seconds, and winds back from 13 to 3. Returns the tally at 8 and at 13.
+fn wind_back_before_a_six(tab: BrowserTab) -> (List<Text>, List<Text>) {
+  wait(4s)
+  tab.press("6")
+  wait(4s)
+  at_eight = tally(tab)
+  wait(5s)
+  at_thirteen = tally(tab)
+  tab.press("p")
+  wind_back(tab, 100)
+  expect reading(tab) == "10.0 s ago" and tally(tab)[..3] == ["Bold", "2,100", "0"]
+  (at_eight, at_thirteen)
+}
+
+test "a replay brings a wave again, whatever is pinched or canceled, and so does a 6 in the past" {
+  set_time_limit(30m)
+  tab = open_beach()
+  (at_eight, at_thirteen) = wind_back_before_a_six(tab)
+  expect at_eight[0] == "Startled"
+  tab.press("p")
+  tab.finger_down(css("canvas"), 300.0, 400.0)
+  wait(200ms)
+  tab.finger_down(css("canvas"), 340.0, 400.0, finger: 2)
+  tab.finger_up()
+  tab.finger_up(finger: 2)
+  tab.finger_down(css("canvas"), 300.0, 400.0)
+  wait(200ms)
+  tab.cancel_touch()
+  wait(4600ms)
+  expect tally(tab) == at_eight and reading(tab) == "5.0 s ago"
+
+  // This drops the first 6, and sends its like.
+  wind_back(tab, 90)
+  tab.press("6")
+  wait(9s)
+  expect tally(tab) == at_thirteen and reading(tab) == ""
+}
+
+test "choosing another sea in the past drops what followed, and leaves the beach paused" {
+  set_time_limit(30m)
+  tab = open_beach()
+  _ = wind_back_before_a_six(tab)
+  for sea in ["Choppy", "Rolling"] { tab.click(sea) }
+  wait(1s)
+  expect reading(tab) == "Now"
+  tab.click("Play")
+  wait(10s)
+  expect tally(tab) == ["Bold", "2,100", "0", "3,979"]
+}
+
+test "the sea that's shown as chosen is the one that was, and a replay runs on past the present" {
+  set_time_limit(20m)
+  tab = open_beach()
+  wait(2s)
+  tab.click("Still")
+  wait(2s)
+  tab.press("p")
+  wind_back(tab, 30)
+  tab.press("p")
+  wait(950ms)
+  expect tab.attribute("Rolling", "aria-pressed") == "true"
+  wait(50ms)
+  expect tab.attribute("Still", "aria-pressed") == "true" and reading(tab) == "2.0 s ago"
+  wait(3s)
+  expect reading(tab) == "" and tab.is_visible("Pause")
+  tab.press(".")
+  wait(50ms)
+  expect reading(tab) == "Now" and tab.attribute("Look back", "min") == "-50"
+}
+
+test "keys and buttons step by a tenth, and the slider's arrows leave the view alone" {
+  set_time_limit(20m)
+  tab = open_beach()
+  for _ in 0..4 { tab.press("+") }
+  wait(3s)
+  tab.key_down(",")
+  tab.key_repeat(",")
+  tab.key_up(",")
+  draw_after(tab, 1s)
+  expect reading(tab) == "0.2 s ago" and tab.is_visible("Play")
+  picture = sample_picture(tab)
+
+  for key in ["left", "left", "down", "right"] { tab.press_in("Look back", key) }
+  wait(50ms)
+  expect reading(tab) == "0.4 s ago"
+  for button in ["Step back", "Step forward", "Step forward"] { tab.tap(button) }
+  tab.press(".")
+  draw_after(tab, 1s)
+  expect reading(tab) == "0.2 s ago" and sample_picture(tab) == picture
+
+  tab.press("left")
+  draw_after(tab, 1s)
+  expect reading(tab) == "0.2 s ago" and sample_picture(tab) != picture
 }

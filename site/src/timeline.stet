@@ -35,6 +35,10 @@ pub fn Timeline.tenths_ago(self) -> Int { (@present() - @shown).ceil_div(ticks_p
 
 pub fn Timeline.tenths_kept(self) -> Int { min(@present() / ticks_per_tenth, most_tenths) }
 
+pub spec fn Timeline.has_wave_to_send(self) -> Bool {
+  any request in @notes[@shown].waves { request is not :set_mood(_) }
+}
+
 // A wave or another sea makes the moment that's shown the present.
 pub fn Timeline.grant(edit self, take request: Request) {
   if request is :set_mood(mood) and mood == @mood() { return }
@@ -51,6 +55,8 @@ pub fn Timeline.grant(edit self, take request: Request) {
 }
 
 pub fn Timeline.tick(edit self) {
+  claim if old @has_wave_to_send() { @world.ticks_to_wait() == 599 }
+
   play(edit @world, @notes[@shown])
   if @shown == @present() {
     @notes.push(Note { mood: @mood() })

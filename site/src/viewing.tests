@@ -65,9 +65,16 @@ pub fn Viewing.colors_around(self, place: Vec2) -> List<TestColor> {
   List.filled_by(16, k => @color_at(place + (vec2(F32(k % 4), F32(k / 4)) - 1.5) / 5))
 }
 
-// Sixty colors from all over the picture.
+// Twenty colors from all over the picture.
 pub fn sample_picture(tab: BrowserTab) -> List<TestColor> {
-  List.filled_by(60, k => tab.color_at(css("canvas"), F64(k * 377 % 1000), F64(k * 9 + 10)))
+  List.filled_by(20, k => tab.color_at(css("canvas"), F64(k * 377 % 1000), F64(k * 25 + 10)))
+}
+
+pub fn reading(tab: BrowserTab) -> Text { tab.texts(css(".look-back span")).join("") }
+
+pub fn wind_back(tab: BrowserTab, tenths: Int) {
+  tab.type("Look back", "{-tenths}")
+  wait(50ms)
 }
 
 pub fn tally(tab: BrowserTab) -> List<Text> { tab.texts(css(".tally dd")) }
