@@ -57,7 +57,11 @@ view Page() {
           <p>"This page needs WebGPU."</p>
         } else {
           <p>
-            "Stroke the sand to send a wave. Keep a rhythm to make the birds bold, and then break it."
+            if stage.is_paused {
+              "Drag to move the view. Tap a bird to follow it."
+            } else {
+              "Stroke the sand to send a wave. Keep a rhythm to make the birds bold, and then break it."
+            }
           </p>
           <p class="keys">
             "1 to 6 send a wave that many meters. The arrows, + and − move the view."
@@ -85,11 +89,13 @@ view Page() {
 // camera.
 view Beach() {
   var pointers = gestures.Pointers.new()
+  var began_in_pause = false
 
   fn press(event: PointerEvent) {
     // The other buttons are the browser's, and its menu may swallow their release.
     if event.button != 0 { return }
     @pointers.press(event)
+    @began_in_pause = stage.is_paused
     if @pointers.count() == 1 and not stage.is_paused {
       stage.stroke_to(stage.place_under(event))
     } else {
@@ -106,16 +112,18 @@ view Beach() {
     }
   }
 
+  fn lift(event: PointerEvent) {
+    if @pointers.lift(event) and @began_in_pause { stage.follow_bird_at(stage.place_under(event)) }
+    stage.end_stroke()
+  }
+
   <canvas
     role="img"
     aria-label="Sandpipers chasing waves on a beach. Stroke the sand to send a wave."
     on.mount={stage.show_on(element)}
     on.pointerdown={press(event)}
     on.pointermove={drag(event)}
-    on.pointerup={
-      @pointers.lift(event)
-      stage.end_stroke()
-    }
+    on.pointerup={lift(event)}
     on.pointercancel={
       @pointers.cancel(event)
       stage.cancel_stroke()

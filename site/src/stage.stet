@@ -10,7 +10,7 @@ import ./camera { Camera }
 import ./census { Census }
 import ./picture/painter { Painter }
 import ./player { Input, Pace, Player }
-import ./portrait { Portrait, choose_subject }
+import ./portrait { Portrait, choose_subject, tapped_bird }
 import ./shore/swell { Mood }
 import ./timeline { Timeline }
 import ./world { World }
@@ -44,6 +44,11 @@ pub live zoom = @aim.zoom
 pub var is_following = false
 pub var latest_portrait: Portrait? = none
 var subject: Int? = none
+var tap: Vec2? = none
+
+// In a pause, the view can be moved away from that bird. It goes back when the beach plays.
+var has_looked_away = false
+live is_tracking = @is_following and not @has_looked_away
 
 // The world is too large and too busy to keep in a var, so inputs wait here for the next frame.
 var inputs: List<Input> = []
@@ -113,6 +118,7 @@ pub fn stroke_across_view(y: F32) {
 
 // The motion is in a window of this width and height.
 pub fn move_camera(motion: Motion, width: F64, height: F64) {
+  if @is_paused and motion.scale == 1 { @has_looked_away = true }
   from = spot(motion.x - motion.dx, motion.y - motion.dy, width, height)
   @aim.move(from, spot(motion.x, motion.y, width, height), F32(motion.scale))
 }
@@ -120,9 +126,11 @@ pub fn move_camera(motion: Motion, width: F64, height: F64) {
 pub fn zoom_by(scale: F32) { @aim.move(vec2(0.5, 0.7), vec2(0.5, 0.7), scale) }
 
 pub fn toggle_following() {
-  (@is_following, @subject) = (not @is_following, none)
+  (@is_following, @subject, @has_looked_away) = (not @is_following, none, false)
   @aim.zoom = if @is_following { 2.4 } else { 1 }
 }
+
+pub fn follow_bird_at(place: Vec2) { @tap = place }
 
 fn spot(x: F64, y: F64, width: F64, height: F64) -> Vec2 {
   vec2(F32(x / max(width, 1.0)), F32(y / max(height, 1.0)))
@@ -156,23 +164,31 @@ task play {
     last_frame = now
     while unspent >= tick_ms {
       player.pass_time(@pace)
-      @lens.ease_toward(@aim, if @is_following { 0.05 } else { 0.2 })
+      @lens.ease_toward(@aim, if @is_tracking { 0.05 } else { 0.2 })
       unspent -= tick_ms
     }
 
+    pick_subject(player.timeline.world.flock.birds)
     report(player.timeline)
     draw(canvas, player.timeline.world, player.hand.outline())
   }
+}
+
+fn pick_subject(birds: [Bird]) {
+  if @tap.take() is some(place) and tapped_bird(birds, place) is some(index) {
+    (@is_following, @subject, @has_looked_away) = (true, index, false)
+  }
+
+  if @is_following and @subject is none { @subject = choose_subject(birds, @lens.center) }
+  if not @is_paused { @has_looked_away = false }
 }
 
 fn report(timeline: Timeline) {
   (@sea, @tenths_ago, @tenths_kept) =
     (timeline.mood(), timeline.tenths_ago(), timeline.tenths_kept())
   world = timeline.world
-  birds = world.flock.birds
-  if @is_following and @subject is none { @subject = choose_subject(birds, @lens.center) }
   @latest_census = Census.of(world)
-  @latest_portrait = @subject.map(index => Portrait.of(birds[index], world.now))
+  @latest_portrait = @subject.map(index => Portrait.of(world.flock.birds[index], world.now))
 }
 
 fn draw(canvas: HTMLCanvasElement, world: World, stroke: [F32]) {
@@ -181,7 +197,7 @@ fn draw(canvas: HTMLCanvasElement, world: World, stroke: [F32]) {
   @aim.aspect = @lens.aspect
 
   followed = @subject.map(index => world.flock.birds[index])
-  if followed is some(bird) { aim_at(bird) }
+  if @is_tracking and followed is some(bird) { aim_at(bird) }
 
   if @gpu_painter is some(painter) { painter.draw(canvas, world, @lens.shown(), followed, stroke) }
 }

@@ -1,6 +1,7 @@
 import test_tabs { BrowserTab, css, wait }
+import ./picture/guides { middle_of }
 import ./viewing {
-  Viewing, draw_after, is_white, open_beach, reading, sample_picture, tally, wind_back,
+  Viewing, draw_after, is_water, is_white, open_beach, reading, sample_picture, tally, wind_back,
 }
 
 with test_tabs
@@ -166,4 +167,59 @@ test "keys and buttons step by a tenth, and the slider's arrows leave the view a
   tab.press("left")
   draw_after(tab, 1s)
   expect reading(tab) == "0.2 s ago" and sample_picture(tab) != picture
+}
+
+fn card(tab: BrowserTab) -> List<Text> { tab.texts(css(".bird h2, .bird dd")) }
+
+fn card_for(world: World, index: Int) -> List<Text> {
+  bird = Portrait.of(world.flock.birds[index], world.now)
+  [bird.doing, bird.remembers, bird.expects, bird.temper, bird.energy.with_commas()]
+}
+
+fn tap_at(tab: BrowserTab, pixel: Vec2) {
+  tab.finger_down(css("canvas"), F64(pixel.x), F64(pixel.y))
+  tab.finger_up()
+  wait(50ms)
+}
+
+fn drag_by(tab: BrowserTab, pixels: Vec2) {
+  tab.point_at(css("canvas"), 300.0, 150.0)
+  tab.pointer_down()
+  tab.point_at(css("canvas"), F64(300 + pixels.x), F64(150 + pixels.y))
+  tab.pointer_up()
+}
+
+test "in a pause a drag moves the view, and a tap follows a bird, whose card winds back too" {
+  set_time_limit(30m)
+  var seen = Viewing()
+  tab = seen.tab
+  seen.look_after(1500ms)
+  earlier = copy seen.twin
+  seen.look_after(500ms)
+  tab.press("p")
+
+  // Twice as close, and then 2 m to the left.
+  tab.click("Zoom in")
+  drag_by(tab, vec2(200, 0))
+  wait(2s)
+  top_left = vec2(30, 7.2)
+  index = tapped_bird(seen.twin.flock.birds, vec2(70, 30)) else panic("the flock is there")
+  tap_at(tab, (middle_of(seen.twin.flock.birds[index]) - top_left) * 10)
+  expect card(tab) == card_for(seen.twin, index)
+
+  // The view can still be dragged away from the bird, out to the open water.
+  drag_by(tab, vec2(0, 400))
+  draw_after(tab, 2s)
+  expect is_water(tab.color_at(css("canvas"), 500.0, 100.0))
+  tap_at(tab, vec2(500, 100))
+  expect card(tab) == card_for(seen.twin, index)
+
+  for _ in 0..5 { tab.press(",") }
+  wait(50ms)
+  expect reading(tab) == "0.5 s ago" and card(tab) == card_for(earlier, index)
+  expect card_for(earlier, index) != card_for(seen.twin, index)
+
+  tab.press("p")
+  draw_after(tab, 11500ms)
+  expect tally(tab)[3] == "3,979" and not is_water(tab.color_at(css("canvas"), 500.0, 500.0))
 }
