@@ -9,13 +9,22 @@ import ./panels { BirdCard, Controls, Tally }
 import ./shore/layout { from_centimeters }
 import ./stage
 
-type Action = send_wave | stroke(meters: Int) | follow | pause | slow | step_back | step_forward
+type Action =
+  | send_wave
+  | stroke(meters: Int)
+  | follow
+  | pause
+  | slow
+  | bare
+  | step_back
+  | step_forward
 
 live commands = List.filled_by(6, k => stroke_command(k + 1)) + [
   Command { id: Action.send_wave, label: "Send a wave", keys: "w" },
   Command { id: Action.follow, label: "Follow a bird", keys: "f" },
   Command { id: Action.pause, label: "Pause or play", keys: "p" },
   Command { id: Action.slow, label: "Slow", keys: "s" },
+  Command { id: Action.bare, label: "Bare sand", keys: "b" },
   Command { id: Action.step_back, label: "Step back", keys: "," },
   Command { id: Action.step_forward, label: "Step forward", keys: "." },
 ]
@@ -31,6 +40,7 @@ fn run(action: Action) {
     :follow => stage.toggle_following()
     :pause => stage.toggle_paused()
     :slow => stage.toggle_slow()
+    :bare => stage.toggle_bare()
     :step_back => stage.step_back()
     :step_forward => stage.step_forward()
   }

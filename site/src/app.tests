@@ -3,8 +3,11 @@ import test_tabs { css, open_tab, wait }
 import ./birds/bird { Bird }
 import ./picture/morsels
 import ./portrait { choose_subject }
-import ./shore/tracks { Mark }
-import ./viewing { Viewing, is_coral, is_dry_sand, is_water, is_white }
+import ./shore/tracks { Mark, cell_at }
+import ./viewing {
+  Viewing, draw_after, is_coral, is_dry_sand, is_water, is_white, sample_picture, tally,
+}
+import ./world { World }
 
 with test_tabs
 
@@ -147,6 +150,53 @@ test "morsels show on draining sand, and are gone when it has drained" {
 
   seen.look_after(2200ms)
   for glimpse in glimpses { expect not seen.colors_around(glimpse.at).any(is_coral) }
+}
+
+fn spread_of_red(seen: Viewing, at: Vec2) -> Int {
+  reds = seen.colors_around(at).map(color => color.r).sorted()
+  reds[15] - reds[0]
+}
+
+fn is_unmarked(world: World, at: Vec2) -> Bool {
+  List.filled_by(25, k => cell_at(at + (vec2(F32(k % 5), F32(k / 5)) - 2) * 0.6)).all(cell => {
+    Mark.unpack(world.tracks.prints[cell]).depth == 0
+      and Mark.unpack(world.tracks.holes[cell]).depth == 0
+  })
+}
+
+test "bare sand hides the birds and the morsels, brings out the marks, and adds none" {
+  set_time_limit(30m)
+  var seen = Viewing()
+  seen.look_after(1800ms)
+  seen.tab.press("p")
+  (world, tab) = (seen.twin, seen.tab)
+  birds = world.flock.birds
+  bodies = lone_birds(birds, bird => bird.at.y > 56)[..3].map(bird => bird.at + vec2(0, -0.7))
+  glimpses = morsels.glimpses(world.beach.strips).filter(glimpse => 0.3 < glimpse.time_left < 0.9)
+  morsel = glimpses[glimpses.size / 2].at
+  marks =
+    [world.tracks.prints, world.tracks.holes].map(marks => clear_marks(marks, birds, from_y: 30)[0])
+  clean = List
+    .filled_by(20, k => vec2(F32(k * 9 + 10), 73))
+    .filter(at => is_unmarked(world, at) and birds.all(bird => (bird.at - at).length() > 3))
+  expect clean.size >= 5 and seen.colors_around(morsel).any(is_coral)
+  for at in bodies { expect seen.colors_around(at).any(color => color.b > 200) }
+  (spreads, sand) = (marks.map(at => spread_of_red(seen, at)), clean.map(at => seen.color_at(at)))
+  picture = sample_picture(tab)
+
+  tab.press("b")
+  draw_after(tab, 50ms)
+  expect not seen.colors_around(morsel).any(is_coral)
+  for at in bodies {
+    expect not seen.colors_around(at).any(color => color.b > 200)
+  }
+
+  for index, at in marks { expect spread_of_red(seen, at) > spreads[index] }
+  expect clean.map(at => seen.color_at(at)) == sand and tally(tab)[1] == "2,100"
+
+  tab.click("Bare sand")
+  draw_after(tab, 50ms)
+  expect sample_picture(tab) == picture
 }
 
 test "a stroke shows where its wave will turn, and then sends foam there and nowhere else" {

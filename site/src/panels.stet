@@ -139,5 +139,13 @@ view Tools() {
     >
       <Icon name={icons.bird}/>"Follow a bird"
     </button>
+    <button
+      aria-pressed={stage.is_bare}
+      data-tip="See the tracks without the birds"
+      data-tip-keys="B"
+      on.click={stage.toggle_bare()}
+    >
+      <Icon name={icons.footprints}/>"Bare sand"
+    </button>
   </div>
 }

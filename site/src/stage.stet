@@ -35,6 +35,8 @@ pub var tenths_kept = 0
 // Whether the pointer that's down is drawing a wave.
 pub var is_stroking = false
 
+pub var is_bare = false
+
 // The camera glides to wherever it's aimed.
 var lens = Camera {}
 var aim = Camera {}
@@ -69,6 +71,8 @@ pub fn toggle_paused() {
 }
 
 pub fn toggle_slow() { @is_slow = not @is_slow }
+
+pub fn toggle_bare() { @is_bare = not @is_bare }
 
 pub fn wind_to(tenths: Int) {
   pause()
@@ -199,7 +203,9 @@ fn draw(canvas: HTMLCanvasElement, world: World, stroke: [F32]) {
   followed = @subject.map(index => world.flock.birds[index])
   if @is_tracking and followed is some(bird) { aim_at(bird) }
 
-  if @gpu_painter is some(painter) { painter.draw(canvas, world, @lens.shown(), followed, stroke) }
+  if @gpu_painter is some(painter) {
+    painter.draw(canvas, world, @lens.shown(), followed, stroke, @is_bare)
+  }
 }
 
 // The camera lags, so it's aimed ahead of a bird that's moving. It leans toward the middle of the

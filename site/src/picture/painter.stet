@@ -26,7 +26,8 @@ pub fn Painter.new() -> Painter {
   Painter { patterns: patterns.make(), grass: gpu.Buffer.of(dunes.blades()) }
 }
 
-// `stroke` is the outline of the wave that the person is drawing.
+// `stroke` is the outline of the wave that the person is drawing. Bare sand has no morsels, and no
+// bird but one that's followed.
 pub fn Painter.draw(
   self,
   canvas: HTMLCanvasElement,
@@ -34,6 +35,7 @@ pub fn Painter.draw(
   camera: Camera2d,
   followed: Bird?,
   stroke: [F32],
+  is_bare: Bool,
 ) {
   frame = Frame.new(canvas)
   scene = Scene {
@@ -44,9 +46,14 @@ pub fn Painter.draw(
 
   frame.render_to_screen(black, (edit pass) => {
     pass.camera = camera
-    @draw_shore(edit pass, world, scene)
-    draw_morsels(edit pass, world, scene)
-    draw_birds(edit pass, world, scene)
+    @draw_shore(edit pass, world, scene, is_bare)
+    if not is_bare {
+      draw_morsels(edit pass, world, scene)
+      draw_birds(edit pass, world.flock.birds, world, scene)
+    } else if followed is some(bird) {
+      draw_birds(edit pass, [bird], world, scene)
+    }
+
     @draw_grass(edit pass, scene)
     draw_guides(edit pass, guides.for_stroke(stroke), scene)
     if followed is some(bird) {
@@ -55,12 +62,18 @@ pub fn Painter.draw(
   })
 }
 
-fn Painter.draw_shore(self, edit pass: RenderPass, world: World, scene: Scene) {
+fn Painter.draw_shore(self, edit pass: RenderPass, world: World, scene: Scene, is_bare: Bool) {
   (surf, lace) = (Surf.of(world.beach.waves, world.beach.stains), Lace.of(world.tracks))
   pass.fill(pixel => {
     wet = ground.wetness_at(pixel.position_2d(), surf, scene)
-    sand = ground.color_at(pixel, wet, scene, @patterns) * lace.shade_at(pixel.position_2d(), scene)
-    sea.over(sand, pixel, wet, scene, @patterns)
+    sand = ground.color_at(pixel, wet, scene, @patterns)
+    marked = if is_bare {
+      lace.inked(sand, pixel.position_2d(), scene)
+    } else {
+      sand * lace.shade_at(pixel.position_2d(), scene)
+    }
+
+    sea.over(marked, pixel, wet, scene, @patterns)
   })
 
   pass.draw_quads(
@@ -82,8 +95,8 @@ fn draw_morsels(edit pass: RenderPass, world: World, scene: Scene) {
   )
 }
 
-fn draw_birds(edit pass: RenderPass, world: World, scene: Scene) {
-  figures = gpu.Buffer.of(figure.figures(world.flock.birds, world.beach.strips))
+fn draw_birds(edit pass: RenderPass, birds: [Bird], world: World, scene: Scene) {
+  figures = gpu.Buffer.of(figure.figures(birds, world.beach.strips))
   pass.draw_quads(
     figures,
     :premultiplied,
