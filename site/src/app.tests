@@ -5,7 +5,7 @@ import ./picture/morsels
 import ./portrait { choose_subject }
 import ./shore/tracks { Mark, cell_at }
 import ./viewing {
-  Viewing, draw_after, is_coral, is_dry_sand, is_water, is_white, sample_picture, tally,
+  Viewing, draw_after, is_coral, is_dry_sand, is_water, is_white, open_beach, sample_picture, tally,
 }
 import ./world { World }
 
@@ -338,6 +338,22 @@ test "a still sea leaves the sand bare, until the button sends a wave" {
   seen.tab.click("Send a wave")
   seen.look_after(4s)
   expect seen.colors_down(120, 10, 25).count(is_water) >= 5
+}
+
+test "between waves, the sea's edge is gently uneven" {
+  set_time_limit(20m)
+  tab = open_beach()
+  tab.click("Still")
+  draw_after(tab, 12s)
+
+  // The first pixel that isn't water, going down a bank, a bay and a bank. A pixel is 2 cm.
+  edges = [565.0, 765.0, 850.0].map(x => {
+    List
+      .filled_by(70, y => F64(y + 120))
+      .partition_point(y => is_water(tab.color_at(css("canvas"), x, y)))
+  })
+
+  for bank in [edges[0], edges[2]] { expect 12 <= edges[1] - bank <= 30 }
 }
 
 test "the wheel zooms in on the place under the pointer" {

@@ -22,9 +22,17 @@ pub data Wetness {
   rim: F32 = 0,
 }
 
+// How far a place is above the resting sea's edge, which winds round low banks of sand. It's never
+// more than 20 cm above the low-water line.
+pub fn above_the_sea(at: Vec2) -> F32 {
+  along = at.x + sin(at.x * 0.047) * 9
+  at.y + 0.5 + sin(along * 0.105 + 1) * 1.5 + sin(along * 0.26) * 0.7 + sin(along * 0.61) * 0.3
+}
+
 pub fn wetness_at(at: Vec2, surf: Surf, scene: Scene) -> Wetness {
-  seepage = smoothstep(14, -2, at.y)
-  var wet = Wetness { damp: smoothstep(34, 4, at.y), soaked: seepage, gloss: seepage * seepage }
+  height = above_the_sea(at)
+  seepage = smoothstep(12, -4, height)
+  var wet = Wetness { damp: smoothstep(32, 2, height), soaked: seepage, gloss: seepage * seepage }
   span = surf.stains_at(at.x)
   for index in span.from..span.to {
     stain = surf.stains.items()[index]

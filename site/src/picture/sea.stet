@@ -1,7 +1,7 @@
 // The water, from a clear sheet on the sand to the deep green beyond the breakers.
 import graphics { Fragment, Texture }
 import shading { Rgb, exp, rgb, smoothstep, vec2 }
-import ./ground { Wetness }
+import ./ground { Wetness, above_the_sea }
 import ./scene { Scene }
 
 const shallows = rgb(0.06, 0.42, 0.4)
@@ -22,7 +22,7 @@ pub fn over(sand: Rgb, pixel: Fragment, wet: Wetness, scene: Scene, patterns: Te
   ).r
   tilt = (slow.b + quick.b - 1) * 0.9 + (slow.a + quick.a - 1) * 0.55
 
-  offshore = max(2 - at.y + (slow.g - 0.5) * 5, 0)
+  offshore = max((slow.g - 0.5) * 5 - above_the_sea(at), 0)
   sheet = 1 - exp(wet.behind_edge * -0.07)
   depth = offshore * 0.16 + sheet * 1.1 * smoothstep(-16, 2, at.y)
   presence = smoothstep(0, 0.15, depth)
