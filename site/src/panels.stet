@@ -147,5 +147,12 @@ view Tools() {
     >
       <Icon name={icons.footprints}/>"Bare sand"
     </button>
+    <button
+      disabled={stage.lacks_gpu}
+      data-tip="Download this view"
+      on.click={stage.save_picture()}
+    >
+      <Icon name={icons.camera}/>"Save a picture"
+    </button>
   </div>
 }

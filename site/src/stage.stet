@@ -37,6 +37,9 @@ pub var is_stroking = false
 
 pub var is_bare = false
 
+// A picture is saved as the next frame is drawn, since a canvas needn't keep it any longer.
+var wants_picture = false
+
 // The camera glides to wherever it's aimed.
 var lens = Camera {}
 var aim = Camera {}
@@ -73,6 +76,8 @@ pub fn toggle_paused() {
 pub fn toggle_slow() { @is_slow = not @is_slow }
 
 pub fn toggle_bare() { @is_bare = not @is_bare }
+
+pub fn save_picture() { @wants_picture = true }
 
 pub fn wind_to(tenths: Int) {
   pause()
@@ -205,7 +210,17 @@ fn draw(canvas: HTMLCanvasElement, world: World, stroke: [F32]) {
 
   if @gpu_painter is some(painter) {
     painter.draw(canvas, world, @lens.shown(), followed, stroke, @is_bare)
+    if replace(edit @wants_picture, false) { download(canvas) }
   }
+}
+
+action download(canvas: HTMLCanvasElement) {
+  overlap if running
+
+  // Until then the frame hasn't been sent to the GPU, and the picture would be black.
+  await next_draw()
+  picture = await canvas.blob("image/png") else panic("the browser couldn't make a picture")
+  Files.download(File([picture], "running-the-waves-edge.png", type: "image/png"))
 }
 
 // The camera lags, so it's aimed ahead of a bird that's moving. It leans toward the middle of the
