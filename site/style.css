@@ -27,12 +27,15 @@ main:not(:has(:focus-visible)) .keys { display: none; }
 
 /* The controls are centered, unless that would put them over the zoom buttons. */
 .controls { position: fixed; inset: auto 8.2rem 0.8rem clamp(0.5rem, 100vw - 53rem, 8.2rem); margin-inline: auto; width: fit-content; }
-.controls { display: grid; grid-template-columns: auto auto; gap: 0.25rem 0.5rem; padding: 0.3rem; }
+.controls { display: grid; grid-template-columns: auto auto; gap: 0.25rem 0.4rem; padding: 0.3rem; }
+header, .controls { font-size: 0.875rem; }
 .waves, .tools { display: flex; gap: 0.25rem; align-items: center; justify-content: space-between; }
-.controls button { white-space: nowrap; padding-inline: 0.55rem; }
+.controls button { min-height: 2rem; height: 2.25rem; padding: 0 0.55rem; font-size: inherit; white-space: nowrap; }
+.controls .segmented button { height: 2rem; }
 .tools button { flex: auto; flex-direction: column; gap: 0.1rem; height: 2.5rem; padding: 0 0.3rem; font-size: 0.7rem; line-height: 1; }
 .look-back { grid-column: 1 / -1; display: flex; gap: 0.4rem; align-items: center; }
-.look-back input { flex: 1; width: 0; margin: 0; }
+.look-back button { min-width: 0; width: 2.5rem; height: 2rem; padding: 0; }
+.look-back input { flex: 1; width: 0; min-height: 0; height: 2rem; margin: 0; }
 .look-back span { width: 4.4rem; text-align: center; white-space: nowrap; font-variant-numeric: tabular-nums; }
 .tools > :first-child { min-width: 2.8rem; }
 .tools > [aria-pressed="true"] { color: #ffd23f; }
@@ -48,15 +51,25 @@ main:not(:has(:focus-visible)) .keys { display: none; }
 /* A phone zooms by pinching, and has room for only one panel at a time. */
 @media (max-width: 760px) {
   .title h1 { font-size: 1.3rem; }
-  header { grid-template: none / 1fr; }
+  header { top: 0.5rem; grid-template: none / 1fr; gap: 0.4rem; }
   .title { grid-row: auto; }
   .zoom, main:has(.bird) .tally { display: none; }
   main:has(.bird) .title.faded { position: absolute; }
+  header, .controls { font-size: 0.8rem; }
   .controls { inset: auto 0.25rem 0.4rem; }
+  .waves button { padding-inline: 0.4rem; }
+  .waves svg { display: none; }
+  .tools button { font-size: 0.66rem; }
   .tally { justify-content: space-between; gap: 0.5rem; }
 }
 
-@media (max-width: 660px) {
-  .controls { grid-template-columns: auto; }
-  .waves svg { display: none; }
+/* A phone that's on its side has room for the card beside the title, and for one row of buttons. */
+@media (min-width: 560px) and (max-width: 760px) {
+  main:has(.bird) header { grid-template-columns: 1fr auto; }
+  .bird { grid-column: 2; }
+}
+
+@media (max-width: 559px) {
+  .controls { grid-template-columns: 1fr; width: 19.5rem; }
+  .waves > *, .segmented > button { flex: auto; }
 }

@@ -1,11 +1,12 @@
 import shading { Vec2, vec2 }
-import test_tabs { css, open_tab, wait }
+import test_tabs { BrowserTab, css, open_tab, wait }
 import ./birds/bird { Bird }
 import ./picture/morsels
 import ./portrait { choose_subject }
 import ./shore/tracks { Mark, cell_at }
 import ./viewing {
   Viewing, draw_after, is_coral, is_dry_sand, is_water, is_white, open_beach, sample_picture, tally,
+  wind_back,
 }
 import ./world { World }
 
@@ -457,6 +458,45 @@ test "in any window, with or without a bird's card, all the words and buttons ar
         expect box.y >= 0.0 and box.y + box.height <= F64(height)
         expect not boxes[..index].any(other => other.overlaps(box))
       }
+    }
+  }
+}
+
+fn expect_in_the_clear(tab: BrowserTab, width: Int, height: Int) {
+  tab.resize(width, height)
+  for parts in [
+    ".title:not(.faded) p, .panel, .zoom button",
+    ".controls :is(button, input, span)",
+  ] {
+    boxes = tab.bounding_boxes(css(parts))
+    for index, box in boxes {
+      expect box.x >= 0.0 and box.x + box.width <= F64(width)
+      expect box.y >= 0.0 and box.y + box.height <= F64(height)
+      expect not boxes[..index].any(other => other.overlaps(box))
+    }
+  }
+
+  expect not tab.overflows_horizontally(css(".controls, .controls button"))
+}
+
+test "with the slider too nothing overlaps, and half of a small phone is clear, even of the title" {
+  set_time_limit(30m)
+  tab = open_beach(has_touch_screen: each(false, true))
+  wait(11s)
+
+  // It's paused, and then replaying, with the longest words, and then with a card.
+  for step in ["Pause", "Play", "Follow a bird", "0"] {
+    if step == "0" { tab.press(step) } else { tab.tap(step) }
+    if step == "Pause" { wind_back(tab, 108) } else { wait(50ms) }
+    for (width, height) in [
+      (1000, 560), (844, 360), (761, 360), (760, 360), (568, 320), (559, 568), (320, 568),
+    ] {
+      expect_in_the_clear(tab, width, height)
+    }
+
+    if tab.count(css(".bird")) == 0 {
+      (top, bottom) = (tab.bounding_box(css(".tally")), tab.bounding_box(css(".controls")))
+      expect bottom.y - (top.y + top.height) >= 568 / 2
     }
   }
 }

@@ -10,8 +10,9 @@ pub data Viewing { tab: BrowserTab, twin: World, hand: Hand = Hand() }
 pub fn Viewing.new() -> Viewing { Viewing { tab: open_beach(), twin: World(1) } }
 
 // This window shows the whole beach, at five pixels to a unit.
-pub fn open_beach() -> BrowserTab {
+pub fn open_beach(has_touch_screen: Bool = false) -> BrowserTab {
   tab = open_blank_tab()
+  if has_touch_screen { tab.add_touch_screen() }
   tab.add_gpu()
   tab.resize(1000, 560)
   tab.set_frame_rate(20)
