@@ -1,4 +1,4 @@
-import test_tabs { BrowserTab, css, wait }
+import test_tabs { BrowserTab, TestColor, css, wait }
 import ./picture/guides { middle_of }
 import ./viewing {
   Viewing, draw_after, is_water, is_white, open_beach, reading, sample_picture, tally, wind_back,
@@ -222,4 +222,32 @@ test "in a pause a drag moves the view, and a tap follows a bird, whose card win
   tab.press("p")
   draw_after(tab, 11500ms)
   expect tally(tab)[3] == "3,979" and not is_water(tab.color_at(css("canvas"), 500.0, 500.0))
+}
+
+test "the slider goes back thirty seconds, to moments that look as they did, and memory stays level" {
+  set_time_limit(60m)
+  tab = open_beach()
+  var first_time = Map<Int, (List<TestColor>, List<Text>)>()
+  for (gap, tenths) in [(15s, 300), (18700ms, 113), (11300ms, 0)] {
+    draw_after(tab, gap)
+    first_time[tenths] = (sample_picture(tab), tally(tab))
+  }
+
+  tab.press("p")
+  bytes = tab.memory()
+  for tenths in [113, 0, 300] {
+    tab.type("Look back", "{-tenths}")
+    draw_after(tab, 50ms)
+    expect first_time.get(tenths) == some((sample_picture(tab), tally(tab)))
+  }
+
+  tab.press(",")
+  wait(50ms)
+  expect reading(tab) == "30.0 s ago"
+
+  // One copy of the world takes over a megabyte.
+  wind_back(tab, 0)
+  tab.press("p")
+  wait(24s)
+  expect tab.memory() < bytes + 1_000_000
 }

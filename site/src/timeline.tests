@@ -96,6 +96,18 @@ test "a wave at an earlier moment drops what followed, even a wave from that ver
   expect_a_six_at_four(edit timeline, 4)
 }
 
+test "the sea's next wave starts ten seconds after a person's, in a replay too" {
+  var timeline = Timeline(World(1))
+  timeline.grant(key(3))
+  for _ in 0..2 {
+    run(edit timeline, 10 * second - 1)
+    waiting = timeline.world.beach.waves.size
+    timeline.tick()
+    expect timeline.world.beach.waves.size == waiting + 1
+    timeline.wind_to(100)
+  }
+}
+
 test "a change of sea is shown, and made again, at the moment when it was made" {
   var timeline = opened_for(12)
   timeline.grant(:set_mood(:still))
