@@ -19,11 +19,17 @@ pub type Player {
   pub readonly hand: Hand = Hand(),
   quarters: Int = 0,
 }
+  claim 0 <= @quarters < 4
 
 pub fn Player.new(take world: World) -> Player { Player { timeline: Timeline(world) } }
 
 pub fn Player.handle(edit self, input: Input) {
   claim if Hand.lift returned some(_) { @timeline.has_wave_to_send() }
+
+  // A stroke that's under way or canceled, as by a pinch, drops nothing.
+  claim if input is :press_at(_) | :cancel_stroke or Hand.lift returned none {
+    identical(@timeline, old @timeline)
+  }
 
   match input {
     :press_at(at) => @hand.press_at(at)
@@ -36,6 +42,8 @@ pub fn Player.handle(edit self, input: Input) {
 
 // The beach's ticks are the same at any pace, and only come less often.
 pub fn Player.pass_time(edit self, pace: Pace) {
+  claim if pace == :paused { identical(self, old self) }
+
   @quarters += pace.quarters
   if @quarters < 4 { return }
   @quarters -= 4
