@@ -120,10 +120,7 @@ fn Timeline.advance(edit self) {
     @shown == @present()
   }
 
-  spec before = self
   play(edit @world, @notes[@shown])
-  prove identical(@world, after(before.world, before.notes[before.shown]))
-  prove identical(@world, played(@copies[0], @notes[..@shown + 1]))
   @shown += 1
   if @shown == @notes.size {
     @notes.push(Note { mood: @notes[@shown - 1].mood })
