@@ -23,7 +23,7 @@ To run it:
 - Proved: its plan is worked out from the waves in its memory and nothing else. It keeps the last four, in the order that it saw them. Two sightings that are under 90 ticks apart count as one wave, with the higher reach.
 - Proved: a wave gets into that memory only after it has turned. In each tick a bird learns from one strip's water, which is at its feet, or in its own lane of the shore if it's in the air. The compiler checks that the flock's tick can't make up water to watch, or a fresh memory.
 - Proved: the plan's refuge is above every wave that's remembered, with somewhere to feed below it. The plan never allows a place that's below its deepest, or from which the refuge can't be reached in time at the planned pace. After four waves that are alike and evenly spaced, the fifth is expected on the same beat and at the same reach, with no doubt.
-- Proved: the lowest place that a bird works out for itself is clear of the water, and isn't below its plan's limit.
+- Proved: the lowest place that a bird works out for itself is clear of the water, and isn't below its plan's limit. That holds for every bird on foot, even one that's saving its energy, and is the line from which it takes its place in its party.
 - Proved: water surprises a bird that has a plan exactly when it's rising more than 25 cm above the plan's limit. For 90 ticks after the last wave turned, that's measured from the refuge.
 - Only tested: that its legs keep it to its plan. A lone bird stays within 5 cm of the limit, even with no energy, since one that's saving its energy keeps within a walk of its refuge. In the four seas that are tested, neighbors push a bird up to 25 cm below the limit, or 30 cm if it's worn out, and one that starts out lower, after a landing or a new plan, is back within three seconds if it can run. Those aren't limits for every sea, and don't hold for a bird that a wave has caught.
 - Only tested: that birds do nothing about a wave until it's on the sand, that a rhythm makes them bold, that a surprise sends them flying and leaves them wary, where they land, and what they learn from the waves before the page opens.
@@ -42,7 +42,7 @@ Walking, gliding and paddling are free, so no bird dies. One that a meal has fil
 
 **Ordinary play leaves the flock able to fly.** A bird needs 200 energy to take off. With under 3,600 it's hungry, and saves what it has for getting clear of a wave. It sits out a fright that doesn't threaten it, makes a short hop in place of the wheel, and walks unless it's bold. With under 450 it walks even then. A walker still runs when it's late for its plan, or the water is close.
 - Proved: a bird on foot with 200 energy decides to take off when the water is at its feet, and one with less never does. A hungry one does so only then, or when water that surprises it is within 90 cm.
-- Proved: a walker pays nothing to follow the water's edge while it's above the lowest place that it works out for itself. That assumes speeds of at most 1,000 units.
+- Proved: a walker pays nothing to follow the water's edge while it's above the line below which any bird has to hurry back. That assumes speeds of at most 1,000 units.
 - Only tested: that nine birds in ten can take off at every moment of ten minutes of Choppy or Rolling, and of five minutes of the keys 3, 5, 2, 6, 4, one every six seconds. After five minutes of Choppy or of those keys, a 6 still puts over 1,000 in the air. A hop costs at most 300 once the water has stopped rising, and a well-fed flock still races down and wheels.
 - Those are the limits, and each counts from when the page opens. An irregular surf gives less food than it costs, so longer play goes on draining the flock. Over a tenth of it was measured to be worn out after nine minutes of those keys, or seven of 3, 3, 3, 3, 6.
 
@@ -52,8 +52,8 @@ Walking, gliding and paddling are free, so no bird dies. One that a meal has fil
 **A run-up at sea counts toward a stroke's reach,** since the dotted line shows what will happen. So a stroke from the top of the picture to 1.5 m up the sand sends a wave of 3.4 m.
 
 **The sea waits ten seconds after a person's wave.**
-- Proved: a wave sets the sea's wait to 600 ticks, whether it's sent by a stroke, by a pointer that's held still or by the button. The sea starts no wave until that has run out, and no other request shortens it.
-- Only tested: that each of those sends a wave, however many are running, that a canceled stroke sends none, and that the wait is counted down once in each of the world's ticks.
+- Proved: a wave sets the sea's wait to 600 ticks, whether it's sent by a stroke, by a pointer that's held still or by the button. It's counted down once in each of the world's ticks. The sea starts no wave until it has run out, and no other request shortens it.
+- Only tested: that each of those sends a wave, however many are running, and that a canceled stroke sends none.
 
 With sixteen waves running, a new one joins the last if that's still at sea, and they run up as one.
 
@@ -61,14 +61,20 @@ With sixteen waves running, a new one joins the last if that's still at sea, and
 - Only tested: that sand from 50 cm up looks as it would if every wave were still drawn, that more waves leave it no drier, and that the drawing stays bounded. A crowded beach keeps only what still shows of the waves that are over. In three minutes of the worst tapping that was found, no strip had more than 140 waves to draw.
 
 **Looking changes nothing, and nothing comes back from a later moment.** The same waves and seas at the same moments give the same birds, sand and tracks, however the beach was paused, slowed, wound back or shown. Every time in these rules is the beach's own.
-- Pausing cancels a stroke, and the pointer sends no wave while the beach is paused. Send a wave, W and 1 to 6 set it playing.
-- Sending a wave or choosing another sea at an earlier moment makes that the present, and drops all that followed. A pinch, a canceled stroke or the sea that's already chosen drops nothing.
-- Winding back leaves the view, the followed bird, Slow and Bare sand as they are.
-- Memory doesn't grow as the page stays open.
+- Proved: however a moment was reached, its world is that of one plain run from the oldest moment that's kept, with just the waves and seas that came before it. Winding back goes to the tenth that's asked for, as far as there is one, and neither that nor a replay changes what's recorded.
+- Proved: sending a wave or choosing another sea at an earlier moment makes that the present, drops all that followed, and leaves what led to it. A stroke that's under way or canceled, as by a pinch, drops nothing, and nor does the sea that's already chosen. Time that passes in a pause changes nothing.
+- Proved: at most 31 copies of the world are kept, with 31 seconds of waves and seas. The page was measured to hold 56 MB from half a minute to four minutes, where it used to hold 9.
+- Only tested: that the run is the one that the person's own waves and seas would give a world that's never wound back, that Slow is a quarter of the speed, and that the picture, the tally, the sea's buttons and the card show the moment that's chosen. So is all that the controls do: that pausing cancels a stroke, that the pointer sends no wave in a pause, and that Send a wave, W and 1 to 6 end one.
+- A moment that has slipped off the slider is gone for good. So after a change at 20 seconds ago the slider covers about ten, and grows back to 30 as the beach plays.
+- A wave counts as following the moment at which it was sent, so another that's sent at that very moment, after winding back, takes its place. The dotted line belongs to the pointer, and isn't replayed.
+- Winding back leaves the view, the followed bird, Slow and Bare sand as they are, though the camera keeps with a bird that it's following. In a pause, a drag or an arrow takes the view away from that bird until the beach plays.
+
+**Bare sand shows only marks that birds made.** They're dark by day, and pale at night.
+- Only tested: that they stand out more than usual at sixteen times of day, that unmarked sand gains nothing, that the birds and morsels are hidden, and that a saved picture has the canvas's own pixels.
 
 It's proved that in each tick of the whole world, every bird learns only from the water's edge as it is then on one strip, and pays for one tick, and that a person's request changes no bird and no sand. The other proofs about a bird are about one turn of that bird, so it's only tested that it gets that turn with its own party. A proof says nothing of a call that panics. Indexes, sums and the number of strips are checked at run time, where the compiler can't show that they're safe.
 
-Nothing about the picture, the tracks, the tide or the page's controls is proved. The tests in site/src/app.tests look in the picture for water, foam, wet sand, birds on foot and in the air, morsels, footprints, holes, grass, moonlight and the guide lines, and they read the panels. Sunset, dawn and the reflections have only been checked by eye, and all of it only on a software GPU.
+Nothing about the picture, the tracks, the tide or the page's controls is proved. The page's tests look in the picture for water and its uneven edge, foam, wet sand, birds on foot and in the air, morsels, footprints, holes, grass, moonlight and the guide lines, and they read the panels. Sunset, dawn, the reflections and a followed bird on bare sand have only been checked by eye, and all of it only on a software GPU.
 
 ## The code
 
@@ -79,7 +85,8 @@ It's all in site/src. Start with world.stet.
 | rules/ | The rules, in whole numbers. The claims that tie them to the world are in world.stet, shore/ and birds/ |
 | shore/ | Waves, strokes, the beach, its stains and its tracks |
 | birds/ | What birds do. They're given the waterline and the sand, and never the waves |
+| timeline.stet, player.stet | The last 30 seconds, and the pace and the stroke with which a person runs them |
 | picture/ | The shaders, which painter.stet draws in order. There are no images |
 | app.stet, panels.stet, stage.stet | The page, and the loop that runs the world |
 
-The page uses Stet's look, icons, tooltips, shortcuts, gestures and zoom buttons. It leaves out extra/zoomable's frame, which would take a drag for panning when here it's a stroke, and would enlarge the canvas's pixels where the camera redraws them sharply.
+The page uses Stet's look, icons, tooltips, shortcuts, gestures and zoom buttons. It leaves out extra/zoomable's frame, which would take a drag for panning when here it's a stroke, and would enlarge the canvas's pixels where the camera redraws them sharply. The slider is the browser's own, since widgets/range_slider has two thumbs. It also leaves out extra/undo, which keeps a whole copy for each step, and 300 worlds would take half a gigabyte.
