@@ -70,11 +70,11 @@ With sixteen waves running, a new one joins the last if that's still at sea, and
 - Winding back leaves the view, the followed bird, Slow and Bare sand as they are, though the camera keeps with a bird that it's following. In a pause, a drag or an arrow takes the view away from that bird until the beach plays.
 
 **Bare sand shows only marks that birds made.** They're dark by day, and pale at night.
-- Only tested: that they stand out more than usual at sixteen times of day, that unmarked sand gains nothing, that the birds and morsels are hidden, and that a saved picture has the canvas's own pixels.
+- Only tested: that they stand out more than usual at sixteen times of day, that unmarked sand gains nothing, that the morsels and all but a followed bird are hidden, and that a saved picture has the canvas's own pixels.
 
 It's proved that in each tick of the whole world, every bird learns only from the water's edge as it is then on one strip, and pays for one tick, and that a person's request changes no bird and no sand. The other proofs about a bird are about one turn of that bird, so it's only tested that it gets that turn with its own party. A proof says nothing of a call that panics. Indexes, sums and the number of strips are checked at run time, where the compiler can't show that they're safe.
 
-Nothing about the picture, the tracks, the tide or the page's controls is proved. The page's tests look in the picture for water and its uneven edge, foam, wet sand, birds on foot and in the air, morsels, footprints, holes, grass, moonlight and the guide lines, and they read the panels. Sunset, dawn, the reflections and a followed bird on bare sand have only been checked by eye, and all of it only on a software GPU.
+Nothing about the picture, the tracks, the tide or the page's controls is proved. The page's tests look in the picture for water and its uneven edge, foam, wet sand, birds on foot and in the air, morsels, footprints, holes, grass, moonlight and the guide lines, and they read the panels. Sunset, dawn and the reflections have only been checked by eye, and all of it only on a software GPU.
 
 ## The code
 

@@ -198,6 +198,15 @@ test "bare sand hides the birds and the morsels, brings out the marks, and adds 
   tab.click("Bare sand")
   draw_after(tab, 50ms)
   expect sample_picture(tab) == picture
+
+  // A followed bird stays. The whole beach is in view, so the camera has nowhere to go.
+  tab.press("b")
+  tab.finger_down(css("canvas"), F64(bodies[0].x * 5), F64((bodies[0].y + 32) * 5))
+  tab.finger_up()
+  draw_after(tab, 50ms)
+  for index, at in bodies[..2] {
+    expect seen.colors_around(at).any(color => color.b > 200) == (index == 0)
+  }
 }
 
 test "a stroke shows where its wave will turn, and then sends foam there and nowhere else" {
