@@ -5,8 +5,9 @@ A beach with 2,100 sandpipers, drawn in the browser by WebGPU. As each wave drai
 - **Stroke the sand** to send a wave as far as the dotted line shows. That's as far as the stroke went, from 1.4 to 6.4 m, but a run-up at sea can raise it to 4.2 m. A stroke up the beach sends a tongue of foam, and one along it sends a broad sheet. **Send a wave**, or W, sends one along the whole shore.
 - **Keep a rhythm, and then break it.** The sea starts no wave of its own for ten seconds after yours. It can also be set to Rolling, Choppy or Still.
 - **Follow a bird**, or press F, to see the waves that it remembers, the one that it expects and how low it dares to go.
+- **Toss food** (T) tosses 50 golden morsels to the followed bird, or to the middle of the view. Like the sea's, they can be taken only while their sand drains.
 - **Zoom** with the wheel, two fingers or the buttons.
-- **Pause** (P) stops the beach, and **Slow** (S) runs it at a quarter of its speed. While it's paused, a drag moves the view, and a tap follows the nearest bird within 50 cm.
+- **Pause** (P) stops the beach, and **Slow** (S) runs it at a quarter of its speed. While it's paused, a drag moves the view, and a tap follows the nearest bird within 50 cm. On a phone, a drag upward brings the top of the beach out from under the controls.
 - **Look back** over the last 30 seconds with the slider, which shows while the beach is paused or in the past. Comma and period step by a tenth of a second. Play repeats what happened, or you can try a different wave on the same birds.
 - **Bare sand** (B) hides the morsels and all but a followed bird, and draws the tracks strongly. **Save a picture** downloads the view as a PNG, without the words and panels.
 - **With keys alone,** + and − zoom, 0 shows all, and the arrows move the view. 1 to 6 stroke across the view, that many meters up the sand.
@@ -32,6 +33,13 @@ To run it:
 - Proved, for each tick of the whole world: a row of sand doesn't drain while the water's edge is above any of it, and drains for 130 ticks after that, unless it's covered again. A morsel leaves only a row that's draining, and the flock gains as many meals as the sand counts taken.
 - Proved: a probe finds a morsel exactly when one is there and the sand is draining, and it removes that one alone. A bird in the air takes none. Every morsel that has washed in is either still buried or was taken once.
 - Only tested: that the water's edge, in whole centimeters, is where the highest wave is, and that a bird probes the sand under its own bill.
+
+**A handful never gives more than 50 meals.** A toss puts one morsel in each of the 50 nearest 10 cm squares of sand that hold none, or in all of them if there are fewer. It's aimed at the followed bird, or the sand beneath it if it's flying, and otherwise at the middle of the view.
+- Nearness is measured to a square's middle. A tie goes to the square on the left, and then to the one nearer the sea. Food that's aimed at the sea lands on the nearest sand.
+- A tossed morsel shows wherever no water covers it, until it's eaten. Waves don't move it, and Bare sand hides it. It's an ordinary meal, and counts in Morsels taken.
+- **Food on dry sand shows, but has to wait for a wave,** since morsels can be taken only from draining sand. No wave runs above 6.6 m, so food that lands there is never eaten.
+- A toss sets a paused beach playing, and lands as the next tick begins. It comes again in a replay, and drops what followed if it's made in the past. It isn't a wave, and doesn't hold up the sea.
+- A beach on which no food is tossed has the same birds, sand and tracks as before there was any.
 
 **Running and flying deduct fixed whole amounts from the energy that meals provide.**
 - Proved: energy is always 900 for each meal, less 1 for each tick of running and 2 for each tick of flying that was paid for, and stays from 0 to 9,000. Feeding adds a meal exactly when a morsel leaves the sand. A bird arrives with a few earlier meals, and a tick is 1/60 of a second.
@@ -68,6 +76,8 @@ With sixteen waves running, a new one joins the last if that's still at sea, and
 - A moment that has slipped off the slider is gone for good. So after a change at 20 seconds ago the slider covers about ten, and grows back to 30 as the beach plays.
 - A wave counts as following the moment at which it was sent, so another that's sent at that very moment, after winding back, takes its place. The dotted line belongs to the pointer, and isn't replayed.
 - Winding back leaves the view, the followed bird, Slow and Bare sand as they are, though the camera keeps with a bird that it's following. In a pause, a drag or an arrow takes the view away from that bird until the beach plays.
+
+**On a phone, the view can be dragged past the dunes,** by about the height of the controls. A phone is any window with a side under 560 pixels. The view stays there when the beach plays, until it's dragged back or zooms all the way out, or Follow a bird is pressed. Larger windows show nothing beyond the beach.
 
 **Bare sand shows only marks that birds made.** They're dark by day, and pale at night.
 - Only tested: that they stand out more than usual at sixteen times of day, that unmarked sand gains nothing, that the morsels and all but a followed bird are hidden, and that a saved picture has the canvas's own pixels.
