@@ -13,22 +13,29 @@ pub type Flood = Int where 0 <= it <= row_count
 // Only `Strip.probe` can make a morsel, and nothing can copy one.
 pub unique type Morsel { pub readonly row: Row }
 
-// `dry_at` has the tick at which each row will have finished draining.
+// `dry_at` has the tick at which each row will have finished draining. `is_tossed` marks the
+// rows whose morsel came from a person.
 pub type Strip {
   now: Size = 0,
   pub readonly flood: Flood = 0,
   dry_at: List<Size>,
   pub readonly has_morsel: List<Bool>,
+  pub readonly is_tossed: List<Bool>,
   pub readonly washed_in: Size = 0,
+  pub readonly tossed_in: Size = 0,
   pub readonly taken: Size = 0,
-} where dry_at.size == row_count and has_morsel.size == row_count
-  // Every morsel that the sea has brought is either still buried, or has been taken once.
-  claim @washed_in == @taken + @has_morsel.count(is_there => is_there)
+} where dry_at.size == row_count and has_morsel.size == row_count and is_tossed.size == row_count
+  // Every morsel that the sea or a person has brought is either still there, or was taken once.
+  claim @washed_in + @tossed_in == @taken + @has_morsel.count(is_there => is_there)
+
+  // The mark goes with its morsel, so one that the sea leaves there later doesn't pass for tossed.
+  claim every row in 0..row_count { @has_morsel[row] or not @is_tossed[row] }
 
 pub fn Strip.new() -> Strip {
   claim every row in 0..row_count { not result.is_draining(row) }
 
-  Strip { dry_at: List.filled(row_count, 0), has_morsel: List.filled(row_count, false) }
+  nowhere = List.filled(row_count, false)
+  Strip { dry_at: List.filled(row_count, 0), has_morsel: nowhere, is_tossed: nowhere }
 }
 
 // This is 0 for sand that's under water, and for sand that has drained.
@@ -89,6 +96,15 @@ pub fn Strip.wash_in(edit self, row: Row) {
   @washed_in += 1
 }
 
+// A person can leave one in any empty row, wet or dry.
+pub fn Strip.toss_in(edit self, row: Row) {
+  require not @has_morsel[row]
+
+  @has_morsel[row] = true
+  @is_tossed[row] = true
+  @tossed_in += 1
+}
+
 pub fn Strip.offers_morsel(self, row: Row) -> Bool { @has_morsel[row] and @is_draining(row) }
 
 pub fn Strip.probe(edit self, row: Row) -> Morsel? {
@@ -106,6 +122,7 @@ pub fn Strip.probe(edit self, row: Row) -> Morsel? {
 
   if not @offers_morsel(row) { return none }
   @has_morsel[row] = false
+  @is_tossed[row] = false
   @taken += 1
   Morsel { row }
 }

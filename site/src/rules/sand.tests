@@ -36,3 +36,21 @@ test "the sea leaves nothing where it hasn't reached" {
   strip.wash_in(7)
   expect strip.washed_in == 0
 }
+
+test "a morsel that's tossed on dry sand waits for a wave, and is then taken once" {
+  var strip = Strip()
+  strip.toss_in(7)
+  expect strip.probe(7) is none
+  strip.tick(8)
+  strip.wash_in(7)
+  expect strip.probe(7) is none and strip.is_tossed[7]
+  strip.tick(0)
+  expect strip.probe(7) is not none
+  expect strip.probe(7) is none
+  expect (strip.washed_in, strip.tossed_in, strip.taken) == (0, 1, 1)
+
+  // The next one there is the sea's.
+  strip.tick(8)
+  strip.wash_in(7)
+  expect strip.has_morsel[7] and not strip.is_tossed[7]
+}
