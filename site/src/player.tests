@@ -1,6 +1,7 @@
 import random
 import shading { vec2 }
 import ./comparing { expect_same }
+import ./rules/handful { Aim }
 import ./shore/swell { Mood }
 
 fn run(edit player: Player, ticks: Int) {
@@ -120,8 +121,8 @@ test "however it's paused, slowed, wound back and changed, the beach is that of 
   set_time_limit(10m)
   opening = World(1)
   var luck = random.new(each(1..=4)), player = Player(opening), diary = Diary {}
-  for step in 1..=160 {
-    match luck.below(8) {
+  for step in 1..=192 {
+    match luck.below(9) {
       0 => {
         request = if luck.chance(0.5) {
           Request.long_wave
@@ -144,6 +145,11 @@ test "however it's paused, slowed, wound back and changed, the beach is that of 
         earliest = max(diary.furthest - 1800, 0)
         expect min(wanted, (diary.present - earliest) / 6) <= wound <= min(wanted, 300)
         diary.now = diary.present - wound * 6
+      }
+      3 => {
+        request = Request.toss(Aim { x: luck.below(2000), y: luck.below(1120) - 320 })
+        player.handle(:request(request))
+        diary.add(request)
       }
       else => {
         (pace, length) = ([Pace.paused, :slow, :full, :full][luck.below(4)], luck.below(60) * 4)

@@ -1,5 +1,6 @@
-// The beach's last thirty seconds. The same waves and seas always give the same world, so this
-// keeps a note of those for each tick, and a copy of the world for each second to play them from.
+// The beach's last thirty seconds. The same waves, seas and tosses always give the same world, so
+// this keeps a note of those for each tick, and a copy of the world for each second to play them
+// from.
 import ./shore/swell { Mood }
 import ./world { Request, World }
 
@@ -9,9 +10,9 @@ const most_tenths = 300
 // A copy takes megabytes, and winding to a moment plays up to this many ticks.
 const ticks_per_copy = 60
 
-// The sea that's chosen at one moment, and the person's waves, which set out as it ends. So those
-// are part of what follows it.
-data Note { mood: Mood, waves: List<Request> = [] }
+// The sea that's chosen at one moment, and the waves and food that the person sent, which set out
+// as it ends. So those are part of what follows it.
+data Note { mood: Mood, sent: List<Request> = [] }
 
 // The last note is the present's, and `world` is at the one whose index is `shown`. The first copy
 // is at the first note.
@@ -55,10 +56,10 @@ pub fn Timeline.tenths_ago(self) -> Int { (@present() - @shown).ceil_div(ticks_p
 pub fn Timeline.tenths_kept(self) -> Int { min(@present() / ticks_per_tenth, most_tenths) }
 
 pub spec fn Timeline.has_wave_to_send(self) -> Bool {
-  any request in @notes[@shown].waves { request is not :set_mood(_) }
+  any request in @notes[@shown].sent { request.is_wave() }
 }
 
-// A wave or another sea makes the moment that's shown the present.
+// A wave, a toss or another sea makes the moment that's shown the present.
 pub fn Timeline.grant(edit self, take request: Request) {
   // It never changes the moment that's shown, or what led to it.
   claim identical(
@@ -74,23 +75,25 @@ pub fn Timeline.grant(edit self, take request: Request) {
   claim if request is :set_mood(mood) {
     @mood() == mood
   } else {
-    @has_wave_to_send() and @mood() == old @mood()
+    identical(@notes[@shown].sent.last(), some(request)) and @mood() == old @mood()
   }
 
+  claim if request.is_wave() { @has_wave_to_send() }
+
   claim if old (@shown < @present()) and @shown == @present() {
-    every wave in @notes[@shown].waves { identical(wave, request) }
+    every sent in @notes[@shown].sent { identical(sent, request) }
   }
 
   if request is :set_mood(mood) and mood == @mood() { return }
   if @shown < @present() {
     @notes.truncate(@shown + 1)
     @copies.truncate(@shown / ticks_per_copy + 1)
-    @notes[@shown].waves.clear()
+    @notes[@shown].sent.clear()
   }
 
   match request {
     :set_mood(mood) => @notes[@shown].mood = mood
-    else => @notes[@shown].waves.push(request)
+    else => @notes[@shown].sent.push(request)
   }
 }
 
@@ -160,17 +163,15 @@ pub fn Timeline.wind_to(edit self, tenths_ago: Int) {
 }
 
 fn play(edit world: World, note: Note) {
-  claim if any request in note.waves { request is not :set_mood(_) } {
-    world.ticks_to_wait() == 599
-  }
+  claim if any request in note.sent { request.is_wave() } { world.ticks_to_wait() == 599 }
 
   world.grant(:set_mood(note.mood))
-  for index, wave in note.waves {
-    invariant if any request in note.waves[..index] { request is not :set_mood(_) } {
+  for index, sent in note.sent {
+    invariant if any request in note.sent[..index] { request.is_wave() } {
       world.ticks_to_wait() == 600
     }
 
-    world.grant(wave)
+    world.grant(sent)
   }
 
   world.tick()

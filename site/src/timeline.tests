@@ -1,6 +1,7 @@
 import shading { vec2 }
 import ./census { Census }
 import ./comparing { expect_same }
+import ./rules/handful { Aim, tossed_squares }
 import ./shore/stroke { Hand }
 
 const second = 60
@@ -149,4 +150,38 @@ test "it keeps no more after two minutes than after thirty-one seconds" {
     expect timeline.notes.size <= 31 * second and timeline.copies.size <= 31
     expect timeline.tenths_kept() == min(tick / 6, 300)
   }
+}
+
+const toss = Request.toss(Aim { x: 1000, y: 240 })
+
+fn tossed_count(timeline: Timeline) -> Int { tossed_squares(timeline.world.beach.strips).size }
+
+test "a toss comes again in a replay, until a change before it drops it" {
+  set_time_limit(2m)
+  var timeline = opened_for(5)
+  timeline.grant(toss)
+  run(edit timeline, 8 * second)
+  first_time = copy timeline.world
+  timeline.wind_to(100)
+  expect tossed_count(timeline) == 0
+  run(edit timeline, 2 * second + 1)
+  expect tossed_count(timeline) == 50
+  run(edit timeline, 8 * second - 1)
+  expect_same(timeline.world, first_time)
+
+  timeline.wind_to(100)
+  for mood in [Mood.choppy, :rolling] { timeline.grant(:set_mood(mood)) }
+  run(edit timeline, 10 * second)
+  expect_thirteen_quiet_seconds(timeline)
+  expect timeline.world.beach.strips.all(strip => strip.tossed_in == 0)
+}
+
+test "a toss in the past drops what followed, and two at one moment both land" {
+  set_time_limit(2m)
+  var timeline = wound_back_before_a_six()
+  for _ in 0..2 { timeline.grant(toss) }
+  expect timeline.tenths_ago() == 0 and timeline.tenths_kept() == 30
+  run(edit timeline, 5 * second)
+  expect Census.of(timeline.world).airborne == 0
+  expect timeline.world.beach.strips.sum(strip => Int(strip.tossed_in)) == 100
 }

@@ -1,5 +1,6 @@
 // Everything that moves. It needs no GPU, and the same seed and input always give the same world.
 import ./birds/flock { Flock }
+import ./rules/handful { Aim }
 import ./rules/sand { row_count, taken_from }
 import ./shore/beach { Beach }
 import ./shore/layout { strip_count }
@@ -79,21 +80,25 @@ fn World.move_water(edit self) {
 }
 
 // What a person can do to the world.
-pub type Request = send(Wave) | long_wave | set_mood(Mood)
+pub type Request = send(Wave) | long_wave | set_mood(Mood) | toss(Aim)
+
+pub spec fn Request.is_wave(self) -> Bool { self is :send(_) | :long_wave }
 
 pub fn World.grant(edit self, request: Request) {
   // Every request that sends a wave pauses the sea, and no other cuts a pause short.
   claim @ticks_to_wait() == if Beach.send called { 600 } else { old @ticks_to_wait() }
-  claim if request is not :set_mood(_) { Beach.send called }
+  claim (Beach.send called) == request.is_wave()
 
-  // No request warns a bird, or touches the sand or the water's edge.
+  // No request warns a bird or touches the water's edge, and only a toss touches the sand.
   claim identical(@flock, old @flock)
-  claim identical((@beach.strips, @beach.waterlines), old (@beach.strips, @beach.waterlines))
+  claim identical(@beach.waterlines, old @beach.waterlines)
+  claim if request is not :toss(_) { identical(@beach.strips, old @beach.strips) }
 
   match request {
     :send(wave) => @send_by_hand(wave)
     :long_wave => @send_by_hand(long_wave(F32(@now % 97), 41))
     :set_mood(mood) => @swell.mood = mood
+    :toss(aim) => handful.toss(edit @beach.strips, aim)
   }
 }
 

@@ -1,6 +1,7 @@
 import shading { Vec2, vec2 }
 import ./birds/bird { Activity, Bird }
 import ./census { Census }
+import ./rules/handful { is_within, tossed_squares }
 import ./rules/plan { Plan }
 import ./rules/sand { Strip }
 import ./shore/layout { row_at, strip_at }
@@ -344,4 +345,88 @@ test "a flock that has been worn out floats on a wave, and feeds itself back to 
   run(edit world, 15_000)
   expect world.flock.birds.count(has_under_a_meal) < 300
   expect most_during(edit world, 5 * minute - 15_000, worn_out) <= 210
+}
+
+fn fingerprint(world: World) -> (u32, u32, u32) {
+  birds = world.flock.birds.flat_map(bird => {
+    [bird.at.x.bits(), bird.at.y.bits(), u32(bird.energy.left), u32(Int(bird.activity))]
+  })
+
+  sand = world.beach.strips.flat_map(strip => strip.has_morsel.map(is_there => u32(Int(is_there))))
+  (digest(birds), digest(sand), digest(world.tracks.prints + world.tracks.holes))
+}
+
+fn digest(words: [u32]) -> u32 {
+  var sum: u32 = 0
+  for word in words { sum = sum *% 31 +% word }
+  sum
+}
+
+// The figures are those of the last version that had no tossing.
+test "with no food tossed, the birds, sand and tracks are as they were before there was any" {
+  set_time_limit(2m)
+  var world = World(1)
+  run(edit world, 13 * second)
+  expect fingerprint(world) == (1038050103, 316402521, 2629604234)
+  stroke_across(edit world, 60)
+  world.grant(:set_mood(:choppy))
+  run(edit world, minute)
+  expect fingerprint(world) == (1514204671, 1044825244, 1791748990)
+}
+
+const middle = Aim { x: 1000, y: 240 }
+
+fn opened_for(seconds: Int) -> World {
+  var world = World(1)
+  run(edit world, seconds * second)
+  world
+}
+
+test "food that's tossed under a wave is eaten when it drains, and the water never notices" {
+  set_time_limit(2m)
+  var untouched = opened_for(5)
+  var world = copy untouched
+  world.grant(:toss(middle))
+  landed = tossed_squares(world.beach.strips)
+  expect landed.size == 50 and landed.all(square => is_within(square, 70, middle))
+  expect world.beach.morsels_taken() == 2909
+
+  meals_before = meals(world)
+  for tick in 1..=30 * second {
+    world.tick()
+    untouched.tick()
+    expect world.beach.waterlines == untouched.beach.waterlines
+    expect meals(world) - meals_before == world.beach.morsels_taken() - 2909
+    if tick % second != 0 { continue }
+    left = tossed_squares(world.beach.strips)
+    expect left.all(square => landed.has(square))
+    if tick <= 2 * second { expect left == landed }
+    if tick == 8 * second { expect left.size <= 30 }
+  }
+}
+
+test "two handfuls land in 100 different squares that were empty" {
+  var world = opened_for(5)
+  before = copy world.beach.strips
+  for _ in 0..2 { world.grant(:toss(middle)) }
+  landed = tossed_squares(world.beach.strips)
+  expect landed.size == 100 and landed.all(square => is_within(square, 100, middle))
+  expect landed.all(((strip, row)) => not before[strip].has_morsel[row])
+}
+
+test "food on dry sand feeds no bird until a wave has covered it" {
+  set_time_limit(2m)
+  var world = opened_for(5)
+  world.grant(:toss(Aim { x: 1130, y: 570 }))
+  expect world.flock.birds.count(bird => (bird.at - vec2(113, 57)).length() < 4) > 10
+  run(edit world, 10 * second)
+  expect tossed_squares(world.beach.strips).size == 50
+
+  // The first of these sends the flock flying, and it's ready for the second.
+  for _ in 0..2 {
+    stroke_across(edit world, 64)
+    run(edit world, 8 * second)
+  }
+
+  expect tossed_squares(world.beach.strips).size < 30
 }

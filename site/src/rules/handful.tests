@@ -1,4 +1,5 @@
-fn tossed(strips: [Strip]) -> List<(Int, Int)> {
+// The strip and the row of each tossed morsel.
+pub fn tossed_squares(strips: [Strip]) -> List<(Int, Int)> {
   var found = List<(Int, Int)>()
   for index, strip in strips {
     for row, is_tossed in strip.is_tossed {
@@ -7,6 +8,12 @@ fn tossed(strips: [Strip]) -> List<(Int, Int)> {
   }
 
   found
+}
+
+// Whether all of a square is that many centimeters from the aim, or nearer.
+pub fn is_within(square: (Int, Int), centimeters: Int, aim: Aim) -> Bool {
+  (along, up) = ((square.0 * 10 + 5 - aim.x).abs() + 5, (square.1 * 10 + 5 - aim.y).abs() + 5)
+  along * along + up * up <= centimeters * centimeters
 }
 
 // A plain model, which looks over all of the sand for each morsel.
@@ -47,7 +54,7 @@ test "each handful fills the nearest empty squares, wherever it's aimed" (
 test "food that's aimed at the sea lands on the nearest sand" {
   var strips = List.filled(1, Strip())
   toss(edit strips, Aim { x: 5, y: -300 })
-  expect tossed(strips) == List.filled_by(50, row => (0, row))
+  expect tossed_squares(strips) == List.filled_by(50, row => (0, row))
 }
 
 test "if fewer than 50 squares are empty, just those are filled" {
@@ -56,7 +63,7 @@ test "if fewer than 50 squares are empty, just those are filled" {
   for row in 0..10 { strips[0].wash_in(row) }
   for count in [50, 70, 70] {
     toss(edit strips, Aim { x: 5, y: 0 })
-    expect tossed(strips) == List.filled_by(count, k => (0, k + 10))
+    expect tossed_squares(strips) == List.filled_by(count, k => (0, k + 10))
     expect strips[0].tossed_in == count
   }
 }
