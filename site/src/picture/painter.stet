@@ -90,8 +90,14 @@ fn draw_morsels(edit pass: RenderPass, world: World, scene: Scene) {
   pass.draw_quads(
     gpu.Buffer.of(morsels.glimpses(world.beach.strips)),
     :premultiplied,
-    glimpse => morsels.quad(glimpse),
+    glimpse => morsels.quad(glimpse.at),
     (pixel, glimpse) => morsels.color_at(pixel.position_2d(), glimpse, scene),
+  )
+  pass.draw_quads(
+    gpu.Buffer.of(morsels.tossed(world.beach.strips)),
+    :premultiplied,
+    at => morsels.quad(at),
+    (pixel, at) => morsels.tossed_color_at(pixel.position_2d(), at, scene),
   )
 }
 
