@@ -26,7 +26,7 @@ main:not(:has(:focus-visible)) .keys { display: none; }
 .panel meter { display: block; width: 100%; height: 0.3rem; margin-top: 0.15rem; }
 
 /* The controls are centered, unless that would put them over the zoom buttons. */
-.controls { position: fixed; inset: auto 8.2rem 0.8rem clamp(0.5rem, 100vw - 53rem, 8.2rem); margin-inline: auto; width: fit-content; }
+.controls { position: fixed; inset: auto 8.2rem 0.8rem clamp(0.5rem, 100vw - 60rem, 8.2rem); margin-inline: auto; width: fit-content; }
 .controls { display: grid; grid-template-columns: auto auto; gap: 0.25rem 0.4rem; padding: 0.3rem; }
 header, .controls { font-size: 0.875rem; }
 .waves, .tools { display: flex; gap: 0.25rem; align-items: center; justify-content: space-between; }
@@ -48,6 +48,13 @@ header, .controls { font-size: 0.875rem; }
 .expected { --key: #5fe0ff; }
 .dared { --key: #ffd23f; }
 
+/* Where room is short, the two buttons that act on the beach lose their icons, and may take two lines. */
+@media (max-width: 900px) {
+  .waves svg { display: none; }
+  .waves > button { flex-shrink: 1; min-width: 2.4rem; padding-inline: 0.25rem; white-space: normal; line-height: 1.05; }
+  .waves > .primary { min-width: 3.6rem; }
+}
+
 /* A phone zooms by pinching, and has room for only one panel at a time. */
 @media (max-width: 760px) {
   .title h1 { font-size: 1.3rem; }
@@ -57,9 +64,8 @@ header, .controls { font-size: 0.875rem; }
   main:has(.bird) .title.faded { position: absolute; }
   header, .controls { font-size: 0.8rem; }
   .controls { inset: auto 0.25rem 0.4rem; }
-  .waves button { padding-inline: 0.4rem; }
-  .waves svg { display: none; }
-  .tools button { font-size: 0.66rem; }
+  .waves .segmented button { padding-inline: 0.4rem; }
+  .tools button { padding-inline: 0.2rem; font-size: 0.66rem; }
   .tally { justify-content: space-between; gap: 0.5rem; }
 }
 

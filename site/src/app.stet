@@ -12,6 +12,7 @@ import ./stage
 type Action =
   | send_wave
   | stroke(meters: Int)
+  | toss
   | follow
   | pause
   | slow
@@ -21,6 +22,7 @@ type Action =
 
 live commands = List.filled_by(6, k => stroke_command(k + 1)) + [
   Command { id: Action.send_wave, label: "Send a wave", keys: "w" },
+  Command { id: Action.toss, label: "Toss food", keys: "t" },
   Command { id: Action.follow, label: "Follow a bird", keys: "f" },
   Command { id: Action.pause, label: "Pause or play", keys: "p" },
   Command { id: Action.slow, label: "Slow", keys: "s" },
@@ -37,6 +39,7 @@ fn run(action: Action) {
   match action {
     :send_wave => stage.send_long_wave()
     :stroke(meters) => stage.stroke_across_view(from_centimeters(meters * 100))
+    :toss => stage.toss_food()
     :follow => stage.toggle_following()
     :pause => stage.toggle_paused()
     :slow => stage.toggle_slow()

@@ -498,7 +498,8 @@ test "with the slider too nothing overlaps, and half of a small phone is clear, 
     if step == "0" { tab.press(step) } else { tab.tap(step) }
     if step == "Pause" { wind_back(tab, 108) } else { wait(50ms) }
     for (width, height) in [
-      (1000, 560), (844, 360), (761, 360), (760, 360), (568, 320), (559, 568), (320, 568),
+      (1000, 560), (901, 360), (844, 360), (761, 360), (760, 360), (568, 320), (560, 320),
+      (559, 568), (320, 568),
     ] {
       expect_in_the_clear(tab, width, height)
     }

@@ -48,6 +48,13 @@ pub view Controls() {
       >
         <Icon name={icons.waves}/>"Send a wave"
       </button>
+      <button
+        data-tip="A handful for the followed bird, or the middle of the view"
+        data-tip-keys="T"
+        on.click={stage.toss_food()}
+      >
+        <Icon name={icons.shrimp}/>"Toss food"
+      </button>
       <div class="segmented" role="group" aria-label="The sea">
         for mood in Mood.all {
           <button

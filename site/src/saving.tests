@@ -5,7 +5,7 @@ import ./viewing { open_beach, tally }
 with test_tabs
 
 // The rows of a PNG that's 1000 by 560, with three bytes to a pixel.
-fn decode(png: [u8]) -> List<List<u8>> {
+pub fn decode(png: [u8]) -> List<List<u8>> {
   expect png[1..4] == "PNG".bytes and (png.be32(16), png.be32(20)) == (some(1000), some(560))
   expect png[24..26] == [8, 2]
   var packed = List<u8>(), at = 8
@@ -40,7 +40,7 @@ fn predict(filter: u8, left: Int, up: Int, corner: Int) -> Int {
   }
 }
 
-fn save(tab: BrowserTab) -> List<u8> {
+pub fn save(tab: BrowserTab) -> List<u8> {
   earlier = tab.downloads().size
   tab.set_gpu_drawing(true)
   tab.press_in("Save a picture", "enter")

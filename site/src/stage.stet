@@ -11,6 +11,8 @@ import ./census { Census }
 import ./picture/painter { Painter }
 import ./player { Input, Pace, Player }
 import ./portrait { Portrait, choose_subject, tapped_bird }
+import ./rules/handful { Aim }
+import ./shore/layout { to_centimeters }
 import ./shore/swell { Mood }
 import ./timeline { Timeline }
 import ./world { World }
@@ -101,6 +103,24 @@ pub fn send_long_wave() {
   ask(:request(:long_wave))
 }
 
+pub fn toss_food() {
+  (@is_paused, @tenths_ago) = (false, 0)
+  ask(toss_at(@lens.place_under(vec2(0.5, 0.5))))
+}
+
+fn toss_at(place: Vec2) -> Input {
+  :request(:toss(Aim { x: to_centimeters(place.x), y: to_centimeters(place.y) }))
+}
+
+// A toss goes to the followed bird, if there is one. That's settled only when the toss's turn
+// comes, since the bird may just have been chosen, or the beach wound back.
+fn aimed(take input: Input, birds: [Bird]) -> Input {
+  if input is not :request(:toss(_)) { return input }
+  pick_subject(birds)
+  index = @subject else return input
+  toss_at(birds[index].at)
+}
+
 pub fn stroke_to(place: Vec2) {
   @is_stroking = true
   ask(:press_at(place))
@@ -166,7 +186,9 @@ task play {
   var last_frame = await Window.next_frame(), unspent = tick_ms / 4.0
   loop {
     now = await Window.next_frame()
-    for input in replace(edit @inputs, []) { player.handle(input) }
+    for input in replace(edit @inputs, []) {
+      player.handle(aimed(input, player.timeline.world.flock.birds))
+    }
 
     // Ticks are all the same length. A hidden tab gets no frames, so the gap is limited.
     unspent = min(unspent + now - last_frame, 4.25 * tick_ms)

@@ -9,7 +9,7 @@ import ./scene { Scene }
 import ./shapes { paint, taper }
 
 pub const coral = rgb(1, 0.2, 0.08)
-pub const gold = rgb(1, 0.68, 0.01)
+pub const gold = rgb(1, 0.6, 0.01)
 const tarnish = rgb(0.1, 0.04, 0)
 
 // `time_left` goes from 1 to 0 while it's within reach.

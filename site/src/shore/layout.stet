@@ -20,3 +20,4 @@ pub fn row_at(y: F32) -> Row { y.to_int_clamped(0, sand.row_count - 1) }
 
 // The rules measure in whole centimeters.
 pub fn from_centimeters(centimeters: Int) -> F32 { F32(centimeters) / 10 }
+pub fn to_centimeters(units: F32) -> Int { (units * 10).round().to_int_clamped() }
