@@ -157,6 +157,7 @@ pub fn zoom_by(scale: F32) { @aim.move(vec2(0.5, 0.7), vec2(0.5, 0.7), scale) }
 pub fn toggle_following() {
   (@is_following, @subject, @has_looked_away) = (not @is_following, none, false)
   @aim.zoom = if @is_following { 2.4 } else { 1 }
+  @aim.slack = 0
 }
 
 pub fn follow_bird_at(place: Vec2) { @tap = place }
@@ -226,6 +227,7 @@ fn draw(canvas: HTMLCanvasElement, world: World, stroke: [F32]) {
   graphics.resize_to_display(canvas, most_pixels: 3_000_000)
   @lens.aspect = F32(max(canvas.width, 1)) / F32(max(canvas.height, 1))
   @aim.aspect = @lens.aspect
+  @aim.make_room(canvas.client_width, canvas.client_height)
 
   followed = @subject.map(index => world.flock.birds[index])
   if @is_tracking and followed is some(bird) { aim_at(bird) }
@@ -250,4 +252,5 @@ action download(canvas: HTMLCanvasElement) {
 fn aim_at(bird: Bird) {
   ahead = bird.at + bird.velocity * (F32(@pace.quarters) / 16) - vec2(0, bird.height)
   @aim.center = ahead.mix(vec2(ahead.x, 30), 1 / @aim.zoom)
+  @aim.keep_clear(ahead.y)
 }

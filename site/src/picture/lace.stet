@@ -2,6 +2,7 @@
 import gpu
 import math { tau }
 import shading { Rgb, Vec2, direction, floor, rgb, saturate, smoothstep, sqrt, vec2 }
+import /site/src/shore/layout { dune_edge }
 import /site/src/shore/tracks { Mark, Tracks, cell_at, cell_size }
 import ./scene { Scene }
 import ./shapes { taper }
@@ -28,10 +29,13 @@ fn Lace.nearby(self, at: Vec2, corner: Int) -> Nearby {
   }
 }
 
+// Beyond these, the first or the last row's marks would be drawn over and over.
+fn is_out_of_bounds(at: Vec2) -> Bool { at.y < cell_size or at.y > dune_edge }
+
 // What to multiply the sand's color by.
 pub fn Lace.shade_at(self, at: Vec2, scene: Scene) -> F32 {
   var shade: F32 = 1
-  if at.y < cell_size { return shade }
+  if is_out_of_bounds(at) { return shade }
   for corner in 0..4 {
     near = @nearby(at, corner)
     shade *= 1 - scene.coverage(from_toes(near)) * near.print.depth * 0.68
@@ -48,7 +52,7 @@ const pale_ink = rgb(0.5, 0.9, 0.82)
 // ink wouldn't show at night, so it turns pale while the foam glows. It turns in about a second,
 // since halfway it's as light as the sand.
 pub fn Lace.inked(self, sand: Rgb, at: Vec2, scene: Scene) -> Rgb {
-  if at.y < cell_size { return sand }
+  if is_out_of_bounds(at) { return sand }
   swelling = min(scene.pixel_size * 0.3, 0.07)
   var clean: F32 = 1
   for corner in 0..4 {
