@@ -64,7 +64,7 @@ header, .controls { font-size: 0.875rem; }
   main:has(.bird) .title.faded { position: absolute; }
   header, .controls { font-size: 0.8rem; }
   .controls { inset: auto 0.25rem 0.4rem; }
-  .waves .segmented button { padding-inline: 0.4rem; }
+  .waves .segmented button { padding-inline: 0.3rem; }
   .tools button { padding-inline: 0.2rem; font-size: 0.66rem; }
   .tally { justify-content: space-between; gap: 0.5rem; }
 }

@@ -100,8 +100,9 @@ fn tap_on(tab: BrowserTab, bird: Bird) {
 }
 
 // Tosses in the twin too, and looks for that handful in the next frame. The bird's yellow guides
-// are left out of the picture, by following it no longer.
-fn expect_a_handful(edit seen: Viewing, aim: Aim, is_following: Bool) {
+// are left out of the picture, by following it no longer. Returns how many golden pixels are in
+// bills.
+fn expect_a_handful(edit seen: Viewing, aim: Aim, is_following: Bool) -> Int {
   seen.twin.grant(:toss(aim))
   landed = tossed_squares(seen.twin.beach.strips)
   expect landed.size == 50 and landed.all(square => is_within(square, 100, aim))
@@ -113,7 +114,12 @@ fn expect_a_handful(edit seen: Viewing, aim: Aim, is_following: Bool) {
   wait(2s)
   (gold, uncovered) = (gold_in(save(seen.tab)), morsels.tossed(seen.twin.beach.strips))
   expect uncovered.count(at => is_near_any(at, gold)) >= 15
-  expect gold.all(at => is_near_any(at, uncovered))
+
+  // The only other gold is in the bills of the birds that have just got some.
+  eaters = seen.twin.flock.birds.filter(bird => bird.was_meal_tossed)
+  in_bills = gold.filter(at => not is_near_any(at, uncovered))
+  expect in_bills.all(at => eaters.any(bird => (bird.bill() - at).length() < 1))
+  in_bills.size
 }
 
 test "the button ends a pause, and tosses to the bird that was tapped" {
@@ -129,7 +135,7 @@ test "the button ends a pause, and tosses to the bird that was tapped" {
   tap_on(seen.tab, bird)
   wait(50ms)
   seen.tab.click("Toss food")
-  expect_a_handful(edit seen, beneath(bird), true)
+  expect expect_a_handful(edit seen, beneath(bird), true) > 0
 }
 
 test "a toss in the past lands beneath a flying bird, though no frame has shown that moment yet" {
@@ -147,7 +153,7 @@ test "a toss in the past lands beneath a flying bird, though no frame has shown 
   seen.tab.type("Look back", "-10")
   tap_on(seen.tab, bird)
   seen.tab.press_in("Toss food", "enter")
-  expect_a_handful(edit seen, beneath(bird), true)
+  _ = expect_a_handful(edit seen, beneath(bird), true)
 }
 
 test "with no bird followed, a touch on the button tosses to the middle of the view as it's shown" {
@@ -161,5 +167,31 @@ test "with no bird followed, a touch on the button tosses to the middle of the v
   for _ in 0..10 { seen.tab.press("left") }
   wait(2s)
   seen.tab.tap("Toss food")
-  expect_a_handful(edit seen, Aim { x: 500, y: 352 }, false)
+  _ = expect_a_handful(edit seen, Aim { x: 500, y: 352 }, false)
+}
+
+test "a handful shows even in the thick of the flock" {
+  set_time_limit(30m)
+  var seen = Viewing()
+  play(edit seen, 5s)
+  seen.tab.press("p")
+  birds = seen.twin.flock.birds
+  bird = copy birds[tapped_bird(birds, vec2(113, 58)) else panic("the flock is there")]
+  expect birds.count(other => (other.at - bird.at).length() < 4) > 40
+  tap_on(seen.tab, bird)
+  seen.tab.press("t")
+  seen.twin.grant(:toss(beneath(bird)))
+  play(edit seen, 50ms)
+  for key in ["p", "f"] { seen.tab.press(key) }
+
+  // Gold that's seen through a white belly is pale, but still much yellower than dry sand.
+  rows = decode(save(seen.tab))
+  uncovered = morsels.tossed(seen.twin.beach.strips)
+  expect uncovered.size == 50
+  for at in uncovered {
+    (x, y) = ((at.x * 5).to_int_clamped(), ((at.y + 32) * 5).to_int_clamped())
+    expect List.filled_by(9, k => (x + k % 3 - 1, y + k / 3 - 1)).any(((column, row)) => {
+      rows[row][column * 3] > 200 and Int(rows[row][column * 3]) - rows[row][column * 3 + 2] > 90
+    })
+  }
 }

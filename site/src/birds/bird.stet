@@ -45,6 +45,7 @@ pub data Bird {
   ticks: Int = 0,
   traveled: F32 = 0,
   ticks_to_swallow: Int = 0,
+  was_meal_tossed: Bool = false,
   lane: F32,
   shyness: F32,
   quirk: F32,

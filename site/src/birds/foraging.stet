@@ -165,8 +165,10 @@ fn lure(bird: Bird, strips: [Strip]) -> Vec2 {
 
 fn feed(edit bird: Bird, edit strips: [Strip]) {
   (bill, meals_before) = (bird.bill(), bird.energy.meals)
-  bird.energy.feed(edit strips[strip_at(bill.x)], row_at(bill.y))
+  (strip, row) = (strip_at(bill.x), row_at(bill.y))
+  was_tossed = strips[strip].is_tossed[row]
+  bird.energy.feed(edit strips[strip], row)
   if bird.energy.meals == meals_before { return }
-  bird.ticks_to_swallow = 30
+  (bird.ticks_to_swallow, bird.was_meal_tossed) = (30, was_tossed)
   if not bird.energy.has_room_for_meal() { bird.start(:resting) }
 }

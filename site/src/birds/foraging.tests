@@ -114,15 +114,19 @@ test "a bird takes the morsel under its bill, and if that fills it, goes up the 
   (energy, is_filled) = each((7200, false), (7201, true))
   var (bird, water) = after_two_waves(1, energy, :probing)
   var strip = Strip()
+  is_tossed = each(false, true)
+  if is_tossed { strip.toss_in(29) }
   strip.tick(80)
   for row in 0..80 { strip.wash_in(row) }
   strip.tick(0)
 
   var strips = List.filled(200, strip)
+  bird.was_meal_tossed = not is_tossed
   (bird.at, bird.facing) = (vec2(100.5, 30.5), vec2(0, -1))
   for _ in 0..probe_ticks / 2 { tick_alone(edit bird, water, edit strips) }
 
   expect bird.energy.left == energy + 900 and not strips[100].has_morsel[29]
+  expect bird.was_meal_tossed == is_tossed and not strips[100].is_tossed[29]
   expect (bird.activity == :resting) == is_filled
   if not is_filled { return }
   for _ in 0..1000 { tick_alone(edit bird, water, edit strips) }

@@ -20,6 +20,7 @@ pub data Figure {
   dip: F32 = 0,
   gloss: F32 = 0,
   has_morsel: Bool = false,
+  is_morsel_tossed: Bool = false,
   tone: F32,
 }
 
@@ -41,6 +42,7 @@ fn on_foot(bird: Bird, strips: [Strip]) -> Figure {
     dip: if bird.activity == :probing { sin(F32(bird.ticks) / F32(probe_ticks) * pi) } else { 0 },
     gloss: saturate(F32(ticks_to_drain) / F32(drain_ticks) * 1.6),
     has_morsel: bird.ticks_to_swallow > 0,
+    is_morsel_tossed: bird.was_meal_tossed,
     tone: tone(bird),
   }
 }

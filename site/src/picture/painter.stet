@@ -2,7 +2,7 @@
 import browser
 import gpu
 import graphics { Frame, RenderPass, Texture }
-import shading { Camera2d, black }
+import shading { Camera2d, Vec2, black }
 import /site/src/birds/bird { Bird }
 import /site/src/shore/layout { tick_seconds }
 import /site/src/world { World }
@@ -49,7 +49,12 @@ pub fn Painter.draw(
     @draw_shore(edit pass, world, scene, is_bare)
     if not is_bare {
       draw_morsels(edit pass, world, scene)
+      tossed = gpu.Buffer.of(morsels.tossed(world.beach.strips))
+      draw_tossed(edit pass, tossed, 1, scene)
       draw_birds(edit pass, world.flock.birds, world, scene)
+
+      // A crowd would hide a whole handful, so it shows through the birds.
+      draw_tossed(edit pass, tossed, 0.7, scene)
     } else if followed is some(bird) {
       draw_birds(edit pass, [bird], world, scene)
     }
@@ -93,11 +98,14 @@ fn draw_morsels(edit pass: RenderPass, world: World, scene: Scene) {
     glimpse => morsels.quad(glimpse.at),
     (pixel, glimpse) => morsels.color_at(pixel.position_2d(), glimpse, scene),
   )
+}
+
+fn draw_tossed(edit pass: RenderPass, places: gpu.Buffer<Vec2>, opacity: F32, scene: Scene) {
   pass.draw_quads(
-    gpu.Buffer.of(morsels.tossed(world.beach.strips)),
+    places,
     :premultiplied,
     at => morsels.quad(at),
-    (pixel, at) => morsels.tossed_color_at(pixel.position_2d(), at, scene),
+    (pixel, at) => morsels.tossed_color_at(pixel.position_2d(), at, scene) * opacity,
   )
 }
 

@@ -5,7 +5,7 @@ import shading {
 }
 import /site/src/birds/bird { stature }
 import ./figure { Figure }
-import ./morsels { coral }
+import ./morsels { coral, gold }
 import ./scene { Scene }
 import ./shapes { disk, paint, taper }
 
@@ -122,7 +122,8 @@ fn paint_head(edit color: Rgba, point: Vec2, axes: Axes, figure: Figure, scene: 
   bill_tip = axes.at(mix(0.74, 0.55, figure.dip), mix(0.74, 0, figure.dip))
   paint(edit color, dark, scene.coverage(taper(point, head, bill_tip, 0.032, 0.01)))
   if figure.has_morsel {
-    paint(edit color, coral, scene.coverage(disk(point, bill_tip, 0.12)))
+    morsel = if figure.is_morsel_tossed { gold } else { coral }
+    paint(edit color, morsel, scene.coverage(disk(point, bill_tip, 0.12)))
   }
 
   crown = smoothstep(0.01, 0.09, (point - head).dot(axes.up - axes.forward * 0.5))
