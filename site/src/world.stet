@@ -1,7 +1,7 @@
 // Everything that moves. It needs no GPU, and the same seed and input always give the same world.
 import ./birds/flock { Flock }
-import ./rules/handful { Aim }
-import ./rules/sand { row_count, taken_from }
+import ./rules/handful { Aim, has_landed }
+import ./rules/sand { morsels_in, row_count, taken_from }
 import ./shore/beach { Beach }
 import ./shore/layout { strip_count }
 import ./shore/swell { Mood, Swell, long_wave }
@@ -58,6 +58,14 @@ pub fn World.tick(edit self) {
     }
   }
 
+  // A tossed morsel stays where it landed until it's taken, and no other turns into one.
+  claim every k in 0..strip_count {
+    (strip, earlier) = (@beach.strips[k], (old @beach.strips)[k])
+    every row in 0..row_count {
+      strip.is_tossed[row] == (earlier.is_tossed[row] and strip.has_morsel[row])
+    }
+  }
+
   claim @flock.meals() - old @flock.meals()
     == taken_from(@beach.strips) - old taken_from(@beach.strips)
 
@@ -92,7 +100,14 @@ pub fn World.grant(edit self, request: Request) {
   // No request warns a bird or touches the water's edge, and only a toss touches the sand.
   claim identical(@flock, old @flock)
   claim identical(@beach.waterlines, old @beach.waterlines)
-  claim if request is not :toss(_) { identical(@beach.strips, old @beach.strips) }
+  claim if request is :toss(aim) {
+    has_landed(@beach.strips, old @beach.strips, aim)
+  } else {
+    identical(@beach.strips, old @beach.strips)
+  }
+
+  // Each meal takes a morsel from the sand, so no request is ever worth more than 50 meals.
+  claim morsels_in(@beach.strips) <= old morsels_in(@beach.strips) + 50
 
   match request {
     :send(wave) => @send_by_hand(wave)

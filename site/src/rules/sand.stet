@@ -50,15 +50,30 @@ spec fn Strip.is_as_wet_as(self, other: Strip) -> Bool {
     and every row in 0..row_count { @ticks_to_drain(row) == other.ticks_to_drain(row) }
 }
 
+// The sea may have added some of its own, but the tossed ones are just those that there were.
 pub spec fn Strip.has_every_morsel_of(self, earlier: Strip) -> Bool {
-  every row in 0..row_count { @has_morsel[row] or not earlier.has_morsel[row] }
+  every row in 0..row_count {
+    (@has_morsel[row] or not earlier.has_morsel[row]) and @is_tossed[row] == earlier.is_tossed[row]
+  }
 }
 
 // Whether all that has happened since `earlier` is that some morsels were taken from draining sand.
 pub spec fn Strip.was_only_probed(self, earlier: Strip) -> Bool {
   @is_as_wet_as(earlier) and every row in 0..row_count {
-    @has_morsel[row] == earlier.has_morsel[row]
-      or (earlier.has_morsel[row] and @ticks_to_drain(row) > 0)
+    (@has_morsel[row] == earlier.has_morsel[row]
+        or (earlier.has_morsel[row] and @ticks_to_drain(row) > 0))
+      and @is_tossed[row] == (earlier.is_tossed[row] and @has_morsel[row])
+  }
+}
+
+// Whether all that has happened since `earlier` is that some morsels were tossed into empty rows.
+pub spec fn Strip.was_only_tossed_on(self, earlier: Strip) -> Bool {
+  @is_as_wet_as(earlier) and @taken == earlier.taken and every row in 0..row_count {
+    if earlier.has_morsel[row] {
+      @has_morsel[row] and @is_tossed[row] == earlier.is_tossed[row]
+    } else {
+      @is_tossed[row] == @has_morsel[row]
+    }
   }
 }
 
@@ -77,6 +92,7 @@ pub fn Strip.tick(edit self, flood: Flood) {
   }
 
   claim @flood == flood and @has_morsel == old @has_morsel and @taken == old @taken
+  claim @is_tossed == old @is_tossed
 
   @now += 1
   for row in flood..@flood { @dry_at[row] = @now + drain_ticks }
@@ -89,7 +105,7 @@ pub fn Strip.wash_in(edit self, row: Row) {
     @has_morsel[other] == ((old @has_morsel)[other] or (other == row and row < @flood))
   }
 
-  claim @taken == old @taken and @is_as_wet_as(old self)
+  claim @taken == old @taken and @is_as_wet_as(old self) and @is_tossed == old @is_tossed
 
   if row >= @flood or @has_morsel[row] { return }
   @has_morsel[row] = true
@@ -99,6 +115,10 @@ pub fn Strip.wash_in(edit self, row: Row) {
 // A person can leave one in any empty row, wet or dry.
 pub fn Strip.toss_in(edit self, row: Row) {
   require not @has_morsel[row]
+  claim @was_only_tossed_on(old self)
+  claim every other in 0..row_count {
+    @has_morsel[other] == ((old @has_morsel)[other] or other == row)
+  }
 
   @has_morsel[row] = true
   @is_tossed[row] = true
@@ -120,6 +140,8 @@ pub fn Strip.probe(edit self, row: Row) -> Morsel? {
     other == row or @has_morsel[other] == (old @has_morsel)[other]
   }
 
+  claim @was_only_probed(old self)
+
   if not @offers_morsel(row) { return none }
   @has_morsel[row] = false
   @is_tossed[row] = false
@@ -133,3 +155,7 @@ pub spec fn were_only_probed(strips: [Strip], earlier: [Strip]) -> Bool {
 }
 
 pub spec fn taken_from(strips: [Strip]) -> Int { strips.sum(strip => Int(strip.taken)) }
+
+pub spec fn morsels_in(strips: [Strip]) -> Int {
+  strips.sum(strip => strip.has_morsel.count(is_there => is_there))
+}
