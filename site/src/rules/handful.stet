@@ -100,8 +100,6 @@ fn empty_squares(strips: [Strip]) -> List<Square> {
 
   var empty = List<Square>()
   for index, strip in strips {
-    invariant empty.size == index * row_count - morsels_in(strips[..index])
-
     for row in 0..row_count {
       invariant empty.size
         == index * row_count
