@@ -430,3 +430,14 @@ test "food on dry sand feeds no bird until a wave has covered it" {
 
   expect tossed_squares(world.beach.strips).size < 30
 }
+
+test "tosses can fill the whole beach, after which they add nothing, and the birds eat on" {
+  set_time_limit(5m)
+  var world = World(1)
+  room = world.beach.strips.sum(strip => strip.has_morsel.count(is_there => not is_there))
+  for _ in 0..320 { world.grant(:toss(middle)) }
+  expect tossed_squares(world.beach.strips).size == room
+  expect world.beach.strips.all(strip => not strip.has_morsel.has(false))
+  run(edit world, 10 * second)
+  expect tossed_squares(world.beach.strips).size < room - 1000
+}
