@@ -31,15 +31,16 @@ To run it:
 
 **Morsels can be taken only from draining sand, and each is taken once.**
 - Proved, for each tick of the whole world: a row of sand doesn't drain while the water's edge is above any of it, and drains for 130 ticks after that, unless it's covered again. A morsel leaves only a row that's draining, and the flock gains as many meals as the sand counts taken.
-- Proved: a probe finds a morsel exactly when one is there and the sand is draining, and it removes that one alone. A bird in the air takes none. Every morsel that has washed in is either still buried or was taken once.
+- Proved: a probe finds a morsel exactly when one is there and the sand is draining, and it removes that one alone. A bird in the air takes none. Every morsel that has washed in or been tossed is either still there or was taken once.
 - Only tested: that the water's edge, in whole centimeters, is where the highest wave is, and that a bird probes the sand under its own bill.
 
 **A handful never gives more than 50 meals.** A toss puts one morsel in each of the 50 nearest 10 cm squares of sand that hold none, or in all of them if there are fewer. It's aimed at the followed bird, or the sand beneath it if it's flying, and otherwise at the middle of the view.
-- Nearness is measured to a square's middle. A tie goes to the square on the left, and then to the one nearer the sea. Food that's aimed at the sea lands on the nearest sand.
-- A tossed morsel shows wherever no water covers it, until it's eaten. Waves don't move it, and Bare sand hides it. It's an ordinary meal, and counts in Morsels taken.
 - **Food on dry sand shows, but has to wait for a wave,** since morsels can be taken only from draining sand. No wave runs above 6.6 m, so food that lands there is never eaten.
-- A toss sets a paused beach playing, and lands as the next tick begins. It comes again in a replay, and drops what followed if it's made in the past. It isn't a wave, and doesn't hold up the sea.
-- A beach on which no food is tossed has the same birds, sand and tracks as before there was any.
+- Nearness is measured to a square's middle, from an aim in whole centimeters. A tie goes to the square on the left, and then to the one nearer the sea. Food that's aimed at the sea lands on the nearest sand.
+- A toss sets a paused beach playing, and lands as the next tick begins. A tossed morsel shows in gold wherever no water covers it, even through the birds, and then in the bill of the one that gets it. Bare sand hides those that are on the sand.
+- Proved: a toss adds exactly 50 morsels, or as many as there's room for, each in a square that was empty, and no square that's still empty is nearer to the aim. It takes none, and feeds no bird by itself. A tossed morsel then stays in its square until it's taken, once, as an ordinary meal, and no morsel of the sea's turns into one.
+- Proved: a toss sends no wave, and leaves the water's edge and the sea's wait as they were.
+- Only tested: where it's aimed, what shows, that the water later runs just as it would have, and that a replay brings the toss once. So is that a beach with no tossed food has the birds, sand and tracks that it had before there was tossing, at two moments of one run.
 
 **Running and flying deduct fixed whole amounts from the energy that meals provide.**
 - Proved: energy is always 900 for each meal, less 1 for each tick of running and 2 for each tick of flying that was paid for, and stays from 0 to 9,000. Feeding adds a meal exactly when a morsel leaves the sand. A bird arrives with a few earlier meals, and a tick is 1/60 of a second.
@@ -68,23 +69,24 @@ With sixteen waves running, a new one joins the last if that's still at sea, and
 **Wet sand always dries gradually,** in the 55 seconds after the last wave that covered it came ashore, however many waves follow, there or elsewhere. The thin line where a wave turned fades with it, unless a later wave washes it away. A wave never makes sand look drier than it would have, though one that joins another comes, and dries, on that one's time.
 - Only tested: that sand from 50 cm up looks as it would if every wave were still drawn, that more waves leave it no drier, and that the drawing stays bounded. A crowded beach keeps only what still shows of the waves that are over. In three minutes of the worst tapping that was found, no strip had more than 140 waves to draw.
 
-**Looking changes nothing, and nothing comes back from a later moment.** The same waves and seas at the same moments give the same birds, sand and tracks, however the beach was paused, slowed, wound back or shown. Every time in these rules is the beach's own.
-- Proved: however a moment was reached, its world is that of one plain run from the oldest moment that's kept, with just the waves and seas that came before it. Winding back goes to the tenth that's asked for, as far as there is one, and neither that nor a replay changes what's recorded.
-- Proved: sending a wave or choosing another sea at an earlier moment makes that the present, drops all that followed, and leaves what led to it. A stroke that's under way or canceled, as by a pinch, drops nothing, and nor does the sea that's already chosen. Time that passes in a pause changes nothing.
-- Proved: at most 31 copies of the world are kept, with 31 seconds of waves and seas. The page was measured to hold 56 MB from half a minute to four minutes, where it used to hold 9.
-- Only tested: that the run is the one that the person's own waves and seas would give a world that's never wound back, that Slow is a quarter of the speed, and that the picture, the tally, the sea's buttons and the card show the moment that's chosen. So is all that the controls do: that pausing cancels a stroke, that the pointer sends no wave in a pause, and that Send a wave, W and 1 to 6 end one.
+**Looking changes nothing, and nothing comes back from a later moment.** The same waves, seas and tosses at the same moments give the same birds, sand and tracks, however the beach was paused, slowed, wound back or shown. Every time in these rules is the beach's own.
+- Proved: however a moment was reached, its world is that of one plain run from the oldest moment that's kept, with just the waves, seas and tosses that came before it. Winding back goes to the tenth that's asked for, as far as there is one, and neither that nor a replay changes what's recorded.
+- Proved: sending a wave, tossing food or choosing another sea at an earlier moment makes that the present, drops all that followed, and leaves what led to it. A stroke that's under way or canceled, as by a pinch, drops nothing, and nor does the sea that's already chosen. Time that passes in a pause changes nothing.
+- Proved: at most 31 copies of the world are kept, with 31 seconds of waves, seas and tosses. The page was measured to hold 56 MB from half a minute to four minutes, where it used to hold 9.
+- Only tested: that the run is the one that the person's own waves, seas and tosses would give a world that's never wound back, that Slow is a quarter of the speed, and that the picture, the tally, the sea's buttons and the card show the moment that's chosen. So is all that the controls do: that pausing cancels a stroke, that the pointer sends no wave in a pause, and that Send a wave, Toss food, W and 1 to 6 end one.
 - A moment that has slipped off the slider is gone for good. So after a change at 20 seconds ago the slider covers about ten, and grows back to 30 as the beach plays.
-- A wave counts as following the moment at which it was sent, so another that's sent at that very moment, after winding back, takes its place. The dotted line belongs to the pointer, and isn't replayed.
+- A wave or a toss counts as following the moment at which it was sent, so another of either that's sent at that very moment, after winding back, takes its place. The dotted line belongs to the pointer, and isn't replayed.
 - Winding back leaves the view, the followed bird, Slow and Bare sand as they are, though the camera keeps with a bird that it's following. In a pause, a drag or an arrow takes the view away from that bird until the beach plays.
 
-**On a phone, the view can be dragged past the dunes,** by about the height of the controls. A phone is any window with a side under 560 pixels. The view stays there when the beach plays, until it's dragged back or zooms all the way out, or Follow a bird is pressed. Larger windows show nothing beyond the beach.
+**On a phone, the view can be dragged past the dunes,** by about the height of the controls. A phone is any window with a side under 560 pixels. The arrows do the same. The view stays there when the beach plays, until it's moved back or zooms all the way out, or Follow a bird is pressed. If a bird is tapped meanwhile, the camera keeps that bird above the controls. Larger windows show nothing beyond the beach.
+- Only tested: how far the view goes, and that at 320 by 568, paused at 13 s, one drag brings all the birds in view clear of the controls.
 
 **Bare sand shows only marks that birds made.** They're dark by day, and pale at night.
 - Only tested: that they stand out more than usual at sixteen times of day, that unmarked sand gains nothing, that the morsels and all but a followed bird are hidden, and that a saved picture has the canvas's own pixels.
 
-It's proved that in each tick of the whole world, every bird learns only from the water's edge as it is then on one strip, and pays for one tick, and that a person's request changes no bird and no sand. The other proofs about a bird are about one turn of that bird, so it's only tested that it gets that turn with its own party. A proof says nothing of a call that panics. Indexes, sums and the number of strips are checked at run time, where the compiler can't show that they're safe.
+It's proved that in each tick of the whole world, every bird learns only from the water's edge as it is then on one strip, and pays for one tick, and that a person's request changes no bird, and no sand unless it's a toss. The other proofs about a bird are about one turn of that bird, so it's only tested that it gets that turn with its own party. A proof says nothing of a call that panics. Indexes, sums and the number of strips are checked at run time, where the compiler can't show that they're safe.
 
-Nothing about the picture, the tracks, the tide or the page's controls is proved. The page's tests look in the picture for water and its uneven edge, foam, wet sand, birds on foot and in the air, morsels, footprints, holes, grass, moonlight and the guide lines, and they read the panels. Sunset, dawn and the reflections have only been checked by eye, and all of it only on a software GPU.
+Nothing about the picture, the tracks, the tide or the page's controls is proved. The page's tests look in the picture for water and its uneven edge, foam, wet sand, birds on foot and in the air, coral and golden morsels, footprints, holes, grass, moonlight and the guide lines, and they read the panels. Sunset, dawn and the reflections have only been checked by eye, and all of it only on a software GPU.
 
 ## The code
 
