@@ -20,19 +20,21 @@ To run it:
 
 ## The rules
 
+A tick is 1/60 of a second. The sand is cut into 10 cm squares, and a strip is one line of them, from the sea to the dunes. A bird's plan has a refuge, where it waits out the next wave, and a limit, which is the lowest that it dares to be at each moment.
+
 **A bird plans its retreat only from waves that it has already seen.**
 - Proved: its plan is worked out from the waves in its memory and nothing else. It keeps the last four, in the order that it saw them. Two sightings that are under 90 ticks apart count as one wave, with the higher reach.
-- Proved: a wave gets into that memory only after it has turned. In each tick a bird learns from one strip's water, which is at its feet, or in its own lane of the shore if it's in the air. The compiler checks that the flock's tick can't make up water to watch, or a fresh memory.
-- Proved: the plan's refuge is above every wave that's remembered, with somewhere to feed below it. The plan never allows a place that's below its deepest, or from which the refuge can't be reached in time at the planned pace. After four waves that are alike and evenly spaced, the fifth is expected on the same beat and at the same reach, with no doubt.
-- Proved: the lowest place that a bird works out for itself is clear of the water, and isn't below its plan's limit. That holds for every bird on foot, even one that's saving its energy, and is the line from which it takes its place in its party.
+- Proved: a wave gets into that memory only after it has turned. A bird learns only from the water as it is now, on the strip where it stands or, in the air, the one that it will come back to. It can't make up a wave to watch, or start a fresh memory.
+- Proved: the refuge is above every wave that's remembered, with somewhere to feed below it. From the limit, a bird that runs at its planned pace is back at the refuge by the time that it has set itself. After four waves that are alike and evenly spaced, the fifth is expected on the same beat and at the same reach, with no doubt.
+- Proved: the lowest place that a bird on foot allows itself is clear of the water, and isn't below its limit, even if it's saving its energy.
 - Proved: water surprises a bird that has a plan exactly when it's rising more than 25 cm above the plan's limit. For 90 ticks after the last wave turned, that's measured from the refuge.
-- Only tested: that its legs keep it to its plan. A lone bird stays within 5 cm of the limit, even with no energy, since one that's saving its energy keeps within a walk of its refuge. In the four seas that are tested, neighbors push a bird up to 25 cm below the limit, or 30 cm if it's worn out, and one that starts out lower, after a landing or a new plan, is back within three seconds if it can run. Those aren't limits for every sea, and don't hold for a bird that a wave has caught.
+- Only tested: that a bird really keeps above its limit. A lone bird stays within 5 cm of the limit, even with no energy, since one that's saving its energy keeps within a walk of its refuge. In the four seas that are tested, neighbors push a bird up to 25 cm below the limit, or 30 cm if it's worn out, and one that starts out lower, after a landing or a new plan, is back within three seconds if it can run. Those aren't limits for every sea, and don't hold for a bird that a wave has caught.
 - Only tested: that birds do nothing about a wave until it's on the sand, that a rhythm makes them bold, that a surprise sends them flying and leaves them wary, where they land, and what they learn from the waves before the page opens.
 
 **Morsels can be taken only from draining sand, and each is taken once.**
-- Proved, for each tick of the whole world: a row of sand doesn't drain while the water's edge is above any of it, and drains for 130 ticks after that, unless it's covered again. A morsel leaves only a row that's draining, and the flock gains as many meals as the sand counts taken.
-- Proved: a probe finds a morsel exactly when one is there and the sand is draining, and it removes that one alone. A bird in the air takes none. Every morsel that has washed in or been tossed is either still there or was taken once.
-- Only tested: that the water's edge, in whole centimeters, is where the highest wave is, and that a bird probes the sand under its own bill.
+- Proved: a square doesn't drain while the water's edge is above any of it, and drains for 130 ticks after that, unless it's covered again. A morsel leaves only a square that's draining, and the flock gains one meal for each that's counted as taken.
+- Proved: a bird that tries a square gets a meal exactly when a morsel is there, the sand is draining and the bird has room for it. It takes that one alone. A bird in the air takes none. Every morsel that has washed in or been tossed is either still there or was taken once.
+- Only tested: that the water's edge, in whole centimeters, is where the highest wave is, and that a bird that's seen to probe does try the square under its own bill.
 
 **A handful never gives more than 50 meals.** A toss puts one morsel in each of the 50 nearest 10 cm squares of sand that hold none, or in all of them if there are fewer. It's aimed at the followed bird, or the sand beneath it if it's flying, and otherwise at the middle of the view.
 - **Food on dry sand shows, but has to wait for a wave,** since morsels can be taken only from draining sand. No wave runs above 6.6 m, so food that lands there is never eaten.
@@ -40,18 +42,18 @@ To run it:
 - A toss sets a paused beach playing, and lands as the next tick begins. A tossed morsel shows in gold wherever no water covers it, even through the birds, and then in the bill of the one that gets it. Bare sand hides those that are on the sand.
 - Proved: a toss adds exactly 50 morsels, or as many as there's room for, each in a square that was empty, and no square that's still empty is nearer to the aim. It takes none, and feeds no bird by itself. A tossed morsel then stays in its square until it's taken, once, as an ordinary meal, and no morsel of the sea's turns into one.
 - Proved: a toss sends no wave, and leaves the water's edge and the sea's wait as they were.
-- Only tested: where it's aimed, what shows, that the water later runs just as it would have, and that a replay brings the toss once. So is that a beach with no tossed food has the birds, sand and tracks that it had before there was tossing, at two moments of one run.
+- Only tested: where it's aimed, what shows, that the water later runs just as it would have, and that one press tosses just one handful, at the time and in a replay. A beach with no tossed food was compared, at two moments of one run, with the program from before there was tossing, and has the same birds, sand and tracks.
 
 **Running and flying deduct fixed whole amounts from the energy that meals provide.**
-- Proved: energy is always 900 for each meal, less 1 for each tick of running and 2 for each tick of flying that was paid for, and stays from 0 to 9,000. Feeding adds a meal exactly when a morsel leaves the sand. A bird arrives with a few earlier meals, and a tick is 1/60 of a second.
-- Proved: a bird that can afford it pays for each tick in the air, and for each tick on foot in which it's faster than a walk, and for nothing else. A stride that isn't paid for is no faster than a walk, and no stride moves a bird farther than its speed allows. A tick in the air that isn't paid for loses height, and gains no speed while the bird stays up. Those assume places, speeds and heights of at most 1,000 units, which is far beyond any bird's.
-- Only tested: that a gliding bird moves no farther than its speed allows, and that a glide gains no speed as it lands.
+- Proved: energy is always 900 for each meal, less 1 for each tick of running and 2 for each tick of flying that was paid for, and stays from 0 to 9,000. Feeding adds a meal exactly when a morsel leaves the sand. A bird arrives with a few earlier meals.
+- Proved: a bird that can afford it pays for each tick in the air, and for each tick on foot in which its speed is above a walk, and for nothing else. A step that isn't paid for is no faster than a walk. A tick in the air that isn't paid for loses height, and gains no speed while the bird stays up.
+- Only tested: that a bird gets no farther in a tick than that one step or glide takes it, and that a glide gains no speed as it lands.
 
 Walking, gliding and paddling are free, so no bird dies. One that a meal has filled rests up the beach for twenty seconds, unless it's startled.
 
 **Ordinary play leaves the flock able to fly.** A bird needs 200 energy to take off. With under 3,600 it's hungry, and saves what it has for getting clear of a wave. It sits out a fright that doesn't threaten it, makes a short hop in place of the wheel, and walks unless it's bold. With under 450 it walks even then. A walker still runs when it's late for its plan, or the water is close.
-- Proved: a bird on foot with 200 energy decides to take off when the water is at its feet, and one with less never does. A hungry one does so only then, or when water that surprises it is within 90 cm.
-- Proved: a walker pays nothing to follow the water's edge while it's above the line below which any bird has to hurry back. That assumes speeds of at most 1,000 units.
+- Proved: a bird on foot with 200 energy or more decides to take off when the water is at its feet, and one with less never does. A hungry one does so only then, or when water that surprises it is within 90 cm.
+- Proved: a walker pays nothing to follow the water's edge until it judges that it has to hurry back. That it doesn't hurry sooner than it needs to is only tested.
 - Only tested: that nine birds in ten can take off at every moment of ten minutes of Choppy or Rolling, and of five minutes of the keys 3, 5, 2, 6, 4, one every six seconds. After five minutes of Choppy or of those keys, a 6 still puts over 1,000 in the air. A hop costs at most 300 once the water has stopped rising, and a well-fed flock still races down and wheels.
 - Those are the limits, and each counts from when the page opens. An irregular surf gives less food than it costs, so longer play goes on draining the flock. Over a tenth of it was measured to be worn out after nine minutes of those keys, or seven of 3, 3, 3, 3, 6.
 
@@ -60,7 +62,7 @@ Walking, gliding and paddling are free, so no bird dies. One that a meal has fil
 
 **A run-up at sea counts toward a stroke's reach,** since the dotted line shows what will happen. So a stroke from the top of the picture to 1.5 m up the sand sends a wave of 3.4 m.
 
-**The sea waits ten seconds after a person's wave.**
+**The sea waits ten seconds after a person's wave.** One that it has already started, out of sight, still comes ashore, up to about seven seconds later.
 - Proved: a wave sets the sea's wait to 600 ticks, whether it's sent by a stroke, by a pointer that's held still or by the button. It's counted down once in each of the world's ticks. The sea starts no wave until it has run out, and no other request shortens it.
 - Only tested: that each of those sends a wave, however many are running, and that a canceled stroke sends none.
 
@@ -70,10 +72,10 @@ With sixteen waves running, a new one joins the last if that's still at sea, and
 - Only tested: that sand from 50 cm up looks as it would if every wave were still drawn, that more waves leave it no drier, and that the drawing stays bounded. A crowded beach keeps only what still shows of the waves that are over. In three minutes of the worst tapping that was found, no strip had more than 140 waves to draw.
 
 **Looking changes nothing, and nothing comes back from a later moment.** The same waves, seas and tosses at the same moments give the same birds, sand and tracks, however the beach was paused, slowed, wound back or shown. Every time in these rules is the beach's own.
-- Proved: however a moment was reached, its world is that of one plain run from the oldest moment that's kept, with just the waves, seas and tosses that came before it. Winding back goes to the tenth that's asked for, as far as there is one, and neither that nor a replay changes what's recorded.
+- Proved: however a moment was reached, it's what you'd get by playing straight through from the oldest moment that's kept, with just the waves, seas and tosses that are recorded before it. Winding back goes to the tenth of a second that's asked for, if that's kept. Neither winding back nor a replay changes the record.
 - Proved: sending a wave, tossing food or choosing another sea at an earlier moment makes that the present, drops all that followed, and leaves what led to it. A stroke that's under way or canceled, as by a pinch, drops nothing, and nor does the sea that's already chosen. Time that passes in a pause changes nothing.
 - Proved: at most 31 copies of the world are kept, with 31 seconds of waves, seas and tosses. The page was measured to hold 56 MB from half a minute to four minutes, where it used to hold 9.
-- Only tested: that the run is the one that the person's own waves, seas and tosses would give a world that's never wound back, that Slow is a quarter of the speed, and that the picture, the tally, the sea's buttons and the card show the moment that's chosen. So is all that the controls do: that pausing cancels a stroke, that the pointer sends no wave in a pause, and that Send a wave, Toss food, W and 1 to 6 end one.
+- Only tested: that a full 30 seconds are kept, that the record holds and plays just what the person did, that Slow is a quarter of the speed, and that the picture, the tally, the sea's buttons and the card show the moment that's chosen. So is all that the controls do: that pausing cancels a stroke, that the pointer sends no wave in a pause, and that Send a wave, Toss food, W and 1 to 6 end one.
 - A moment that has slipped off the slider is gone for good. So after a change at 20 seconds ago the slider covers about ten, and grows back to 30 as the beach plays.
 - A wave or a toss counts as following the moment at which it was sent, so another of either that's sent at that very moment, after winding back, takes its place. The dotted line belongs to the pointer, and isn't replayed.
 - Winding back leaves the view, the followed bird, Slow and Bare sand as they are, though the camera keeps with a bird that it's following. In a pause, a drag or an arrow takes the view away from that bird until the beach plays.
@@ -84,7 +86,7 @@ With sixteen waves running, a new one joins the last if that's still at sea, and
 **Bare sand shows only marks that birds made.** They're dark by day, and pale at night.
 - Only tested: that they stand out more than usual at sixteen times of day, that unmarked sand gains nothing, that the morsels and all but a followed bird are hidden, and that a saved picture has the canvas's own pixels.
 
-It's proved that in each tick of the whole world, every bird learns only from the water's edge as it is then on one strip, and pays for one tick, and that a person's request changes no bird, and no sand unless it's a toss. The other proofs about a bird are about one turn of that bird, so it's only tested that it gets that turn with its own party. A proof says nothing of a call that panics. Indexes, sums and the number of strips are checked at run time, where the compiler can't show that they're safe.
+For the whole flock, it's proved that in each tick every bird learns only from the water's edge on one strip and pays for that one tick. It's also proved that a wave, a toss or a choice of sea doesn't itself change any bird, and that only a toss changes the sand. The other proofs about a bird take one bird at a time, so it's only tested that each is given its own group's place on the shore. The proofs about speed and height assume at most 100 m a second and 100 m, which is far beyond any bird. No proof says that the page can't stop with an error: indexes, sums and the number of strips are checked as it runs, where the compiler can't show that they're safe.
 
 Nothing about the picture, the tracks, the tide or the page's controls is proved. The page's tests look in the picture for water and its uneven edge, foam, wet sand, birds on foot and in the air, coral and golden morsels, footprints, holes, grass, moonlight and the guide lines, and they read the panels. Sunset, dawn and the reflections have only been checked by eye, and all of it only on a software GPU.
 
