@@ -9,12 +9,12 @@ pub data Viewing { tab: BrowserTab, twin: World, hand: Hand = Hand() }
 
 pub fn Viewing.new() -> Viewing { Viewing { tab: open_beach(), twin: World(1) } }
 
-// This window shows the whole beach, at five pixels to a unit.
-pub fn open_beach(has_touch_screen: Bool = false) -> BrowserTab {
+// The usual window shows the whole beach, at five pixels to a unit.
+pub fn open_beach(has_touch_screen: Bool = false, width: Int = 1000, height: Int = 560) -> BrowserTab {
   tab = open_blank_tab()
   if has_touch_screen { tab.add_touch_screen() }
   tab.add_gpu()
-  tab.resize(1000, 560)
+  tab.resize(width, height)
   tab.set_frame_rate(20)
   tab.visit("/")
   tab.set_gpu_drawing(false)
@@ -69,6 +69,11 @@ pub fn Viewing.colors_around(self, place: Vec2) -> List<TestColor> {
 // Twenty colors from all over the picture.
 pub fn sample_picture(tab: BrowserTab) -> List<TestColor> {
   List.filled_by(20, k => tab.color_at(css("canvas"), F64(k * 377 % 1000), F64(k * 25 + 10)))
+}
+
+pub fn tap_pixel(tab: BrowserTab, x: F64, y: F64) {
+  tab.finger_down(css("canvas"), x, y)
+  tab.finger_up()
 }
 
 pub fn reading(tab: BrowserTab) -> Text { tab.texts(css(".look-back span")).join("") }
