@@ -1,5 +1,5 @@
-import test_tabs { BoundingBox, BrowserTab, css, wait }
-import ./viewing { open_beach, tap_pixel }
+import test_tabs { BoundingBox, BrowserTab, becomes_true, css, wait }
+import ./viewing { is_promised, open_beach, tap_pixel, wind_back }
 
 with test_tabs
 
@@ -38,4 +38,43 @@ test "on a phone on its side, the paused controls leave the whole card readable"
   wait(100ms)
   expect tab.texts(css(".bird dt")) == ["Last waves", "Expects", "Daring", "Energy"]
   expect_all_readable(tab)
+}
+
+// These have the smallest sizes, and both sides of each at which the style sheet changes.
+const widths = [320, 479, 480, 559, 560, 760, 761, 800, 840, 900, 901, 960, 1500]
+const heights = [280, 300, 320, 390, 500, 501, 568]
+
+fn expect_readable_in_every_window(tab: BrowserTab) {
+  for width in widths {
+    for height in heights.filter(height => is_promised(width, height)) {
+      tab.resize(width, height)
+      expect_all_readable(tab)
+    }
+  }
+}
+
+test "in every window that's promised, whatever is showing, no panel covers another" {
+  set_time_limit(60m)
+  tab = open_beach(has_touch_screen: each(false, true))
+  wait(9s)
+
+  // The keyboard adds a line to the title, which is longest in a replay.
+  tab.press_in("Pause", "enter")
+  wind_back(tab, 5)
+  tab.press_in("Play", "enter")
+  wait(50ms)
+  expect tab.is_visible(css(".keys")) and tab.is_visible("Look back")
+  expect_readable_in_every_window(tab)
+
+  // From afar the title shows beside the card, and here the card has its longest line.
+  for key in ["f", "0"] { tab.press(key) }
+  expect becomes_true(10s, () => tab.has_text(css(".bird"), "any moment"))
+  tab.press("p")
+  expect_readable_in_every_window(tab)
+
+  tab.lose_gpu(missing_for: 1m)
+  wait(2500ms)
+  expect_readable_in_every_window(tab)
+  tab.resize(480, 320)
+  expect tab.is_visible("This page needs WebGPU.")
 }

@@ -21,6 +21,12 @@ pub fn open_beach(has_touch_screen: Bool = false, width: Int = 1000, height: Int
   tab
 }
 
+// The windows that README.md promises.
+pub fn is_promised(width: Int, height: Int) -> Bool {
+  width <= 3 * height
+    and [(320, 568), (480, 320), (800, 280)].any(least => width >= least.0 and height >= least.1)
+}
+
 // Drawing is slow here, so only the last frame is drawn.
 pub fn draw_after(tab: BrowserTab, time: Duration) {
   wait(time - 50ms)
