@@ -79,3 +79,14 @@ header, .controls { font-size: 0.875rem; }
   .controls { grid-template-columns: 1fr; width: 19.5rem; }
   .waves > *, .segmented > button { flex: auto; }
 }
+
+/* In a short window the card is a strip like the tally, and takes the title's place. */
+@media (max-height: 500px) {
+  header:has(.bird) { display: flex; flex-flow: row-reverse wrap; justify-content: space-between; gap: 0.4rem; font-size: 0.8rem; }
+  header:has(.bird) .title { width: 100%; }
+  header:has(.bird) .title:not(.notice) { display: none; }
+  header:has(.bird) .tally { gap: 0.6rem; }
+  .bird { width: 25.5rem; padding-block: 0.35rem; }
+  .bird h2 { margin: 0; font-size: 0.95rem; }
+  .bird dl { grid-auto-flow: column; grid-template: auto auto / 7.3rem 7.3rem 4rem 1fr; gap: 0 0.6rem; }
+}
