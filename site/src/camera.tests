@@ -77,3 +77,47 @@ test "a bird that's followed after such a drag stays clear of the controls" {
   camera.keep_clear(y)
   expect 170 < (y - camera.shown().top_left.y) / 112 * 568 < 430
 }
+
+// A drag, or a pinch that also zooms.
+type Gesture = (i8, i8, u8?)
+
+fn make(edit camera: Camera, gesture: Gesture) {
+  (x, y, pinch) = gesture
+  camera.move(vec2(0.5, 0.5), vec2(F32(x), F32(y)) / 50, F32(pinch else 50) / 50)
+}
+
+// From a small phone to a wide screen.
+fn opened(width: u8, height: u8) -> Camera {
+  (across, down) = (320 + Int(width) * 8, 280 + Int(height) * 3)
+  var camera = Camera { aspect: F32(across) / F32(down) }
+  camera.make_room(across, down)
+  camera
+}
+
+fn is_same_view(camera: Camera, other: Camera) -> Bool {
+  [vec2(0, 0), vec2(1, 1)].all(
+    spot => (camera.place_under(spot) - other.place_under(spot)).length() < 0.02
+  )
+}
+
+fn after_zero(take camera: Camera) -> Camera {
+  camera.move(vec2(0.5, 0.5), vec2(0.5, 0.5), 0)
+  camera
+}
+
+test "however the view was moved, zooming all the way out by any steps gives the view that 0 gives" (
+  width: u8,
+  height: u8,
+  gestures: List<Gesture>,
+  pointer: (u8, u8),
+) {
+  (step, spot) = (each(1.1, 1.25, 2.0), vec2(F32(pointer.0), F32(pointer.1)) / 255)
+  var camera = opened(width, height)
+  for gesture in gestures { make(edit camera, gesture) }
+  for _ in 0..2 { camera.move(spot, spot, F32(step)) }
+
+  // Rounding may leave the last step a hair short.
+  while camera.zoom > 1.0001 { camera.move(spot, spot, F32(1 / step)) }
+  expect camera.zoom == 1 and is_same_view(camera, after_zero(camera))
+  expect camera.shown().top_left.y.is_near(opened(width, height).shown().top_left.y, 0.02)
+}
