@@ -78,10 +78,13 @@ With sixteen waves running, a new one joins the last if that's still at sea, and
 - Only tested: that a full 30 seconds are kept, that the record holds and plays just what the person did, that Slow is a quarter of the speed, and that the picture, the tally, the sea's buttons and the card show the moment that's chosen. So is all that the controls do: that pausing cancels a stroke, that the pointer sends no wave in a pause, and that Send a wave, Toss food, W and 1 to 6 end one.
 - A moment that has slipped off the slider is gone for good. So after a change at 20 seconds ago the slider covers about ten, and grows back to 30 as the beach plays.
 - A wave or a toss counts as following the moment at which it was sent, so another of either that's sent at that very moment, after winding back, takes its place. The dotted line belongs to the pointer, and isn't replayed.
-- Winding back leaves the view, the followed bird, Slow and Bare sand as they are, though the camera keeps with a bird that it's following. In a pause, a drag or an arrow takes the view away from that bird until the beach plays.
+- Winding back leaves the view, the followed bird, Slow and Bare sand as they are, though the camera keeps with a bird that it's following. In a pause, a drag or an arrow takes the view away from that bird until the beach plays, or the view zooms all the way out.
 
 **No panel covers another,** in windows from 320 by 568, 480 by 320 and 800 by 280 upward, and up to three times as wide as they're high. Those are the limits of every rule about the view too, with the browser's text at its usual size. In a window that's 500 pixels high or less, the bird's card is a strip that takes the title's place. In one that's 760 wide or less, the card hides the tally.
 - Only tested: that panels and buttons are apart and inside the window, and that the whole card can be read, in about 50 sizes of window.
+
+**Zooming all the way out gives the view that 0 gives,** whether it's by the buttons, the keys, the wheel or two fingers. A narrow window stays on its stretch of shore. Show all and Zoom out are enabled whenever they would move the view.
+- Only tested: both of those, with random windows and gestures.
 
 **On a phone, the view can be dragged past the dunes,** by about the height of the controls. A phone is any window with a side under 560 pixels. The arrows do the same. The view stays there when the beach plays, until it's moved back or zooms all the way out, or Follow a bird is pressed. If a bird is tapped meanwhile, the camera keeps that bird above the controls. Larger windows show nothing beyond the beach.
 - Only tested: how far the view goes, and that at 320 by 568, paused at 13 s, one drag brings all the birds in view clear of the controls.

@@ -89,7 +89,7 @@ view Page() {
       <div class="zoom">
         <buttons.Buttons
           can_zoom_in={stage.zoom < closest_zoom}
-          can_zoom_out={stage.zoom > 1}
+          can_zoom_out={stage.can_show_all}
           on.zoom={stage.zoom_by(F32(value))}
         />
       </div>

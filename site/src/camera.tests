@@ -96,7 +96,7 @@ fn opened(width: u8, height: u8) -> Camera {
 
 fn is_same_view(camera: Camera, other: Camera) -> Bool {
   [vec2(0, 0), vec2(1, 1)].all(
-    spot => (camera.place_under(spot) - other.place_under(spot)).length() < 0.02
+    spot => (camera.place_under(spot) - other.place_under(spot)).length() <= 0.01
   )
 }
 
@@ -120,4 +120,17 @@ test "however the view was moved, zooming all the way out by any steps gives the
   while camera.zoom > 1.0001 { camera.move(spot, spot, F32(1 / step)) }
   expect camera.zoom == 1 and is_same_view(camera, after_zero(camera))
   expect camera.shown().top_left.y.is_near(opened(width, height).shown().top_left.y, 0.02)
+}
+
+test "the camera is home just when 0 wouldn't move it" (
+  width: u8,
+  height: u8,
+  gestures: List<Gesture>,
+) {
+  var camera = opened(width, height)
+  expect camera.is_home()
+  for gesture in gestures {
+    make(edit camera, gesture)
+    expect camera.is_home() == is_same_view(camera, after_zero(camera))
+  }
 }

@@ -53,9 +53,13 @@ pub var latest_portrait: Portrait? = none
 var subject: Int? = none
 var tap: Vec2? = none
 
-// In a pause, the view can be moved away from that bird. It goes back when the beach plays.
+// In a pause, the view can be moved away from that bird. It goes back when the beach plays, or the
+// view zooms all the way out.
 var has_looked_away = false
 live is_tracking = @is_following and not @has_looked_away
+
+// Whether zooming all the way out would move the view.
+pub live can_show_all = if @is_tracking { @zoom > 1 } else { @has_looked_away or not @aim.is_home() }
 
 // The world is too large and too busy to keep in a var, so inputs wait here for the next frame.
 var inputs: List<Input> = []
@@ -147,17 +151,22 @@ pub fn stroke_across_view(y: F32) {
 
 // The motion is in a window of this width and height.
 pub fn move_camera(motion: Motion, width: F64, height: F64) {
-  if @is_paused and motion.scale == 1 { @has_looked_away = true }
+  if @is_paused and @is_following and motion.scale == 1 { @has_looked_away = true }
   from = spot(motion.x - motion.dx, motion.y - motion.dy, width, height)
-  @aim.move(from, spot(motion.x, motion.y, width, height), F32(motion.scale))
+  move_aim(from, spot(motion.x, motion.y, width, height), F32(motion.scale))
 }
 
-pub fn zoom_by(scale: F32) { @aim.move(vec2(0.5, 0.7), vec2(0.5, 0.7), scale) }
+pub fn zoom_by(scale: F32) { move_aim(vec2(0.5, 0.7), vec2(0.5, 0.7), scale) }
+
+fn move_aim(from_spot: Vec2, to_spot: Vec2, scale: F32) {
+  @aim.move(from_spot, to_spot, scale)
+  if scale < 1 and @aim.is_home() { @has_looked_away = false }
+}
 
 pub fn toggle_following() {
   (@is_following, @subject, @has_looked_away) = (not @is_following, none, false)
-  @aim.zoom = if @is_following { 2.4 } else { 1 }
-  @aim.slack = 0
+  @aim.go_home()
+  if @is_following { @aim.zoom = 2.4 }
 }
 
 pub fn follow_bird_at(place: Vec2) { @tap = place }
