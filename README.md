@@ -106,6 +106,7 @@ It's all in site/src. Start with world.stet.
 | shore/ | Waves, strokes, the beach, its stains and its tracks |
 | birds/ | What birds do. They're given the waterline and the sand, and never the waves |
 | timeline.stet, player.stet | The last 30 seconds, and the pace and the stroke with which a person runs them |
+| camera.stet, viewfinder.stet | What the window shows, and how the camera is pointed |
 | picture/ | The shaders, which painter.stet draws in order. There are no images |
 | app.stet, panels.stet, stage.stet | The page, and the loop that runs the world |
 

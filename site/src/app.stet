@@ -64,7 +64,11 @@ view Page() {
   <main class="dark" on.keydown={press_key(event)}>
     <Beach/>
     <header>
-      <hgroup class="title" class.notice={stage.lacks_gpu} class.faded={stage.zoom > 1.3 and not stage.lacks_gpu}>
+      <hgroup
+        class="title"
+        class.notice={stage.lacks_gpu}
+        class.faded={stage.zoom > 1.3 and not stage.lacks_gpu}
+      >
         <h1>"Running the Wave’s Edge"</h1>
         if stage.lacks_gpu {
           <p>"This page needs WebGPU."</p>

@@ -6,7 +6,6 @@ import graphics
 import shading { Vec2, vec2 }
 import extra/gestures { Motion }
 import ./birds/bird { Bird }
-import ./camera { Camera }
 import ./census { Census }
 import ./picture/painter { Painter }
 import ./player { Input, Pace, Player }
@@ -15,6 +14,7 @@ import ./rules/handful { Aim }
 import ./shore/layout { to_centimeters }
 import ./shore/swell { Mood }
 import ./timeline { Timeline }
+import ./viewfinder { Viewfinder }
 import ./world { World }
 
 const tick_ms = 1000.0 / 60.0
@@ -42,10 +42,8 @@ pub var is_bare = false
 // A picture is saved as the next frame is drawn, since a canvas needn't keep it any longer.
 var wants_picture = false
 
-// The camera glides to wherever it's aimed.
-var lens = Camera {}
-var aim = Camera {}
-pub live zoom = @aim.zoom
+var finder = Viewfinder {}
+pub live zoom = @finder.aim.zoom
 
 // `subject` is the index of the bird that's followed, which is chosen on the next frame.
 pub var is_following = false
@@ -59,7 +57,7 @@ var has_looked_away = false
 live is_tracking = @is_following and not @has_looked_away
 
 // Whether zooming all the way out would move the view.
-pub live can_show_all = if @is_tracking { @zoom > 1 } else { @has_looked_away or not @aim.is_home() }
+pub live can_show_all = if @is_tracking { @zoom > 1 } else { @has_looked_away or not @finder.aim.is_home() }
 
 // The world is too large and too busy to keep in a var, so inputs wait here for the next frame.
 var inputs: List<Input> = []
@@ -109,7 +107,7 @@ pub fn send_long_wave() {
 
 pub fn toss_food() {
   (@is_paused, @tenths_ago) = (false, 0)
-  ask(toss_at(@lens.place_under(vec2(0.5, 0.5))))
+  ask(toss_at(@finder.lens.place_under(vec2(0.5, 0.5))))
 }
 
 fn toss_at(place: Vec2) -> Input {
@@ -139,13 +137,13 @@ pub fn cancel_stroke() {
 }
 
 pub fn place_under(event: PointerEvent) -> Vec2 {
-  @lens.place_under(spot(event.x, event.y, event.width, event.height))
+  @finder.lens.place_under(spot(event.x, event.y, event.width, event.height))
 }
 
 // This stands in for the pointer, for someone who has only keys.
 pub fn stroke_across_view(y: F32) {
   (@is_paused, @tenths_ago) = (false, 0)
-  for side in [vec2(0, 0), vec2(1, 0)] { ask(:press_at(vec2(@lens.place_under(side).x, y))) }
+  for side in [vec2(0, 0), vec2(1, 0)] { ask(:press_at(vec2(@finder.lens.place_under(side).x, y))) }
   ask(:lift)
 }
 
@@ -159,14 +157,14 @@ pub fn move_camera(motion: Motion, width: F64, height: F64) {
 pub fn zoom_by(scale: F32) { move_aim(vec2(0.5, 0.7), vec2(0.5, 0.7), scale) }
 
 fn move_aim(from_spot: Vec2, to_spot: Vec2, scale: F32) {
-  @aim.move(from_spot, to_spot, scale)
-  if scale < 1 and @aim.is_home() { @has_looked_away = false }
+  @finder.aim.move(from_spot, to_spot, scale)
+  if scale < 1 and @finder.aim.is_home() { @has_looked_away = false }
 }
 
 pub fn toggle_following() {
   (@is_following, @subject, @has_looked_away) = (not @is_following, none, false)
-  @aim.go_home()
-  if @is_following { @aim.zoom = 2.4 }
+  @finder.aim.go_home()
+  if @is_following { @finder.aim.zoom = 2.4 }
 }
 
 pub fn follow_bird_at(place: Vec2) { @tap = place }
@@ -205,7 +203,7 @@ task play {
     last_frame = now
     while unspent >= tick_ms {
       player.pass_time(@pace)
-      @lens.ease_toward(@aim, if @is_tracking { 0.05 } else { 0.2 })
+      @finder.glide(@is_tracking)
       unspent -= tick_ms
     }
 
@@ -220,7 +218,7 @@ fn pick_subject(birds: [Bird]) {
     (@is_following, @subject, @has_looked_away) = (true, index, false)
   }
 
-  if @is_following and @subject is none { @subject = choose_subject(birds, @lens.center) }
+  if @is_following and @subject is none { @subject = choose_subject(birds, @finder.lens.center) }
   if not @is_paused { @has_looked_away = false }
 }
 
@@ -234,15 +232,13 @@ fn report(timeline: Timeline) {
 
 fn draw(canvas: HTMLCanvasElement, world: World, stroke: [F32]) {
   graphics.resize_to_display(canvas, most_pixels: 3_000_000)
-  @lens.aspect = F32(max(canvas.width, 1)) / F32(max(canvas.height, 1))
-  @aim.aspect = @lens.aspect
-  @aim.make_room(canvas.client_width, canvas.client_height)
+  @finder.fit(canvas.client_width, canvas.client_height)
 
   followed = @subject.map(index => world.flock.birds[index])
-  if @is_tracking and followed is some(bird) { aim_at(bird) }
+  if @is_tracking and followed is some(bird) { @finder.track(bird, @pace) }
 
   if @gpu_painter is some(painter) {
-    painter.draw(canvas, world, @lens.shown(), followed, stroke, @is_bare)
+    painter.draw(canvas, world, @finder.lens.shown(), followed, stroke, @is_bare)
     if replace(edit @wants_picture, false) { download(canvas) }
   }
 }
@@ -254,12 +250,4 @@ action download(canvas: HTMLCanvasElement) {
   await next_draw()
   picture = await canvas.blob("image/png") else panic("the browser couldn't make a picture")
   Files.download(File([picture], "running-the-waves-edge.png", type: "image/png"))
-}
-
-// The camera lags, so it's aimed ahead of a bird that's moving. It leans toward the middle of the
-// wet sand, so that it doesn't lurch with every wave.
-fn aim_at(bird: Bird) {
-  ahead = bird.at + bird.velocity * (F32(@pace.quarters) / 16) - vec2(0, bird.height)
-  @aim.center = ahead.mix(vec2(ahead.x, 30), 1 / @aim.zoom)
-  @aim.keep_clear(ahead.y)
 }
