@@ -1,15 +1,9 @@
 // What the picture shows, in windows of many shapes.
-import test_tabs { BrowserTab, css, wait }
+import test_tabs { BrowserTab, wait }
 import ./saving { save }
-import ./viewing { open_beach, tally }
+import ./viewing { drag_finger, open_beach, tally }
 
 with test_tabs
-
-fn drag(tab: BrowserTab, x: F64, from_y: F64, to_y: F64) {
-  tab.finger_down(css("canvas"), x, from_y)
-  tab.finger_move(css("canvas"), x, to_y)
-  tab.finger_up()
-}
 
 fn settled_picture(tab: BrowserTab) -> List<u8> {
   wait(2s)
@@ -23,7 +17,7 @@ test "Show all is enabled after a drag past the dunes, and zooming out gives the
   tab.click("Pause")
   unmoved = settled_picture(tab)
   expect tab.is_disabled("Show all")
-  drag(tab, 400.0, 280.0, 10.0)
+  drag_finger(tab, 400.0, 280.0, 10.0)
   expect settled_picture(tab) != unmoved and tab.is_enabled("Show all")
 
   for button in ["Zoom in", "Zoom out"] { tab.click(button) }

@@ -1,5 +1,6 @@
 import test_tabs { BoundingBox, BrowserTab, becomes_true, css, wait }
-import ./viewing { is_promised, open_beach, tap_pixel, wind_back }
+import ./following { expect_bird_in_sight }
+import ./viewing { covers, is_promised, open_beach, tap_pixel, wind_back }
 
 with test_tabs
 
@@ -18,7 +19,7 @@ fn expect_apart(boxes: [BoundingBox], within: BoundingBox) {
 
 fn expect_all_readable(tab: BrowserTab) {
   window = tab.bounding_box(css("canvas"))
-  expect_apart(tab.bounding_boxes(css(".title:not(.faded), .panel, .zoom button")), window)
+  expect_apart(covers(tab), window)
   expect_apart(tab.bounding_boxes(css("button, input, .look-back span")), window)
   expect not tab.overflows_horizontally(css(".panel, .controls button"))
   if tab.count(css(".bird")) > 0 {
@@ -28,7 +29,7 @@ fn expect_all_readable(tab: BrowserTab) {
   }
 }
 
-test "on a phone on its side, the paused controls leave the whole card readable" {
+test "on a phone on its side, the paused controls leave the card readable and the bird in sight" {
   set_time_limit(30m)
   (width, height) = each((844, 290), (800, 280), (932, 320), (480, 320))
   tab = open_beach(width: width, height: height)
@@ -38,6 +39,8 @@ test "on a phone on its side, the paused controls leave the whole card readable"
   wait(100ms)
   expect tab.texts(css(".bird dt")) == ["Last waves", "Expects", "Daring", "Energy"]
   expect_all_readable(tab)
+  tab.press("b")
+  expect_bird_in_sight(tab, after: 1900ms)
 }
 
 // These have the smallest sizes, and both sides of each at which the style sheet changes.

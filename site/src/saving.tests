@@ -4,9 +4,10 @@ import ./viewing { open_beach, tally }
 
 with test_tabs
 
-// The rows of a PNG that's 1000 by 560, with three bytes to a pixel.
-pub fn decode(png: [u8]) -> List<List<u8>> {
-  expect png[1..4] == "PNG".bytes and (png.be32(16), png.be32(20)) == (some(1000), some(560))
+// The rows of a PNG of this size, with three bytes to a pixel.
+pub fn decode(png: [u8], width: Int = 1000, height: Int = 560) -> List<List<u8>> {
+  expect png[1..4] == "PNG".bytes
+  expect (png.be32(16), png.be32(20)) == (some(u32(width)), some(u32(height)))
   expect png[24..26] == [8, 2]
   var packed = List<u8>(), at = 8
   while png.be32(at) is some(size) {
@@ -14,8 +15,8 @@ pub fn decode(png: [u8]) -> List<List<u8>> {
     at += size + 12
   }
 
-  var rows = List<List<u8>>(), above = List.filled(3000, u8(0))
-  for line in gzip.decompress(packed, format: :zlib).chunks(3001) {
+  var rows = List<List<u8>>(), above = List.filled(width * 3, u8(0))
+  for line in gzip.decompress(packed, format: :zlib).chunks(width * 3 + 1) {
     var row = List<u8>()
     for k, byte in line[1..] {
       (left, corner) = if k < 3 { (0, 0) } else { (Int(row[k - 3]), Int(above[k - 3])) }

@@ -1,6 +1,6 @@
 // Helpers for tests that look at the picture.
 import shading { Vec2, vec2 }
-import test_tabs { BrowserTab, TestColor, css, open_blank_tab, wait }
+import test_tabs { BoundingBox, BrowserTab, TestColor, css, open_blank_tab, wait }
 import ./shore/stroke { Hand }
 import ./world { World }
 
@@ -80,6 +80,17 @@ pub fn sample_picture(tab: BrowserTab) -> List<TestColor> {
 pub fn tap_pixel(tab: BrowserTab, x: F64, y: F64) {
   tab.finger_down(css("canvas"), x, y)
   tab.finger_up()
+}
+
+pub fn drag_finger(tab: BrowserTab, x: F64, from_y: F64, to_y: F64) {
+  tab.finger_down(css("canvas"), x, from_y)
+  tab.finger_move(css("canvas"), x, to_y)
+  tab.finger_up()
+}
+
+// All that lies over the picture.
+pub fn covers(tab: BrowserTab) -> List<BoundingBox> {
+  tab.bounding_boxes(css(".title:not(.faded), .panel, .zoom button"))
 }
 
 pub fn reading(tab: BrowserTab) -> Text { tab.texts(css(".look-back span")).join("") }
