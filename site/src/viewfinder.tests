@@ -1,0 +1,83 @@
+import page { Rect }
+import ./picture/guides { middle_of }
+
+// From a small phone up to a large screen, and at most three times as wide as it's high.
+data Window { width: u8, height: u8 }
+
+fn Window.size(self) -> (Int, Int) {
+  height = 280 + Int(@height) * 3
+  (min(320 + Int(@width) * 9, height * 3), height)
+}
+
+// A panel's ends are anywhere along the top or the bottom. Together they leave 80 pixels or more.
+data Panel { ends: (u8, u8), depth: u8, is_on_top: Bool }
+
+fn Panel.box(self, window: Window) -> Rect {
+  (width, height) = (F64(window.size().0), F64(window.size().1))
+  (left, right) = (F64(min(@ends.0, @ends.1)), F64(max(@ends.0, @ends.1)) + 1)
+  depth = (F64(@depth) + 1) / 256 * (height * 0.42 - 18)
+  Rect {
+    x: left / 256 * width,
+    y: if @is_on_top { 0 } else { height - depth },
+    width: (right - left) / 256 * width,
+    height: depth,
+  }
+}
+
+// Birds wheel well beyond every edge of the beach, and winding back takes one anywhere at once.
+data Pose { x: u8, y: u8, height: u8, velocity: (i8, i8) }
+
+fn Pose.bird(self) -> Bird {
+  Bird {
+    ..Bird(1, 100),
+    at: vec2(F32(@x) - 28, F32(@y) * 0.6 - 55),
+    height: F32(@height) / 20,
+    velocity: vec2(F32(@velocity.0), F32(@velocity.1)) / 2,
+  }
+}
+
+fn pixel_of(place: Vec2, finder: Viewfinder, window: Window) -> (F64, F64) {
+  view = finder.lens.shown()
+  spot = (place - view.top_left) / view.size
+  (F64(spot.x) * F64(window.size().0), F64(spot.y) * F64(window.size().1))
+}
+
+fn is_in_sight(bird: Bird, finder: Viewfinder, window: Window, panels: [Panel]) -> Bool {
+  (left, top) = pixel_of(middle_of(bird) - 0.7, finder, window)
+  (right, bottom) = pixel_of(middle_of(bird) + 0.7, finder, window)
+  body = Rect { x: left, y: top, width: right - left, height: bottom - top }
+  left > 0
+    and top > 0
+    and right < F64(window.size().0)
+    and bottom < F64(window.size().1)
+    and not panels.any(panel => panel.box(window).overlaps(body))
+}
+
+// One frame, as the stage runs it.
+fn follow(edit finder: Viewfinder, bird: Bird, pace: Pace, window: Window, panels: [Panel]) {
+  finder.glide(true)
+  finder.fit(window.size().0, window.size().1)
+  finder.track(bird, pace)
+}
+
+data Frame { pose: Pose, pace: Pace, window: Window?, panels: List<Panel>, pinch: (i8, i8, u8) }
+
+test "after two seconds a followed bird is in sight in every frame, whatever it and the page do" (
+  first: Frame,
+  frames: List<Frame>,
+) {
+  var finder = Viewfinder {}, window = first.window else Window { width: 0, height: 96 }
+  for _ in 0..120 {
+    follow(edit finder, first.pose.bird(), first.pace, window, first.panels)
+  }
+
+  for frame in [first] + frames {
+    window = frame.window else window
+    (x, y, scale) = frame.pinch
+    finder.aim.move(vec2(0.5, 0.5), vec2(F32(x), F32(y)) / 50, F32(scale) / 50)
+    for _ in 0..10 {
+      follow(edit finder, frame.pose.bird(), frame.pace, window, frame.panels)
+      expect is_in_sight(frame.pose.bird(), finder, window, frame.panels)
+    }
+  }
+}
