@@ -86,7 +86,10 @@ With sixteen waves running, a new one joins the last if that's still at sea, and
 **Zooming all the way out gives the view that 0 gives,** whether it's by the buttons, the keys, the wheel or two fingers. A narrow window stays on its stretch of shore. Show all and Zoom out are enabled whenever they would move the view.
 - Only tested: both of those, with random windows and gestures.
 
-**On a phone, the view can be dragged past the dunes,** by about the height of the controls. A phone is any window with a side under 560 pixels. The arrows do the same. The view stays there when the beach plays, until it's moved back or zooms all the way out, or Follow a bird is pressed. If a bird is tapped meanwhile, the camera keeps that bird above the controls. Larger windows show nothing beyond the beach.
+**A followed bird is in sight,** however it was chosen, playing or paused, once the view has had two seconds to reach it. That's in the picture, and clear of the panels, the buttons and the title, though a tooltip can still lie over it. Any window goes past the dunes for that, and past the open sea or an end of the shore, where the sand and the waves go on. In a pause, a person can move the view away.
+- Only tested: that it's so in every frame, with random windows, panels, zooms and birds, and that its ring shows in the real page, in nine sizes of window.
+
+**On a phone, the view can be dragged past the dunes,** by about the height of the controls. A phone is any window with a side under 560 pixels. The arrows do the same. The view stays there when the beach plays, until it's moved back or zooms all the way out, or a bird is followed. No other drag takes a view farther beyond the beach.
 - Only tested: how far the view goes, and that at 320 by 568, paused at 13 s, one drag brings all the birds in view clear of the controls.
 
 **Bare sand shows only marks that birds made.** They're dark by day, and pale at night.

@@ -1,81 +1,134 @@
-// Which part of the beach the window shows. It never shows anything beyond the beach, except on a
-// phone, where it can be dragged past the dunes to get them out from under the controls.
+// Which part of the beach the window shows. A person can't move it beyond the beach, except on a
+// phone, where it can be dragged past the dunes to get them out from under the controls. It goes
+// past an edge by itself where that keeps birds in sight.
+import page { Rect }
 import shading { Camera2d, Vec2, mix, vec2 }
 import ./shore/layout { dune_edge, sea_edge }
 
-const top_left = vec2(0, sea_edge)
-const whole = vec2(layout.width, dune_edge - sea_edge)
-const middle = top_left + whole / 2
+const near_corner = vec2(0, sea_edge)
+const far_corner = vec2(layout.width, dune_edge)
+const whole = far_corner - near_corner
+const middle = near_corner + whole / 2
 pub const closest_zoom: F32 = 6
 
 // These are in the style sheet's pixels. A window with a shorter side than this counts as a phone.
 const smallest_roomy_side = 560
 const controls_height: F32 = 135
+const gap_from_panels: F32 = 20
 
-// At a `zoom` of 1, it shows as much as fits. `aspect` is the window's width over its height.
-// `room` is how far past the dunes a drag may take the view, and `slack` is how far one has, as
-// fractions of that height.
-pub data Camera {
-  center: Vec2 = middle,
-  zoom: F32 = 1,
-  aspect: F32 = 1,
-  room: F32 = 0,
-  slack: F32 = 0,
+// At a `zoom` of 1, it shows as much as fits. `window` is in the style sheet's pixels.
+pub data Camera { top_left: Vec2 = near_corner, zoom: F32 = 1, window: Vec2 = whole }
+
+fn Camera.size(self) -> Vec2 {
+  aspect = @window.x / @window.y
+  vec2(aspect, 1) * (min(whole.y, whole.x / aspect) / @zoom)
 }
 
-pub fn Camera.make_room(edit self, width: Int, height: Int) {
-  @room = if min(width, height) < smallest_roomy_side {
-    controls_height / F32(max(height, 1))
-  } else {
-    0
-  }
-
-  @slack = min(@slack, @room)
-}
-
-pub fn Camera.shown(self) -> Camera2d {
-  size = vec2(@aspect, 1) * (min(whole.y, whole.x / @aspect) / @zoom)
-  farthest = top_left + whole - size + vec2(0, @slack * size.y)
-  Camera2d { top_left: (@center - size / 2).min(farthest).max(top_left), size }
-}
+pub fn Camera.shown(self) -> Camera2d { Camera2d { top_left: @top_left, size: @size() } }
 
 // A `spot` runs from (0, 0) to (1, 1) across the window.
-pub fn Camera.place_under(self, spot: Vec2) -> Vec2 { @shown().top_left + spot * @shown().size }
+pub fn Camera.place_under(self, spot: Vec2) -> Vec2 { @top_left + spot * @size() }
+
+pub fn Camera.center(self) -> Vec2 { @place_under(vec2(0.5, 0.5)) }
+
+// How far a view goes past each corner of the beach, as fractions of its size.
+data Slack { near: Vec2 = Vec2.zero(), far: Vec2 = Vec2.zero() }
+
+fn Camera.slack(self) -> Slack {
+  Slack {
+    near: ((near_corner - @top_left) / @size()).max(Vec2.zero()),
+    far: ((@top_left + @size() - far_corner) / @size()).max(Vec2.zero()),
+  }
+}
+
+// How far past the dunes a drag may take the view, as a fraction of its height.
+fn Camera.room(self) -> F32 {
+  if min(@window.x, @window.y) < smallest_roomy_side { controls_height / @window.y } else { 0 }
+}
+
+// Brings a place as near to a spot as that much slack allows.
+fn Camera.put(edit self, place: Vec2, spot: Vec2, slack: Slack) {
+  size = @size()
+  @top_left = (place - spot * size).min(far_corner - size + slack.far * size)
+    .max(near_corner - slack.near * size)
+}
+
+pub fn Camera.center_on(edit self, place: Vec2) { @put(place, vec2(0.5, 0.5), Slack {}) }
+
+pub fn Camera.resize(edit self, window: Vec2) {
+  (center, past_dunes, was_home) = (@center(), @slack().far.y, @is_home())
+  @window = window
+  @put(center, vec2(0.5, 0.5), Slack { far: vec2(0, min(past_dunes, @room())) })
+  if was_home { @go_home() }
+}
 
 // Zooms by `scale`, and brings the place that was under one spot to another.
 pub fn Camera.move(edit self, from_spot: Vec2, to_spot: Vec2, scale: F32) {
   place = @place_under(from_spot)
 
-  // Zooming never takes the view farther past the dunes.
-  most_slack = if scale == 1 { @room } else { @slack }
+  // Only a drag takes the view farther past an edge, and only past the dunes.
+  var slack = @slack()
+  if scale == 1 { slack.far.y = max(slack.far.y, @room()) }
   @zoom = (@zoom * scale).clamp(1, closest_zoom)
-  @center = place - (to_spot - 0.5) * @shown().size
-  @slack = ((@center.y - dune_edge) / @shown().size.y + 0.5).clamp(0, most_slack)
+  @put(place, to_spot, slack)
 
   // Rounding may leave steps that undo each other a hair short of all the way out.
   if scale < 1 and @zoom < 1.001 { @go_home() }
 }
 
 // Home is the view that 0 gives. A narrow window stays on its own stretch of shore.
-pub fn Camera.go_home(edit self) { (@zoom, @center.y, @slack) = (1, middle.y, 0) }
-
-pub fn Camera.is_home(self) -> Bool {
-  @zoom == 1 and @place_under(vec2(0.5, 0.5)).y.is_near(middle.y, 0.01)
+pub fn Camera.go_home(edit self) {
+  along = @center().x
+  @zoom = 1
+  @center_on(vec2(along, middle.y))
 }
 
-// A view that has been dragged past the dunes keeps a followed bird at `y` clear of the controls.
-pub fn Camera.keep_clear(edit self, y: F32) {
-  if @slack > 0 { @center.y = max(@center.y, y - @shown().size.y * 0.1) }
+pub fn Camera.is_home(self) -> Bool {
+  var home = self
+  home.go_home()
+  @is_near(home)
+}
+
+fn Camera.is_near(self, other: Camera) -> Bool {
+  (@top_left - other.top_left).length() + (@size() - other.size()).length() < 0.005
+}
+
+// Moves the view no more than it takes to have a circle in the picture, and clear of the panels
+// along its top and bottom.
+pub fn Camera.keep_in_sight(edit self, place: Vec2, radius: F32, panels: [Rect]) {
+  scale = @window.y / @size().y
+  (pixel, margin) = ((place - @top_left) * scale, radius * scale)
+  x = between(pixel.x, margin, @window.x - margin)
+  var top = margin, bottom = @window.y - margin
+  for panel in panels {
+    (start, end) = (
+      vec2(F32(panel.x), F32(panel.y)),
+      vec2(F32(panel.x + panel.width), F32(panel.y + panel.height)),
+    )
+
+    // The gap slopes away at a panel's ends, so the view doesn't jump as a bird comes level with
+    // it.
+    aside = max(max(start.x - x, x - end.x) - margin, 0)
+    gap = margin + gap_from_panels - aside
+    if start.y + end.y < @window.y {
+      top = max(top, end.y + gap)
+    } else {
+      bottom = min(bottom, start.y - gap)
+    }
+  }
+
+  @top_left += (pixel - vec2(x, between(pixel.y, top, bottom))) / scale
+}
+
+// Limits that cross share the shortfall.
+fn between(value: F32, low: F32, high: F32) -> F32 {
+  if low <= high { value.clamp(low, high) } else { (low + high) / 2 }
 }
 
 pub fn Camera.ease_toward(edit self, goal: Camera, fraction: F32) {
-  @center = @center.mix(goal.place_under(vec2(0.5, 0.5)), fraction)
+  @top_left = @top_left.mix(goal.top_left, fraction)
   @zoom = 1 / mix(1 / @zoom, 1 / goal.zoom, fraction)
-  @slack = mix(@slack, goal.slack, fraction)
 
   // Rounding would stop it just short, and the picture would depend on where it came from.
-  (view, wanted) = (@shown(), goal.shown())
-  if (view.top_left - wanted.top_left).length() + (view.size - wanted.size).length() < 0.005 {
-    self = goal
-  }
+  if @is_near(goal) { self = goal }
 }

@@ -1,5 +1,11 @@
+fn sized(width: F32, height: F32) -> Camera {
+  var camera = Camera {}
+  camera.resize(vec2(width, height))
+  camera
+}
+
 test "zooming keeps a place under the pointer" {
-  var camera = Camera { aspect: 2 }
+  var camera = sized(1200, 600)
   spot = vec2(0.25, 0.75)
   expect camera.place_under(spot) == vec2(50, 49)
   camera.move(spot, spot, 4)
@@ -10,8 +16,7 @@ test "except on a phone, no window and no gesture shows anything beyond the beac
   width: u8,
   moves: List<(i8, i8, u8)>,
 ) {
-  var camera = Camera { aspect: (F32(width) + 1) / 40 }
-  camera.make_room(1000, 560)
+  var camera = sized(560 * max((F32(width) + 1) / 40, 1), 560 * max(40 / (F32(width) + 1), 1))
   for (x, y, scale) in moves {
     camera.move(vec2(0.5, 0.5), vec2(F32(x), F32(y)) / 50, F32(scale) / 50)
   }
@@ -20,11 +25,7 @@ test "except on a phone, no window and no gesture shows anything beyond the beac
   expect first.x >= 0 and first.y >= -32 and last.x < 200.001 and last.y < 80.001
 }
 
-fn phone() -> Camera {
-  var camera = Camera { aspect: 320.0 / 568.0 }
-  camera.make_room(320, 568)
-  camera
-}
+fn phone() -> Camera { sized(320, 568) }
 
 // How many pixels down the phone's screen the top of the beach is.
 fn dunes_at(camera: Camera) -> F32 {
@@ -49,7 +50,7 @@ test "zooming right out, or a larger window, brings the view back to the beach" 
   if each(false, true) {
     camera.move(vec2(0.5, 0.5), vec2(0.5, 0.5), 0)
   } else {
-    camera.make_room(560, 994)
+    camera.resize(vec2(560, 994))
   }
 
   expect dunes_at(camera).is_near(568, 0.01)
@@ -71,10 +72,12 @@ test "on a phone only a drag goes past the dunes, and nothing goes past another 
 
 test "a bird that's followed after such a drag stays clear of the controls" {
   var camera = phone()
-  drag_up(edit camera, 300)
+  drag_up(edit camera, F32(each(20, 300)))
   y = F32(each(10, 40, 60, 75))
-  camera.center.y = 30
-  camera.keep_clear(y)
+  camera.keep_in_sight(vec2(100, y), 2, [
+    Rect { x: 27, y: 8, width: 280, height: 162 },
+    Rect { x: 4, y: 430, width: 312, height: 128 },
+  ])
   expect 170 < (y - camera.shown().top_left.y) / 112 * 568 < 430
 }
 
@@ -87,12 +90,7 @@ fn make(edit camera: Camera, gesture: Gesture) {
 }
 
 // From a small phone to a wide screen.
-fn opened(width: u8, height: u8) -> Camera {
-  (across, down) = (320 + Int(width) * 8, 280 + Int(height) * 3)
-  var camera = Camera { aspect: F32(across) / F32(down) }
-  camera.make_room(across, down)
-  camera
-}
+fn opened(width: u8, height: u8) -> Camera { sized(320 + F32(width) * 8, 280 + F32(height) * 3) }
 
 fn is_same_view(camera: Camera, other: Camera) -> Bool {
   [vec2(0, 0), vec2(1, 1)].all(

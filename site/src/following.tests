@@ -1,7 +1,9 @@
 // These find the followed bird by its ring, on bare sand, where nothing else is that yellow.
+import shading { vec2 }
 import test_tabs { BoundingBox, BrowserTab, css, wait }
+import ./picture/guides { middle_of }
 import ./saving { decode, save }
-import ./viewing { covers, drag_finger, open_beach, tally, tap_pixel }
+import ./viewing { Viewing, covers, drag_finger, is_water, is_white, open_beach, tally, tap_pixel }
 
 with test_tabs
 
@@ -81,4 +83,30 @@ test "the card doesn't hide a bird that wheels over the sea, playing or paused" 
   expect tab.texts(css(".bird h2")) == ["Flying"]
   tab.click("Pause")
   for gap in [50ms, 2s] { expect_bird_in_sight(tab, after: gap) }
+}
+
+test "the view follows a bird past the shore's end or the open sea, and the sea goes on there" {
+  set_time_limit(30m)
+  var seen = Viewing()
+  tab = seen.tab
+  tab.press("w")
+  seen.twin.grant(:long_wave)
+  seen.look_after(1s)
+
+  // This is the bird that will be the farthest to the left, or out to sea, after that many seconds.
+  (seconds, way) = each((6, vec2(1, 0)), (7, vec2(0, 1)))
+  var later = copy seen.twin
+  for _ in 0..seconds * 60 { later.tick() }
+  distances = later.flock.birds.map(bird => (middle_of(bird) - vec2(0, -32)).dot(way))
+  farthest = distances.min() else panic("there are birds")
+  expect farthest < -5
+  bird = seen.twin.flock.birds[distances.find(farthest) else panic("it's one of them")]
+
+  tab.press("p")
+  tap_pixel(tab, F64(middle_of(bird).x * 5), F64((middle_of(bird).y + 32) * 5))
+  for key in ["b", "p"] { tab.press(key) }
+  expect_bird_in_sight(tab, after: 1s * seconds)
+  down_the_edge = List.filled_by(140, k => tab.color_at(css("canvas"), 5.0, F64(k * 4)))
+  expect is_water(down_the_edge[0]) and down_the_edge.any(is_white)
+  expect down_the_edge.all(color => color.g > 40)
 }

@@ -3,6 +3,7 @@
 import browser
 import gpu
 import graphics
+import page { Rect }
 import shading { Vec2, vec2 }
 import extra/gestures { Motion }
 import ./birds/bird { Bird }
@@ -57,7 +58,11 @@ var has_looked_away = false
 live is_tracking = @is_following and not @has_looked_away
 
 // Whether zooming all the way out would move the view.
-pub live can_show_all = if @is_tracking { @zoom > 1 } else { @has_looked_away or not @finder.aim.is_home() }
+pub live can_show_all = if @is_tracking {
+  @zoom > 1
+} else {
+  @has_looked_away or not @finder.aim.is_home()
+}
 
 // The world is too large and too busy to keep in a var, so inputs wait here for the next frame.
 var inputs: List<Input> = []
@@ -107,7 +112,7 @@ pub fn send_long_wave() {
 
 pub fn toss_food() {
   (@is_paused, @tenths_ago) = (false, 0)
-  ask(toss_at(@finder.lens.place_under(vec2(0.5, 0.5))))
+  ask(toss_at(@finder.lens.center()))
 }
 
 fn toss_at(place: Vec2) -> Input {
@@ -163,8 +168,11 @@ fn move_aim(from_spot: Vec2, to_spot: Vec2, scale: F32) {
 
 pub fn toggle_following() {
   (@is_following, @subject, @has_looked_away) = (not @is_following, none, false)
-  @finder.aim.go_home()
-  if @is_following { @finder.aim.zoom = 2.4 }
+  if @is_following {
+    @finder.aim.move(vec2(0.5, 0.5), vec2(0.5, 0.5), 2.4 / @zoom)
+  } else {
+    @finder.aim.go_home()
+  }
 }
 
 pub fn follow_bird_at(place: Vec2) { @tap = place }
@@ -216,9 +224,13 @@ task play {
 fn pick_subject(birds: [Bird]) {
   if @tap.take() is some(place) and tapped_bird(birds, place) is some(index) {
     (@is_following, @subject, @has_looked_away) = (true, index, false)
+    @finder.grip = 0
   }
 
-  if @is_following and @subject is none { @subject = choose_subject(birds, @finder.lens.center) }
+  if @is_following and @subject is none {
+    (@subject, @finder.grip) = (choose_subject(birds, @finder.lens.center()), 0)
+  }
+
   if not @is_paused { @has_looked_away = false }
 }
 
@@ -235,12 +247,19 @@ fn draw(canvas: HTMLCanvasElement, world: World, stroke: [F32]) {
   @finder.fit(canvas.client_width, canvas.client_height)
 
   followed = @subject.map(index => world.flock.birds[index])
-  if @is_tracking and followed is some(bird) { @finder.track(bird, @pace) }
+  if @is_tracking and followed is some(bird) { @finder.track(bird, @pace, panel_boxes()) }
 
   if @gpu_painter is some(painter) {
     painter.draw(canvas, world, @finder.lens.shown(), followed, stroke, @is_bare)
     if replace(edit @wants_picture, false) { download(canvas) }
   }
+}
+
+// Where the style sheet has put all that lies over the picture.
+fn panel_boxes() -> List<Rect> {
+  [".title:not(.faded)", ".tally", ".bird", ".controls", ".zoom > *"]
+    .filter_map(selector => page.rect(selector))
+    .filter(box => box.height > 0)
 }
 
 action download(canvas: HTMLCanvasElement) {

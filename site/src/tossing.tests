@@ -183,6 +183,7 @@ test "a handful shows even in the thick of the flock" {
   seen.twin.grant(:toss(beneath(bird)))
   play(edit seen, 50ms)
   for key in ["p", "f"] { seen.tab.press(key) }
+  wait(2s)
 
   // Gold that's seen through a white belly is pale, but still much yellower than dry sand.
   rows = decode(save(seen.tab))

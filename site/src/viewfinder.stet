@@ -1,28 +1,39 @@
 // Points the camera, at whatever a person has chosen to look at.
-import shading { Vec2, vec2 }
+import page { Rect }
+import shading { vec2 }
 import ./birds/bird { Bird }
 import ./camera { Camera }
+import ./picture/guides { middle_of, ring_radius }
 import ./player { Pace }
 
-// The `lens` is what's shown, and glides to wherever it's aimed.
-pub data Viewfinder { lens: Camera = Camera {}, aim: Camera = Camera {} }
+// The `lens` is what's shown, and glides to wherever it's aimed. A bird can outfly that glide, so
+// the lens is also held to it, by a `grip` that goes from 0 to 1 in the second after it's chosen.
+pub data Viewfinder { lens: Camera = Camera {}, aim: Camera = Camera {}, grip: F32 = 0 }
 
 // This is for one of the page's ticks, which go on in a pause.
 pub fn Viewfinder.glide(edit self, is_tracking: Bool) {
   @lens.ease_toward(@aim, if is_tracking { 0.05 } else { 0.2 })
+  @grip = if is_tracking { min(@grip + 1.0 / 60.0, 1) } else { 0 }
 }
 
 // The camera lags, so it's aimed ahead of a bird that's moving. It leans toward the middle of the
 // wet sand, so that it doesn't lurch with every wave.
-pub fn Viewfinder.track(edit self, bird: Bird, pace: Pace) {
+pub fn Viewfinder.track(edit self, bird: Bird, pace: Pace, panels: [Rect]) {
   ahead = bird.at + bird.velocity * (F32(pace.quarters) / 16) - vec2(0, bird.height)
-  @aim.center = ahead.mix(vec2(ahead.x, 30), 1 / @aim.zoom)
-  @aim.keep_clear(ahead.y)
+  @aim.center_on(ahead.mix(vec2(ahead.x, 30), 1 / @aim.zoom))
+  if @aim.zoom == 1 { @aim.go_home() }
+
+  (place, radius) = (middle_of(bird), ring_radius * 1.25)
+  @aim.keep_in_sight(place, radius, panels)
+  var held = copy @lens
+  held.keep_in_sight(place, radius, panels)
+  @lens.ease_toward(held, @grip)
 }
 
 // The window's size is in the style sheet's pixels.
 pub fn Viewfinder.fit(edit self, width: Int, height: Int) {
-  @lens.aspect = F32(max(width, 1)) / F32(max(height, 1))
-  @aim.aspect = @lens.aspect
-  @aim.make_room(width, height)
+  window = vec2(F32(max(width, 1)), F32(max(height, 1)))
+  if window == @aim.window { return }
+  @aim.resize(window)
+  @lens = @aim
 }

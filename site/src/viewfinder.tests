@@ -1,5 +1,4 @@
-import page { Rect }
-import ./picture/guides { middle_of }
+import shading { Vec2 }
 
 // From a small phone up to a large screen, and at most three times as wide as it's high.
 data Window { width: u8, height: u8 }
@@ -57,7 +56,7 @@ fn is_in_sight(bird: Bird, finder: Viewfinder, window: Window, panels: [Panel]) 
 fn follow(edit finder: Viewfinder, bird: Bird, pace: Pace, window: Window, panels: [Panel]) {
   finder.glide(true)
   finder.fit(window.size().0, window.size().1)
-  finder.track(bird, pace)
+  finder.track(bird, pace, panels.map(panel => panel.box(window)))
 }
 
 data Frame { pose: Pose, pace: Pace, window: Window?, panels: List<Panel>, pinch: (i8, i8, u8) }
@@ -79,5 +78,31 @@ test "after two seconds a followed bird is in sight in every frame, whatever it 
       follow(edit finder, frame.pose.bird(), frame.pace, window, frame.panels)
       expect is_in_sight(frame.pose.bird(), finder, window, frame.panels)
     }
+  }
+}
+
+test "the view stays on the beach, and leans toward the wet sand, while the bird is in the clear" {
+  var finder = Viewfinder {}
+  finder.fit(1000, 560)
+  finder.aim.move(vec2(0.5, 0.5), vec2(0.5, 0.5), 2)
+  card = Rect { x: 700, y: 10, width: 280, height: 220 }
+  for (x, center_x) in [(100, 100), (10, 50)] {
+    for _ in 0..300 {
+      finder.glide(true)
+      finder.track(Bird { ..Bird(1, 100), at: vec2(F32(x), 10) }, :full, [card])
+    }
+
+    expect finder.lens.center() == vec2(F32(center_x), 20)
+  }
+}
+
+test "the view glides to a bird that has just been chosen, and doesn't jump" {
+  var finder = Viewfinder {}
+  finder.fit(320, 568)
+  for _ in 0..120 {
+    before = finder.lens.center()
+    finder.glide(true)
+    finder.track(Bird { ..Bird(1, 100), at: vec2(195, 78) }, :full, [])
+    expect (finder.lens.center() - before).length() < 8
   }
 }

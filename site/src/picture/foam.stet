@@ -1,7 +1,6 @@
 // A wave's foam. It's solid at the leading edge, and opens into lace behind it and as it ages.
 import graphics { Fragment, Texture }
-import shading { Quad, Rgba, Vec2, exp, mix, rgb, saturate, smoothstep, vec2 }
-import /site/src/shore/layout { sea_edge }
+import shading { Camera2d, Quad, Rgba, Vec2, exp, mix, rgb, saturate, smoothstep, vec2 }
 import /site/src/shore/wave { Front }
 import ./scene { Scene }
 import ./surf { Sheet }
@@ -9,9 +8,11 @@ import ./surf { Sheet }
 const foam_white = rgb(0.93, 0.96, 0.98)
 const under_the_lip = rgb(0.004, 0.05, 0.07)
 
-pub fn quad(sheet: Sheet) -> Quad {
-  height = if sheet.is_running { sheet.farthest + 2 - sea_edge } else { 0 }
-  Quad.rectangle(vec2(layout.width / 2, sea_edge + height / 2), vec2(layout.width, height), 0)
+// It goes on to the edges of the view, which may be beyond the beach's.
+pub fn quad(sheet: Sheet, camera: Camera2d) -> Quad {
+  height = if sheet.is_running { max(sheet.farthest + 2 - camera.top_left.y, 0) } else { 0 }
+  size = vec2(camera.size.x, height)
+  Quad.rectangle(camera.top_left + size / 2, size, 0)
 }
 
 // The color is premultiplied.

@@ -28,6 +28,8 @@ const remembered = white.with_alpha(0.7)
 const expected = srgb(0x5fe0ff).opaque()
 const dared = srgb(0xffd23f).opaque()
 
+pub const ring_radius: F32 = 1.6
+
 // A ring around a bird, and lines for the waves it remembers, the one it expects and how low it
 // dares to be.
 pub fn for_bird(bird: Bird, now: Int) -> List<Dash> {
@@ -39,7 +41,7 @@ pub fn for_bird(bird: Bird, now: Int) -> List<Dash> {
 
   center = middle_of(bird)
   for k in 0..16 {
-    at = center + direction(F32(k) / 16 * tau) * 1.6
+    at = center + direction(F32(k) / 16 * tau) * ring_radius
     dashes.push(Dash { from: at, to: at, radius: 0.003, color: dared })
   }
 

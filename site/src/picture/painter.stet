@@ -81,10 +81,11 @@ fn Painter.draw_shore(self, edit pass: RenderPass, world: World, scene: Scene, i
     sea.over(marked, pixel, wet, scene, @patterns)
   })
 
+  camera = pass.camera
   pass.draw_quads(
     surf.sheets,
     :premultiplied,
-    sheet => foam.quad(sheet),
+    sheet => foam.quad(sheet, camera),
     (pixel, sheet) => {
       foam.color_at(pixel, sheet, surf.front_at(sheet, pixel.position_2d().x), scene, @patterns)
     },
