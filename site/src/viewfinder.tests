@@ -1,4 +1,7 @@
 import shading { Vec2 }
+import ./shore/stroke { Hand }
+import ./shore/swell { Mood }
+import ./world { World }
 
 // From a small phone up to a large screen, and at most three times as wide as it's high.
 data Window { width: u8, height: u8 }
@@ -104,5 +107,68 @@ test "the view glides to a bird that has just been chosen, and doesn't jump" {
     finder.glide(true)
     finder.track(Bird { ..Bird(1, 100), at: vec2(195, 78) }, :full, [])
     expect (finder.lens.center() - before).length() < 8
+  }
+}
+
+// One frame of three ticks, with no bird followed.
+fn watch(edit finder: Viewfinder, birds: [Bird], size: (Int, Int)) {
+  for _ in 0..3 { finder.glide(false) }
+  finder.fit(size.0, size.1)
+}
+
+fn shows_nine_in_ten(finder: Viewfinder, birds: [Bird]) -> Bool {
+  (first, last) = (finder.lens.place_under(vec2(0, 0)), finder.lens.place_under(vec2(1, 1)))
+  here = birds.filter_map(bird => {
+    if bird.is_airborne() or not (first.x <= bird.at.x <= last.x) {
+      none
+    } else {
+      middle_of(bird).y
+    }
+  })
+
+  here.count(y => first.y < y < last.y) * 10 >= here.size * 9
+}
+
+test "after 0 any window shows nine in ten of the birds on foot, wherever the flock has gone" (
+  window: Window,
+  flocks: List<(u8, u8, (i8, i8, u8))>,
+) {
+  var finder = Viewfinder {}
+  for (depth, height, (x, y, scale)) in flocks {
+    // No flock has been seen to spread over 6 m of the sand.
+    spread = F32(depth) / 255 * 60
+    lowest = F32(height) / 255 * (79 - spread)
+    birds = List.filled_by(20, k => {
+      Bird { ..Bird(k, 100), at: vec2(F32(k * 7 % 20) * 10 + 5, lowest + spread * F32(k) / 19) }
+    })
+
+    finder.aim.move(vec2(0.5, 0.5), vec2(F32(x), F32(y)) / 50, F32(scale) / 50)
+    watch(edit finder, birds, window.size())
+    finder.aim.move(vec2(0.5, 0.5), vec2(0.5, 0.5), 0)
+    for _ in 0..10 { watch(edit finder, birds, window.size()) }
+    expect shows_nine_in_ten(finder, birds)
+  }
+}
+
+test "in every frame, a view that nobody has moved shows nine in ten of the birds on foot" {
+  set_time_limit(20m)
+
+  // The ripples draw the flock down to the sea, and the 6 sends it to the dunes.
+  (mood, keys) = each((Mood.rolling, ""), (Mood.choppy, ""), (Mood.still, "11111161"))
+  sizes = [(840, 280), (3000, 1000), (2560, 950), (844, 340), (1280, 600), (1920, 1000), (320, 568)]
+  var world = World(1), finders = sizes.map(_ => Viewfinder {})
+  world.grant(:set_mood(mood))
+  for frame in 0..1400 {
+    if frame % 140 == 0 and keys.bytes.get(frame / 140) is some(key) {
+      var hand = Hand()
+      for x in [0, 200] { hand.press_at(vec2(F32(x), F32(key - '0') * 10)) }
+      world.grant(:send(hand.lift() else panic("that was a stroke")))
+    }
+
+    for _ in 0..3 { world.tick() }
+    for k, edit finder in finders {
+      watch(edit finder, world.flock.birds, sizes[k])
+      expect shows_nine_in_ten(finder, world.flock.birds)
+    }
   }
 }
