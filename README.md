@@ -78,10 +78,14 @@ With sixteen waves running, a new one joins the last if that's still at sea, and
 - Only tested: that a full 30 seconds are kept, that the record holds and plays just what the person did, that Slow is a quarter of the speed, and that the picture, the tally, the sea's buttons and the card show the moment that's chosen. So is all that the controls do: that pausing cancels a stroke, that the pointer sends no wave in a pause, and that Send a wave, Toss food, W and 1 to 6 end one.
 - A moment that has slipped off the slider is gone for good. So after a change at 20 seconds ago the slider covers about ten, and grows back to 30 as the beach plays.
 - A wave or a toss counts as following the moment at which it was sent, so another of either that's sent at that very moment, after winding back, takes its place. The dotted line belongs to the pointer, and isn't replayed.
-- Winding back leaves the view, the followed bird, Slow and Bare sand as they are, though the camera keeps with a bird that it's following. In a pause, a drag or an arrow takes the view away from that bird until the beach plays, or the view zooms all the way out.
+- Winding back leaves the view, the followed bird, Slow and Bare sand as they are, though the camera keeps with a bird that it's following, and the flock can push a wide window's view. In a pause, a drag or an arrow takes the view away from that bird until the beach plays, or the view zooms all the way out.
 
 **No panel covers another,** in windows from 320 by 568, 480 by 320 and 800 by 280 upward, and up to three times as wide as they're high. Those are the limits of every rule about the view too, with the browser's text at its usual size. In a window that's 500 pixels high or less, the bird's card is a strip that takes the title's place. In one that's 760 wide or less, the card hides the tally.
 - Only tested: that panels and buttons are apart and inside the window, and that the whole card can be read, in about 50 sizes of window.
+
+**A view that nobody has moved shows nine in ten of the birds on foot** on its stretch of shore, and so does the one that 0 gives. A window that's too wide for the whole depth of the beach gives up the sea first. Its view slides as far as the flock pushes it, past the dunes if that gets most of the birds clear of the controls, and stays there until they push it back. Any other window stays on the middle of the beach.
+- A followed bird comes first. Keeping it in sight can take the rest of the flock out of the picture, even when the view is all the way out.
+- Only tested: that it's so in every frame of 70 seconds of three seas, in seven windows, and for random windows and flocks. At three times as wide as it's high, a window holds 6.7 m of sand, so a flock that spread over more than 6 m might not fit. None that was measured did.
 
 **Zooming all the way out gives the view that 0 gives,** whether it's by the buttons, the keys, the wheel or two fingers. A narrow window stays on its stretch of shore. Show all and Zoom out are enabled whenever they would move the view.
 - Only tested: both of those, with random windows and gestures.

@@ -14,15 +14,20 @@ pub const closest_zoom: F32 = 6
 // These are in the style sheet's pixels. A window with a shorter side than this counts as a phone.
 const smallest_roomy_side = 560
 const controls_height: F32 = 135
+const playing_controls_height: F32 = 64
 const gap_from_panels: F32 = 20
 
-// At a `zoom` of 1, it shows as much as fits. `window` is in the style sheet's pixels.
-pub data Camera { top_left: Vec2 = near_corner, zoom: F32 = 1, window: Vec2 = whole }
+// At a `zoom` of 1, it shows as much as fits. `window` is in the style sheet's pixels. Home is
+// the view that 0 gives, and `home_y` is its middle if the window is too wide for the whole beach.
+pub data Camera { top_left: Vec2 = near_corner, zoom: F32 = 1, window: Vec2 = whole, home_y: F32 = middle.y }
 
-fn Camera.size(self) -> Vec2 {
-  aspect = @window.x / @window.y
-  vec2(aspect, 1) * (min(whole.y, whole.x / aspect) / @zoom)
-}
+fn Camera.aspect(self) -> F32 { @window.x / @window.y }
+
+fn Camera.home_height(self) -> F32 { min(whole.y, whole.x / @aspect()) }
+
+fn Camera.size(self) -> Vec2 { vec2(@aspect(), 1) * (@home_height() / @zoom) }
+
+pub fn Camera.is_wide(self) -> Bool { @home_height() < whole.y - 0.01 }
 
 pub fn Camera.shown(self) -> Camera2d { Camera2d { top_left: @top_left, size: @size() } }
 
@@ -76,11 +81,21 @@ pub fn Camera.move(edit self, from_spot: Vec2, to_spot: Vec2, scale: F32) {
   if scale < 1 and @zoom < 1.001 { @go_home() }
 }
 
-// Home is the view that 0 gives. A narrow window stays on its own stretch of shore.
+// A narrow window stays on its own stretch of shore.
 pub fn Camera.go_home(edit self) {
   along = @center().x
   @zoom = 1
   @center_on(vec2(along, middle.y))
+  if @is_wide() { @top_left.y = max(@home_y - @home_height() / 2, sea_edge) }
+}
+
+// Moves home no more than it takes to show the sand from `lowest` to `highest`. If there's room,
+// it also has the controls above `crowded`. A view that's at home goes with it.
+pub fn Camera.push_home(edit self, lowest: F32, crowded: F32, highest: F32) {
+  (was_home, half) = (@is_home(), @home_height() / 2)
+  controls = playing_controls_height / @window.y * @home_height()
+  @home_y = max(min(max(@home_y, crowded + controls - half), lowest + half), highest - half)
+  if was_home { @go_home() }
 }
 
 pub fn Camera.is_home(self) -> Bool {

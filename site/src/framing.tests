@@ -1,10 +1,12 @@
 // What the picture shows, in windows of many shapes.
 import shading { Vec2, vec2 }
-import test_tabs { BoundingBox, BrowserTab, wait }
+import test_tabs { BoundingBox, BrowserTab, css, wait }
 import ./birds/bird { Bird }
 import ./picture/guides { middle_of }
+import ./picture/morsels
+import ./rules/handful { Aim, is_within, tossed_squares }
 import ./saving { decode, save }
-import ./viewing { covers, drag_finger, open_beach, tally }
+import ./viewing { covers, drag_finger, draw_after, open_beach, tally }
 import ./world { World }
 
 with test_tabs
@@ -81,4 +83,27 @@ test "in a wide window the flock stays in the picture, feeding or waiting, and 0
   wait(950ms)
   for _ in 0..90 { twin.tick() }
   expect count_birds(tab, twin.flock.birds, width, height).0 >= 1890
+}
+
+test "a window with the whole depth of the beach opens on its middle, where a toss lands" {
+  set_time_limit(30m)
+  tab = open_beach(width: 1280, height: 760)
+  var twin = World(1)
+  wait(5s)
+  for _ in 0..300 { twin.tick() }
+  middle = Aim { x: 1000, y: 240 }
+  tab.press("t")
+  twin.grant(:toss(middle))
+  landed = tossed_squares(twin.beach.strips)
+  expect landed.size == 50 and landed.all(square => is_within(square, 70, middle))
+
+  draw_after(tab, 4s)
+  for _ in 0..240 { twin.tick() }
+  golden = morsels.tossed(twin.beach.strips).count(at => {
+    pixel = (at - vec2(100, 24)) * (760.0 / 112.0) + vec2(640, 380)
+    color = tab.color_at(css("canvas"), F64(pixel.x), F64(pixel.y))
+    color.r > 200 and color.r > color.b + 90
+  })
+
+  expect golden > 30
 }

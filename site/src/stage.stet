@@ -244,7 +244,7 @@ fn report(timeline: Timeline) {
 
 fn draw(canvas: HTMLCanvasElement, world: World, stroke: [F32]) {
   graphics.resize_to_display(canvas, most_pixels: 3_000_000)
-  @finder.fit(canvas.client_width, canvas.client_height)
+  @finder.fit(canvas.client_width, canvas.client_height, world.flock.birds)
 
   followed = @subject.map(index => world.flock.birds[index])
   if @is_tracking and followed is some(bird) { @finder.track(bird, @pace, panel_boxes()) }

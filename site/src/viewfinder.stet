@@ -5,6 +5,7 @@ import ./birds/bird { Bird }
 import ./camera { Camera }
 import ./picture/guides { middle_of, ring_radius }
 import ./player { Pace }
+import ./shore/layout { from_centimeters, to_centimeters }
 
 // The `lens` is what's shown, and glides to wherever it's aimed. A bird can outfly that glide, so
 // the lens is also held to it, by a `grip` that goes from 0 to 1 in the second after it's chosen.
@@ -31,9 +32,24 @@ pub fn Viewfinder.track(edit self, bird: Bird, pace: Pace, panels: [Rect]) {
 }
 
 // The window's size is in the style sheet's pixels.
-pub fn Viewfinder.fit(edit self, width: Int, height: Int) {
+pub fn Viewfinder.fit(edit self, width: Int, height: Int, birds: [Bird]) {
   window = vec2(F32(max(width, 1)), F32(max(height, 1)))
-  if window == @aim.window { return }
-  @aim.resize(window)
-  @lens = @aim
+  if window != @aim.window { @aim.resize(window) }
+  if @aim.is_wide() { @make_room_for(birds) }
+  if window != @lens.window { @lens = @aim }
+}
+
+// Home shows all but a few of the birds on foot, with some sand to spare since the lens lags, and
+// has two thirds of them clear of the controls. It stays where they've pushed it, so that it
+// doesn't rock with every wave.
+fn Viewfinder.make_room_for(edit self, birds: [Bird]) {
+  levels = birds
+    .filter_map(bird => if bird.is_airborne() { none } else { to_centimeters(bird.at.y) })
+    .sorted()
+  if levels.is_empty() { return }
+  @aim.push_home(percentile(levels, 2) - 3, percentile(levels, 67), percentile(levels, 98) + 3)
+}
+
+fn percentile(levels: [Int], percent: Int) -> F32 {
+  from_centimeters(levels[levels.size * percent / 100])
 }

@@ -58,7 +58,7 @@ fn is_in_sight(bird: Bird, finder: Viewfinder, window: Window, panels: [Panel]) 
 // One frame, as the stage runs it.
 fn follow(edit finder: Viewfinder, bird: Bird, pace: Pace, window: Window, panels: [Panel]) {
   finder.glide(true)
-  finder.fit(window.size().0, window.size().1)
+  finder.fit(window.size().0, window.size().1, [bird])
   finder.track(bird, pace, panels.map(panel => panel.box(window)))
 }
 
@@ -86,7 +86,7 @@ test "after two seconds a followed bird is in sight in every frame, whatever it 
 
 test "the view stays on the beach, and leans toward the wet sand, while the bird is in the clear" {
   var finder = Viewfinder {}
-  finder.fit(1000, 560)
+  finder.fit(1000, 560, [])
   finder.aim.move(vec2(0.5, 0.5), vec2(0.5, 0.5), 2)
   card = Rect { x: 700, y: 10, width: 280, height: 220 }
   for (x, center_x) in [(100, 100), (10, 50)] {
@@ -101,7 +101,7 @@ test "the view stays on the beach, and leans toward the wet sand, while the bird
 
 test "the view glides to a bird that has just been chosen, and doesn't jump" {
   var finder = Viewfinder {}
-  finder.fit(320, 568)
+  finder.fit(320, 568, [])
   for _ in 0..120 {
     before = finder.lens.center()
     finder.glide(true)
@@ -113,7 +113,7 @@ test "the view glides to a bird that has just been chosen, and doesn't jump" {
 // One frame of three ticks, with no bird followed.
 fn watch(edit finder: Viewfinder, birds: [Bird], size: (Int, Int)) {
   for _ in 0..3 { finder.glide(false) }
-  finder.fit(size.0, size.1)
+  finder.fit(size.0, size.1, birds)
 }
 
 fn shows_nine_in_ten(finder: Viewfinder, birds: [Bird]) -> Bool {
@@ -171,4 +171,25 @@ test "in every frame, a view that nobody has moved shows nine in ten of the bird
       expect shows_nine_in_ten(finder, world.flock.birds)
     }
   }
+}
+
+test "a window that shows both the open sea and the dunes opens on the middle of the beach" {
+  birds = World(1).flock.birds
+  for size in [(1280, 760), (1920, 1080), (1920, 1000), (1920, 950), (568, 320), (320, 568)] {
+    var finder = Viewfinder {}
+    watch(edit finder, birds, size)
+    expect (finder.lens.center() - vec2(100, 24)).length() < 0.001 and finder.aim.is_home()
+  }
+}
+
+test "the flock doesn't move a view that a person has moved, and doesn't rock one that's at home" {
+  var finder = Viewfinder {}, tops = List<F32>()
+  for step, y in [40, 78, 40, 78, 40, 78] {
+    if step == 4 { finder.aim.move(vec2(0.5, 0.5), vec2(0.5, 0.6), 1) }
+    birds = [Bird { ..Bird(1, 100), at: vec2(100, F32(y)) }]
+    for _ in 0..40 { watch(edit finder, birds, (2000, 800)) }
+    tops.push(finder.lens.top_left.y)
+  }
+
+  for step, top in [-16, 4.4, 4.4, 4.4, -3.6, -3.6] { expect tops[step].is_near(F32(top), 0.001) }
 }
