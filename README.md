@@ -60,7 +60,7 @@ Walking, gliding and paddling are free, so no bird dies. One that a meal has fil
 **A wave can catch a bird, as a last resort.** Someone who harries the flock can wear it out, which takes about three minutes of ripples with a long wave after every seven. A bird that can't afford to take off then floats, and can be 3 m below where its plan allows.
 - Only tested: that such birds float, and that after five minutes of a rolling sea nine in ten can take off again.
 
-**A run-up at sea counts toward a stroke's reach,** since the dotted line shows what will happen. So a stroke from the top of the picture to 1.5 m up the sand sends a wave of 3.4 m.
+**A run-up at sea counts toward a stroke's reach,** since the dotted line shows what will happen. So where the picture has the whole depth of the beach, a stroke from its top to 1.5 m up the sand sends a wave of 3.4 m.
 
 **The sea waits ten seconds after a person's wave.** One that it has already started, out of sight, still comes ashore, up to about seven seconds later.
 - Proved: a wave sets the sea's wait to 600 ticks, whether it's sent by a stroke, by a pointer that's held still or by the button. It's counted down once in each of the world's ticks. The sea starts no wave until it has run out, and no other request shortens it.
@@ -81,14 +81,14 @@ With sixteen waves running, a new one joins the last if that's still at sea, and
 - Winding back leaves the view, the followed bird, Slow and Bare sand as they are, though the camera keeps with a bird that it's following, and the flock can push a wide window's view. In a pause, a drag or an arrow takes the view away from that bird until the beach plays, or the view zooms all the way out.
 
 **No panel covers another,** in windows from 320 by 568, 480 by 320 and 800 by 280 upward, and up to three times as wide as they're high. Those are the limits of every rule about the view too, with the browser's text at its usual size. In a window that's 500 pixels high or less, the bird's card is a strip that takes the title's place. In one that's 760 wide or less, the card hides the tally.
-- Only tested: that panels and buttons are apart and inside the window, and that the whole card can be read, in about 50 sizes of window.
+- Only tested: that panels and buttons are apart and inside the window, and that the whole card can be read, in 60 sizes of window.
 
 **A view that nobody has moved shows nine in ten of the birds on foot** on its stretch of shore, and so does the one that 0 gives. A window that's too wide for the whole depth of the beach gives up the sea first. Its view slides as far as the flock pushes it, past the dunes if that gets most of the birds clear of the controls, and stays there until they push it back. Any other window stays on the middle of the beach.
 - A followed bird comes first. Keeping it in sight can take the rest of the flock out of the picture, even when the view is all the way out.
 - Only tested: that it's so in every frame of 70 seconds of three seas, in seven windows, and for random windows and flocks. At three times as wide as it's high, a window holds 6.7 m of sand, so a flock that spread over more than 6 m might not fit. None that was measured did.
 
 **Zooming all the way out gives the view that 0 gives,** whether it's by the buttons, the keys, the wheel or two fingers. A narrow window stays on its stretch of shore. Show all and Zoom out are enabled whenever they would move the view.
-- Only tested: both of those, with random windows and gestures.
+- Only tested: that the camera does so, and knows when 0 would move it, with random windows and gestures. The buttons themselves are read in one window.
 
 **A followed bird is in sight,** however it was chosen, playing or paused, once the view has had two seconds to reach it. That's in the picture, and clear of the panels, the buttons and the title, though a tooltip can still lie over it. Any window goes past the dunes for that, and past the open sea or an end of the shore, where the sand and the waves go on. In a pause, a person can move the view away.
 - Only tested: that it's so in every frame, with random windows, panels, zooms and birds, and that its ring shows in the real page, in nine sizes of window.

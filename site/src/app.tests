@@ -199,7 +199,8 @@ test "bare sand hides the birds and the morsels, brings out the marks, and adds 
   draw_after(tab, 50ms)
   expect sample_picture(tab) == picture
 
-  // A followed bird stays. It's close to the controls, so the view is moved back to the whole beach.
+  // A followed bird stays. It's close to the controls, so the view is moved back to the whole
+  // beach.
   tab.press("b")
   tab.finger_down(css("canvas"), F64(bodies[0].x * 5), F64((bodies[0].y + 32) * 5))
   tab.finger_up()

@@ -19,7 +19,12 @@ const gap_from_panels: F32 = 20
 
 // At a `zoom` of 1, it shows as much as fits. `window` is in the style sheet's pixels. Home is
 // the view that 0 gives, and `home_y` is its middle if the window is too wide for the whole beach.
-pub data Camera { top_left: Vec2 = near_corner, zoom: F32 = 1, window: Vec2 = whole, home_y: F32 = middle.y }
+pub data Camera {
+  top_left: Vec2 = near_corner,
+  zoom: F32 = 1,
+  window: Vec2 = whole,
+  home_y: F32 = middle.y,
+}
 
 fn Camera.aspect(self) -> F32 { @window.x / @window.y }
 
@@ -121,8 +126,7 @@ pub fn Camera.keep_in_sight(edit self, place: Vec2, radius: F32, panels: [Rect])
       vec2(F32(panel.x + panel.width), F32(panel.y + panel.height)),
     )
 
-    // The gap slopes away at a panel's ends, so the view doesn't jump as a bird comes level with
-    // it.
+    // The gap slopes away at a panel's ends, so that the view doesn't jump as a bird passes one.
     aside = max(max(start.x - x, x - end.x) - margin, 0)
     gap = margin + gap_from_panels - aside
     if start.y + end.y < @window.y {

@@ -10,7 +10,11 @@ pub data Viewing { tab: BrowserTab, twin: World, hand: Hand = Hand() }
 pub fn Viewing.new() -> Viewing { Viewing { tab: open_beach(), twin: World(1) } }
 
 // The usual window shows the whole beach, at five pixels to a unit.
-pub fn open_beach(has_touch_screen: Bool = false, width: Int = 1000, height: Int = 560) -> BrowserTab {
+pub fn open_beach(
+  has_touch_screen: Bool = false,
+  width: Int = 1000,
+  height: Int = 560,
+) -> BrowserTab {
   tab = open_blank_tab()
   if has_touch_screen { tab.add_touch_screen() }
   tab.add_gpu()

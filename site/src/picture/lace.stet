@@ -30,7 +30,9 @@ fn Lace.nearby(self, at: Vec2, corner: Int) -> Nearby {
 }
 
 // Beyond these, the outermost cells' marks would be drawn over and over.
-fn is_out_of_bounds(at: Vec2) -> Bool { at.y < cell_size or at.y > dune_edge or at.x < 0 or at.x > layout.width }
+fn is_out_of_bounds(at: Vec2) -> Bool {
+  at.y < cell_size or at.y > dune_edge or at.x < 0 or at.x > layout.width
+}
 
 // What to multiply the sand's color by.
 pub fn Lace.shade_at(self, at: Vec2, scene: Scene) -> F32 {
