@@ -2,9 +2,9 @@
 import shading { Vec2, vec2 }
 import test_tabs { BoundingBox, BrowserTab, css, wait }
 import ./birds/bird { Bird }
+import ./helpers/tosses { is_within, middle_of_the_beach, tossed_squares }
 import ./picture/guides { middle_of }
 import ./picture/morsels
-import ./rules/handful { Aim, is_within, tossed_squares }
 import ./saving { decode, save }
 import ./viewing { covers, drag_finger, draw_after, open_beach, tally }
 import ./world { World }
@@ -91,11 +91,10 @@ test "a window with the whole depth of the beach opens on its middle, where a to
   var twin = World(1)
   wait(5s)
   for _ in 0..300 { twin.tick() }
-  middle = Aim { x: 1000, y: 240 }
   tab.press("t")
-  twin.grant(:toss(middle))
+  twin.grant(:toss(middle_of_the_beach))
   landed = tossed_squares(twin.beach.strips)
-  expect landed.size == 50 and landed.all(square => is_within(square, 70, middle))
+  expect landed.size == 50 and landed.all(square => is_within(square, 70, middle_of_the_beach))
 
   draw_after(tab, 4s)
   for _ in 0..240 { twin.tick() }

@@ -1,6 +1,6 @@
 import random
 import shading { vec2 }
-import ./comparing { expect_same }
+import ./helpers/worlds { expect_same }
 import ./rules/handful { Aim }
 import ./shore/swell { Mood }
 

@@ -1,10 +1,7 @@
-import shading { vec2 }
 import ./census { Census }
-import ./comparing { expect_same }
-import ./rules/handful { Aim, tossed_squares }
-import ./shore/stroke { Hand }
-
-const second = 60
+import ./helpers/strokes { wave_across }
+import ./helpers/tosses { middle_of_the_beach, tossed_squares }
+import ./helpers/worlds { expect_same, second }
 
 fn run(edit timeline: Timeline, ticks: Int) {
   for _ in 0..ticks { timeline.tick() }
@@ -16,12 +13,7 @@ fn opened_for(seconds: Int) -> Timeline {
   timeline
 }
 
-// The wave of a key from 1 to 6, with the whole beach in view.
-fn key(meters: Int) -> Request {
-  var hand = Hand()
-  for x in [0, 200] { hand.press_at(vec2(F32(x), F32(meters * 10))) }
-  :send(hand.lift() else panic("a stroke makes a wave"))
-}
+fn key(meters: Int) -> Request { :send(wave_across(F32(meters * 10))) }
 
 // The world at 8, 13 and 20 seconds after a 6 at 4 seconds, with no timeline.
 fn worlds_after_a_six() -> List<World> {
@@ -152,7 +144,7 @@ test "it keeps no more after two minutes than after thirty-one seconds" {
   }
 }
 
-const toss = Request.toss(Aim { x: 1000, y: 240 })
+const toss = Request.toss(middle_of_the_beach)
 
 fn tossed_count(timeline: Timeline) -> Int { tossed_squares(timeline.world.beach.strips).size }
 

@@ -1,17 +1,16 @@
 import shading { Vec2, vec2 }
 import test_tabs { BrowserTab, css, wait }
 import ./birds/bird { Bird }
+import ./helpers/tosses { is_within, middle_of_the_beach, tossed_squares }
 import ./picture/guides { middle_of }
 import ./picture/morsels
 import ./portrait { tapped_bird }
-import ./rules/handful { Aim, is_within, tossed_squares }
+import ./rules/handful { Aim }
 import ./saving { decode, save }
 import ./viewing { Viewing, open_beach, reading, tally, wind_back }
 import ./world { World }
 
 with test_tabs
-
-const middle = Aim { x: 1000, y: 240 }
 
 // The places of the golden pixels in a picture of the whole beach.
 fn gold_in(png: [u8]) -> List<Vec2> {
@@ -47,7 +46,7 @@ test "food that's tossed under a wave shows in gold when it drains, except on ba
   tab = seen.tab
   play(edit seen, 5s)
   tab.press("t")
-  seen.twin.grant(:toss(middle))
+  seen.twin.grant(:toss(middle_of_the_beach))
   expect gold_in(save(tab)).is_empty() and tally(tab)[3] == "2,909"
   run(edit seen.twin, 50ms)
 

@@ -1,5 +1,6 @@
 import shading { Vec2 }
-import ./shore/stroke { Hand }
+import ./helpers/strokes { wave_across }
+import ./helpers/worlds { run_world }
 import ./shore/swell { Mood }
 import ./world { World }
 
@@ -160,12 +161,10 @@ test "in every frame, a view that nobody has moved shows nine in ten of the bird
   world.grant(:set_mood(mood))
   for frame in 0..1400 {
     if frame % 140 == 0 and keys.bytes.get(frame / 140) is some(key) {
-      var hand = Hand()
-      for x in [0, 200] { hand.press_at(vec2(F32(x), F32(key - '0') * 10)) }
-      world.grant(:send(hand.lift() else panic("that was a stroke")))
+      world.grant(:send(wave_across(F32(key - '0') * 10)))
     }
 
-    for _ in 0..3 { world.tick() }
+    run_world(edit world, 3)
     for k, edit finder in finders {
       watch(edit finder, world.flock.birds, sizes[k])
       expect shows_nine_in_ten(finder, world.flock.birds)

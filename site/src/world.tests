@@ -1,20 +1,16 @@
-import shading { Vec2, vec2 }
+import shading { vec2 }
 import ./birds/bird { Activity, Bird }
 import ./census { Census }
-import ./rules/handful { is_within, tossed_squares }
+import ./helpers/strokes { wave_across, wave_of }
+import ./helpers/tosses { is_within, middle_of_the_beach, tossed_squares }
+import ./helpers/worlds { run_world, second }
 import ./rules/plan { Plan }
 import ./rules/sand { Strip }
 import ./shore/layout { row_at, strip_at }
-import ./shore/stroke { Hand }
 import ./shore/tracks { Mark }
 
 const before_the_sneaker = 3200
-const second = 60
 const minute = 60 * second
-
-fn run(edit world: World, ticks: Int) {
-  for _ in 0..ticks { world.tick() }
-}
 
 fn meals(world: World) -> Int { world.flock.birds.sum(bird => Int(bird.energy.meals)) }
 
@@ -34,7 +30,7 @@ test "in a regular surf, birds chase the backwash far down and keep their feet d
 test "the birds' meals are exactly the morsels that left the sand" {
   var world = World(1)
   (meals_before, taken_before) = (meals(world), world.beach.morsels_taken())
-  run(edit world, 1000)
+  run_world(edit world, 1000)
   expect meals(world) - meals_before == world.beach.morsels_taken() - taken_before
   expect meals(world) - meals_before > 1500
 }
@@ -47,9 +43,9 @@ fn marks_near_the_sea(marks: [u32]) -> Int {
 
 test "a wave erases most of the marks that the birds left low on the beach" {
   var world = World(1)
-  run(edit world, 150)
+  run_world(edit world, 150)
   before = copy world.tracks
-  run(edit world, 360)
+  run_world(edit world, 360)
   for (earlier, left) in [
     (before.prints, world.tracks.prints),
     (before.holes, world.tracks.holes),
@@ -83,18 +79,12 @@ test "a sneaker wave sends the birds flying, and they're wary until they've forg
   expect most_during(edit world, 1500, near_the_sea) > 700
 }
 
-fn stroke(edit world: World, places: [Vec2]) {
-  var hand = Hand()
-  for at in places { hand.press_at(at) }
-  world.grant(:send(hand.lift() else panic("a stroke makes a wave")))
-}
-
-fn stroke_across(edit world: World, y: F32) { stroke(edit world, [vec2(0, y), vec2(200, y)]) }
+fn stroke_across(edit world: World, y: F32) { world.grant(:send(wave_across(y))) }
 
 test "no bird does anything about a wave until it shows on the sand" {
   set_time_limit(2m)
   var calm = World(1)
-  run(edit calm, each(0, 120, 300))
+  run_world(edit calm, each(0, 120, 300))
   var threatened = copy calm, ticks_unseen = 0
   stroke_across(edit threatened, 64)
   while threatened.beach.waterlines == calm.beach.waterlines {
@@ -115,8 +105,8 @@ test "a person who keeps a rhythm makes the birds bolder than a choppy sea does"
   choppy.grant(:set_mood(:choppy))
   for gap in [430, 415, 425, 410, 420, 430] {
     rhythmic.grant(:long_wave)
-    run(edit rhythmic, gap)
-    run(edit choppy, gap)
+    run_world(edit rhythmic, gap)
+    run_world(edit choppy, gap)
   }
 
   expect Census.of(rhythmic).temper() == "Bold" and Census.of(choppy).boldness < 45
@@ -126,11 +116,11 @@ test "a stroke sends its wave even after a flurry of taps" {
   set_time_limit(2m)
   var world = World(1)
   for _ in 0..16 {
-    stroke(edit world, [vec2(30, 30)])
-    run(edit world, 15)
+    world.grant(:send(wave_of([vec2(30, 30)])))
+    run_world(edit world, 15)
   }
 
-  stroke(edit world, [vec2(160, 62)])
+  world.grant(:send(wave_of([vec2(160, 62)])))
   expect most_during(edit world, 300, later => later.beach.waterlines[160].level) > 580
 }
 
@@ -273,7 +263,7 @@ test "after five minutes of a choppy sea, a surprise still sends the flock flyin
   set_time_limit(10m)
   var world = World(1)
   world.grant(:set_mood(:choppy))
-  run(edit world, 5 * minute)
+  run_world(edit world, 5 * minute)
   stroke_across(edit world, 60)
   var rerun = copy world
   expect most_during(edit world, 6 * second, airborne) > 1000
@@ -342,7 +332,7 @@ test "a flock that has been worn out floats on a wave, and feeds itself back to 
   }
 
   expect most_floating > 1000
-  run(edit world, 15_000)
+  run_world(edit world, 15_000)
   expect world.flock.birds.count(has_under_a_meal) < 300
   expect most_during(edit world, 5 * minute - 15_000, worn_out) <= 210
 }
@@ -366,19 +356,17 @@ fn digest(words: [u32]) -> u32 {
 test "with no food tossed, the birds, sand and tracks are as they were before there was any" {
   set_time_limit(2m)
   var world = World(1)
-  run(edit world, 13 * second)
+  run_world(edit world, 13 * second)
   expect fingerprint(world) == (1038050103, 316402521, 2629604234)
   stroke_across(edit world, 60)
   world.grant(:set_mood(:choppy))
-  run(edit world, minute)
+  run_world(edit world, minute)
   expect fingerprint(world) == (1514204671, 1044825244, 1791748990)
 }
 
-const middle = Aim { x: 1000, y: 240 }
-
 fn opened_for(seconds: Int) -> World {
   var world = World(1)
-  run(edit world, seconds * second)
+  run_world(edit world, seconds * second)
   world
 }
 
@@ -386,9 +374,9 @@ test "food that's tossed under a wave is eaten when it drains, and the water nev
   set_time_limit(2m)
   var untouched = opened_for(5)
   var world = copy untouched
-  world.grant(:toss(middle))
+  world.grant(:toss(middle_of_the_beach))
   landed = tossed_squares(world.beach.strips)
-  expect landed.size == 50 and landed.all(square => is_within(square, 70, middle))
+  expect landed.size == 50 and landed.all(square => is_within(square, 70, middle_of_the_beach))
   expect world.beach.morsels_taken() == 2909
 
   meals_before = meals(world)
@@ -408,9 +396,9 @@ test "food that's tossed under a wave is eaten when it drains, and the water nev
 test "two handfuls land in 100 different squares that were empty" {
   var world = opened_for(5)
   before = copy world.beach.strips
-  for _ in 0..2 { world.grant(:toss(middle)) }
+  for _ in 0..2 { world.grant(:toss(middle_of_the_beach)) }
   landed = tossed_squares(world.beach.strips)
-  expect landed.size == 100 and landed.all(square => is_within(square, 100, middle))
+  expect landed.size == 100 and landed.all(square => is_within(square, 100, middle_of_the_beach))
   expect landed.all(((strip, row)) => not before[strip].has_morsel[row])
 }
 
@@ -419,13 +407,13 @@ test "food on dry sand feeds no bird until a wave has covered it" {
   var world = opened_for(5)
   world.grant(:toss(Aim { x: 1130, y: 570 }))
   expect world.flock.birds.count(bird => (bird.at - vec2(113, 57)).length() < 4) > 10
-  run(edit world, 10 * second)
+  run_world(edit world, 10 * second)
   expect tossed_squares(world.beach.strips).size == 50
 
   // The first of these sends the flock flying, and it's ready for the second.
   for _ in 0..2 {
     stroke_across(edit world, 64)
-    run(edit world, 8 * second)
+    run_world(edit world, 8 * second)
   }
 
   expect tossed_squares(world.beach.strips).size < 30
@@ -435,9 +423,9 @@ test "tosses can fill the whole beach, after which they add nothing, and the bir
   set_time_limit(5m)
   var world = World(1)
   room = world.beach.strips.sum(strip => strip.has_morsel.count(is_there => not is_there))
-  for _ in 0..320 { world.grant(:toss(middle)) }
+  for _ in 0..320 { world.grant(:toss(middle_of_the_beach)) }
   expect tossed_squares(world.beach.strips).size == room
   expect world.beach.strips.all(strip => not strip.has_morsel.has(false))
-  run(edit world, 10 * second)
+  run_world(edit world, 10 * second)
   expect tossed_squares(world.beach.strips).size < room - 1000
 }

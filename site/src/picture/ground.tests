@@ -1,7 +1,7 @@
+import /site/src/helpers/strokes { wave_of }
 import /site/src/shore/beach { Beach }
 import /site/src/shore/layout { StripIndex }
 import /site/src/shore/stains { Stains }
-import /site/src/shore/stroke { Hand }
 import /site/src/shore/wave { Wave }
 import ./daylight { light_at }
 
@@ -12,9 +12,7 @@ type Pause = Int where 0 <= it <= 90
 data Dab { from: StripIndex, length: u8, tip: Tip, pause: Pause }
 
 fn Dab.wave(self) -> Wave {
-  var hand = Hand()
-  for x in [@from, @from + @length / 4] { hand.press_at(vec2(F32(x), F32(@tip))) }
-  hand.lift() else panic("a stroke makes a wave")
+  wave_of([@from, @from + @length / 4].map(x => vec2(F32(x), F32(@tip))))
 }
 
 const close_up = Scene { time: 0, pixel_size: 0.04, light: light_at(0) }

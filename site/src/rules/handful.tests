@@ -1,20 +1,4 @@
-// The strip and the row of each tossed morsel.
-pub fn tossed_squares(strips: [Strip]) -> List<(Int, Int)> {
-  var found = List<(Int, Int)>()
-  for index, strip in strips {
-    for row, is_tossed in strip.is_tossed {
-      if is_tossed { found.push((index, row)) }
-    }
-  }
-
-  found
-}
-
-// Whether all of a square is that many centimeters from the aim, or nearer.
-pub fn is_within(square: (Int, Int), centimeters: Int, aim: Aim) -> Bool {
-  (along, up) = ((square.0 * 10 + 5 - aim.x).abs() + 5, (square.1 * 10 + 5 - aim.y).abs() + 5)
-  along * along + up * up <= centimeters * centimeters
-}
+import /site/src/helpers/tosses { tossed_squares }
 
 // A plain model, which looks over all of the sand for each morsel.
 fn toss_one_by_one(edit strips: [Strip], aim: Aim) {

@@ -1,4 +1,4 @@
-import ./stroke { Hand }
+import /site/src/helpers/strokes { wave_of }
 import ./wave { Front }
 
 fn even_wave(reach: F32) -> Wave { Wave(1, _ => Front { age: -1, reach }) }
@@ -56,11 +56,7 @@ type Tip = Int where 14 <= it <= 64
 type Pause = Int where 0 <= it <= 45
 data Tap { strip: StripIndex, tip: Tip, pause: Pause }
 
-fn Tap.wave(self) -> Wave {
-  var hand = Hand()
-  hand.press_at(vec2(F32(@strip), F32(@tip)))
-  hand.lift() else panic("a tap makes a wave")
-}
+fn Tap.wave(self) -> Wave { wave_of([vec2(F32(@strip), F32(@tip))]) }
 
 test "however quickly waves are sent, each runs as far as it should, and the water never jumps" (
   taps: [Tap; 40],

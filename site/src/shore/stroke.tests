@@ -1,10 +1,5 @@
 import shading { vec2 }
-
-fn wave_of(places: [Vec2]) -> Wave {
-  var hand = Hand()
-  for at in places { hand.press_at(at) }
-  hand.lift() else panic("a stroke makes a wave")
-}
+import /site/src/helpers/strokes { wave_of }
 
 test "a stroke up the beach sends a tongue of water as far as it went" {
   wave = wave_of([vec2(60, -10), vec2(60, 50)])

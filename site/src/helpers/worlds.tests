@@ -1,5 +1,11 @@
-// A helper for tests that compare two runs.
-import ./world { World }
+// Helpers for tests that run a world.
+import /site/src/world { World }
+
+pub const second = 60
+
+pub fn run_world(edit world: World, ticks: Int) {
+  for _ in 0..ticks { world.tick() }
+}
 
 // This leaves out just the sea's schedule and the beach's luck, which soon show in the rest.
 pub fn expect_same(world: World, other: World) {
