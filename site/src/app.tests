@@ -1,13 +1,12 @@
 import shading { Vec2, vec2 }
 import test_tabs { BrowserTab, css, open_tab, wait }
 import ./birds/bird { Bird }
+import ./helpers/pictures { draw_after, is_coral, is_dry_sand, is_water, is_white, sample_picture }
+import ./helpers/tabs { open_beach, tally, wind_back }
+import ./helpers/viewing { Viewing }
 import ./picture/morsels
 import ./portrait { choose_subject }
 import ./shore/tracks { Mark, cell_at }
-import ./viewing {
-  Viewing, draw_after, is_coral, is_dry_sand, is_water, is_white, open_beach, sample_picture, tally,
-  wind_back,
-}
 import ./world { World }
 
 with test_tabs
@@ -36,7 +35,7 @@ test "without WebGPU, pressing F doesn't blank the page" {
 
 test "the notice shows for just as long as there's no GPU, however far the camera has zoomed" {
   set_time_limit(20m)
-  tab = Viewing().tab
+  tab = open_beach()
   wait(100ms)
   for _ in 0..3 {
     tab.lose_gpu(missing_for: 3s)
@@ -202,8 +201,7 @@ test "bare sand hides the birds and the morsels, brings out the marks, and adds 
   // A followed bird stays. It's close to the controls, so the view is moved back to the whole
   // beach.
   tab.press("b")
-  tab.finger_down(css("canvas"), F64(bodies[0].x * 5), F64((bodies[0].y + 32) * 5))
-  tab.finger_up()
+  seen.tap(bodies[0])
   wait(50ms)
   tab.press("up")
   draw_after(tab, 1s)
@@ -310,8 +308,7 @@ test "a right click sends no wave" {
   seen.point_at(vec2(50, 63))
   seen.tab.right_click(css("canvas"))
   seen.look_after(3500ms)
-  expect seen.colors_down(50, 54, 60).any(is_dry_sand)
-    and seen.tab.texts(css(".tally dd"))[2] == "0"
+  expect seen.colors_down(50, 54, 60).any(is_dry_sand) and tally(seen.tab)[2] == "0"
 }
 
 test "the beach is drawn again after the browser has taken its GPU away for a while" {
@@ -330,13 +327,13 @@ test "the tally counts the birds and their meals, and the W key startles them" {
   taken = seen.twin.beach.morsels_taken().with_commas()
   expect seen.tab.texts(css(".tally dt"))
     == ["The flock is", "On foot", "In the air", "Morsels taken"]
-  expect seen.tab.texts(css(".tally dd")) == ["Bold", "2,100", "0", taken]
+  expect tally(seen.tab) == ["Bold", "2,100", "0", taken]
 
   seen.tab.press("w")
   seen.twin.grant(:long_wave)
   seen.look_after(4s)
   airborne = seen.twin.flock.birds.count(bird => bird.height > 0)
-  expect seen.tab.texts(css(".tally dd"))[..3]
+  expect tally(seen.tab)[..3]
     == ["Startled", (2100 - airborne).with_commas(), airborne.with_commas()]
 }
 
@@ -451,12 +448,12 @@ test "on a phone nothing overlaps, and a pinch zooms without sending a wave" {
   tab.finger_up()
   tab.finger_up(finger: 2)
   seen.look_after(4s)
-  expect tab.count(css(".title.faded")) == 1 and tab.texts(css(".tally dd"))[2] == "0"
+  expect tab.count(css(".title.faded")) == 1 and tally(tab)[2] == "0"
 }
 
 test "in any window, with or without a bird's card, all the words and buttons are in the clear" {
   set_time_limit(20m)
-  tab = Viewing().tab
+  tab = open_beach()
   wait(100ms)
   for button in ["Still", "Follow a bird", "Show all"] {
     tab.click(button)

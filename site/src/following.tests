@@ -1,45 +1,13 @@
-// These find the followed bird by its ring, on bare sand, where nothing else is that yellow.
+// Following a bird, and keeping it in sight.
 import shading { vec2 }
-import test_tabs { BoundingBox, BrowserTab, css, wait }
+import test_tabs { BrowserTab, css, wait }
+import ./helpers/pictures { expect_bird_in_sight, is_water, is_white }
+import ./helpers/tabs { drag, open_beach, tally, tap_at }
+import ./helpers/viewing { Viewing }
+import ./helpers/worlds { run_world, second }
 import ./picture/guides { middle_of }
-import ./saving { decode, save }
-import ./viewing { Viewing, covers, drag_finger, is_water, is_white, open_beach, tally, tap_pixel }
 
 with test_tabs
-
-fn yellow_columns(row: [u8]) -> List<Int> {
-  List.filled_by(row.size / 3, x => x).filter(x => {
-    (red, green, blue) = (Int(row[x * 3]), Int(row[x * 3 + 1]), Int(row[x * 3 + 2]))
-    red > 170 and red * 7 < green * 10 < red * 9 and blue * 2 < red
-  })
-}
-
-// The line for the bird's daring is yellow too, but is longer than any dot.
-fn has_line(columns: [Int]) -> Bool {
-  columns.size > 15 and List.filled_by(columns.size - 15, k => columns[k + 15] - columns[k]).has(15)
-}
-
-fn ring_in(rows: [List<u8>]) -> BoundingBox? {
-  yellow = rows.map(row => yellow_columns(row))
-  ys = List.filled_by(rows.size, y => y).filter(y => {
-    not yellow[y].is_empty()
-      and not yellow[max(y - 1, 0)..min(y + 2, rows.size)].any(columns => has_line(columns))
-  })
-
-  xs = ys.flat_map(y => yellow[y])
-  (left, right, top, bottom) = (try xs.min(), try xs.max(), try ys.min(), try ys.max())
-  BoundingBox { x: F64(left), y: F64(top), width: F64(right - left), height: F64(bottom - top) }
-}
-
-pub fn expect_bird_in_sight(tab: BrowserTab, after: Duration) {
-  wait(after - 50ms)
-  window = tab.bounding_box(css("canvas"))
-  rows =
-    decode(save(tab), width: window.width.to_int_clamped(), height: window.height.to_int_clamped())
-  ring = ring_in(rows) else panic("the bird isn't in the picture")
-  expect ring.width >= 6.0 and (ring.width - ring.height).abs() <= 4.0
-  expect not covers(tab).any(cover => cover.overlaps(ring))
-}
 
 fn follow_from_five_seconds(width: Int, height: Int) -> BrowserTab {
   tab = open_beach(width: width, height: height)
@@ -63,9 +31,9 @@ test "a tapped bird stays in sight, whether or not the view was dragged past the
   tab = open_beach(width: 320, height: 568)
   wait(9s)
   tab.click("Pause")
-  if each(true, false) { drag_finger(tab, 160.0, 400.0, 380.0) }
+  if each(true, false) { drag(tab, :finger, vec2(160, 400), vec2(160, 380)) }
   wait(500ms)
-  tap_pixel(tab, 120.0, 290.0)
+  tap_at(tab, vec2(120, 290))
   for button in ["Bare sand", "Play"] { tab.click(button) }
   expect_bird_in_sight(tab, after: 36s)
 }
@@ -96,14 +64,14 @@ test "the view follows a bird past the shore's end or the open sea, and the sea 
   // This is the bird that will be the farthest to the left, or out to sea, after that many seconds.
   (seconds, way) = each((6, vec2(1, 0)), (7, vec2(0, 1)))
   var later = copy seen.twin
-  for _ in 0..seconds * 60 { later.tick() }
+  run_world(edit later, seconds * second)
   distances = later.flock.birds.map(bird => (middle_of(bird) - vec2(0, -32)).dot(way))
   farthest = distances.min() else panic("there are birds")
   expect farthest < -5
   bird = seen.twin.flock.birds[distances.find(farthest) else panic("it's one of them")]
 
   tab.press("p")
-  tap_pixel(tab, F64(middle_of(bird).x * 5), F64((middle_of(bird).y + 32) * 5))
+  seen.tap(middle_of(bird))
   for key in ["b", "p"] { tab.press(key) }
   expect_bird_in_sight(tab, after: 1s * seconds)
   down_the_edge = List.filled_by(140, k => tab.color_at(css("canvas"), 5.0, F64(k * 4)))

@@ -1,6 +1,7 @@
+import shading { vec2 }
 import test_tabs { BoundingBox, BrowserTab, becomes_true, css, wait }
-import ./following { expect_bird_in_sight }
-import ./viewing { covers, is_promised, open_beach, tap_pixel, wind_back }
+import ./helpers/pictures { expect_bird_in_sight }
+import ./helpers/tabs { covers, open_beach, tap_at, wind_back }
 
 with test_tabs
 
@@ -35,12 +36,18 @@ test "on a phone on its side, the paused controls leave the card readable and th
   tab = open_beach(width: width, height: height)
   wait(9s)
   tab.click("Pause")
-  if width == 480 { tap_pixel(tab, 240.0, 170.0) } else { tab.click("Follow a bird") }
+  if width == 480 { tap_at(tab, vec2(240, 170)) } else { tab.click("Follow a bird") }
   wait(100ms)
   expect tab.texts(css(".bird dt")) == ["Last waves", "Expects", "Daring", "Energy"]
   expect_all_readable(tab)
   tab.press("b")
   expect_bird_in_sight(tab, after: 1900ms)
+}
+
+// The windows that README.md promises.
+fn is_promised(width: Int, height: Int) -> Bool {
+  width <= 3 * height
+    and [(320, 568), (480, 320), (800, 280)].any(least => width >= least.0 and height >= least.1)
 }
 
 // These have the smallest sizes, and both sides of each at which the style sheet changes.

@@ -1,9 +1,10 @@
 import test_tabs { BrowserTab, TestColor, css, wait }
-import ./picture/guides { middle_of }
-import ./viewing {
-  Viewing, draw_after, is_dry_sand, is_water, is_white, open_beach, reading, sample_picture, tally,
-  wind_back,
+import ./helpers/pictures {
+  Projection, draw_after, is_dry_sand, is_water, is_white, sample_picture, whole_depth,
 }
+import ./helpers/tabs { card, drag, open_beach, reading, tally, tap_at, wind_back }
+import ./helpers/viewing { Viewing }
+import ./picture/guides { middle_of }
 
 with test_tabs
 
@@ -170,24 +171,9 @@ test "keys and buttons step by a tenth, and the slider's arrows leave the view a
   expect reading(tab) == "0.2 s ago" and sample_picture(tab) != picture
 }
 
-fn card(tab: BrowserTab) -> List<Text> { tab.texts(css(".bird h2, .bird dd")) }
-
 fn card_for(world: World, index: Int) -> List<Text> {
   bird = Portrait.of(world.flock.birds[index], world.now)
   [bird.doing, bird.remembers, bird.expects, bird.temper, bird.energy.with_commas()]
-}
-
-fn tap_at(tab: BrowserTab, pixel: Vec2) {
-  tab.finger_down(css("canvas"), F64(pixel.x), F64(pixel.y))
-  tab.finger_up()
-  wait(50ms)
-}
-
-fn drag_by(tab: BrowserTab, pixels: Vec2) {
-  tab.point_at(css("canvas"), 300.0, 150.0)
-  tab.pointer_down()
-  tab.point_at(css("canvas"), F64(300 + pixels.x), F64(150 + pixels.y))
-  tab.pointer_up()
 }
 
 test "in a pause a drag moves the view, and a tap follows a bird, whose card winds back too" {
@@ -201,18 +187,20 @@ test "in a pause a drag moves the view, and a tap follows a bird, whose card win
 
   // Twice as close, and then 2 m to the left.
   tab.click("Zoom in")
-  drag_by(tab, vec2(200, 0))
+  drag(tab, :mouse, vec2(300, 150), vec2(500, 150))
   wait(2s)
-  top_left = vec2(30, 7.2)
+  closer = Projection { top_left: vec2(30, 7.2), scale: 10 }
   index = tapped_bird(seen.twin.flock.birds, vec2(70, 30)) else panic("the flock is there")
-  tap_at(tab, (middle_of(seen.twin.flock.birds[index]) - top_left) * 10)
+  tap_at(tab, closer.pixel_of(middle_of(seen.twin.flock.birds[index])))
+  wait(50ms)
   expect card(tab) == card_for(seen.twin, index)
 
   // The view can still be dragged away from the bird, out to the open water.
-  drag_by(tab, vec2(0, 400))
+  drag(tab, :mouse, vec2(300, 150), vec2(300, 550))
   draw_after(tab, 2s)
   expect is_water(tab.color_at(css("canvas"), 500.0, 100.0))
   tap_at(tab, vec2(500, 100))
+  wait(50ms)
   expect card(tab) == card_for(seen.twin, index)
 
   for _ in 0..5 { tab.press(",") }
@@ -255,7 +243,7 @@ test "the slider goes back thirty seconds, to moments that look as they did, and
 
 test "on a small phone, a drag in a pause brings the birds out from under the controls" {
   set_time_limit(30m)
-  var seen = Viewing { tab: open_beach(has_touch_screen: true), twin: World(1) }
+  var seen = Viewing.of(open_beach(has_touch_screen: true))
   tab = seen.tab
   tab.resize(320, 568)
   seen.look_after(13s)
@@ -263,13 +251,11 @@ test "on a small phone, a drag in a pause brings the birds out from under the co
   wait(50ms)
   (tally_box, controls) = (tab.bounding_box(css(".tally")), tab.bounding_box(css(".controls")))
   spots = seen.twin.flock.birds
-    .map(bird => (middle_of(bird) - vec2(100, -32)) * (568.0 / 112.0) + vec2(160, 0))
+    .map(bird => whole_depth(320, 568).pixel_of(middle_of(bird)))
     .filter(spot => 0 < spot.x < 320)
   expect spots.count(spot => F64(spot.y) > controls.y) * 10 > spots.size * 8
 
-  tab.finger_down(css("canvas"), 160.0, 400.0)
-  tab.finger_move(css("canvas"), 160.0, 200.0)
-  tab.finger_up()
+  drag(tab, :finger, vec2(160, 400), vec2(160, 200))
   draw_after(tab, 2s)
   expect tally(tab) == ["Bold", "2,100", "0", "3,979"] and tab.count(css(".title.faded")) == 0
 

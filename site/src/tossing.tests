@@ -1,14 +1,14 @@
 import shading { Vec2, vec2 }
-import test_tabs { BrowserTab, css, wait }
+import test_tabs { css, wait }
 import ./birds/bird { Bird }
+import ./helpers/pictures { decode, save, whole_beach }
+import ./helpers/tabs { open_beach, reading, tally, wind_back }
 import ./helpers/tosses { is_within, middle_of_the_beach, tossed_squares }
+import ./helpers/viewing { Viewing }
 import ./picture/guides { middle_of }
 import ./picture/morsels
 import ./portrait { tapped_bird }
 import ./rules/handful { Aim }
-import ./saving { decode, save }
-import ./viewing { Viewing, open_beach, reading, tally, wind_back }
-import ./world { World }
 
 with test_tabs
 
@@ -19,7 +19,7 @@ fn gold_in(png: [u8]) -> List<Vec2> {
     for x in 0..1000 {
       (red, green, blue) = (row[x * 3], row[x * 3 + 1], row[x * 3 + 2])
       if red > 200 and 165 < green < red and blue < 70 {
-        places.push(vec2(F32(x) + 0.5, F32(y) + 0.5) / 5 - vec2(0, 32))
+        places.push(whole_beach.place_of(vec2(F32(x), F32(y)) + 0.5))
       }
     }
   }
@@ -31,26 +31,16 @@ fn is_near_any(place: Vec2, others: [Vec2]) -> Bool {
   others.any(other => (other - place).length() < 0.5)
 }
 
-fn run(edit world: World, time: Duration) {
-  for _ in 0..time.ms() / 50 * 3 { world.tick() }
-}
-
-fn play(edit seen: Viewing, time: Duration) {
-  wait(time)
-  run(edit seen.twin, time)
-}
-
 test "food that's tossed under a wave shows in gold when it drains, except on bare sand" {
   set_time_limit(30m)
   var seen = Viewing()
   tab = seen.tab
-  play(edit seen, 5s)
+  seen.play(5s)
   tab.press("t")
   seen.twin.grant(:toss(middle_of_the_beach))
-  expect gold_in(save(tab)).is_empty() and tally(tab)[3] == "2,909"
-  run(edit seen.twin, 50ms)
+  expect gold_in(seen.save_after(50ms)).is_empty() and tally(tab)[3] == "2,909"
 
-  play(edit seen, 3950ms)
+  seen.play(3950ms)
   tab.press("p")
   picture = save(tab)
   (gold, uncovered) = (gold_in(picture), morsels.tossed(seen.twin.beach.strips))
@@ -63,7 +53,7 @@ test "food that's tossed under a wave shows in gold when it drains, except on ba
   expect save(tab) == picture
 
   tab.press("p")
-  play(edit seen, 4s)
+  seen.play(4s)
   expect tally(tab)[3] == seen.twin.beach.morsels_taken().with_commas()
 }
 
@@ -93,11 +83,6 @@ fn beneath(bird: Bird) -> Aim {
   Aim { x: (bird.at.x * 10).round().to_int_clamped(), y: (bird.at.y * 10).round().to_int_clamped() }
 }
 
-fn tap_on(tab: BrowserTab, bird: Bird) {
-  tab.finger_down(css("canvas"), F64(middle_of(bird).x * 5), F64((middle_of(bird).y + 32) * 5))
-  tab.finger_up()
-}
-
 // Tosses in the twin too, and looks for that handful in the next frame. The bird's yellow guides
 // are left out of the picture, by following it no longer. Returns how many golden pixels are in
 // bills.
@@ -106,7 +91,7 @@ fn expect_a_handful(edit seen: Viewing, aim: Aim, is_following: Bool) -> Int {
   landed = tossed_squares(seen.twin.beach.strips)
   expect landed.size == 50 and landed.all(square => is_within(square, 100, aim))
   expect seen.tab.is_visible("Pause") and reading(seen.tab) == ""
-  play(edit seen, 50ms)
+  seen.play(50ms)
   expect seen.tab.count(css(".bird")) == Int(is_following)
   seen.tab.press("p")
   seen.tab.press(if is_following { "f" } else { "0" })
@@ -124,14 +109,14 @@ fn expect_a_handful(edit seen: Viewing, aim: Aim, is_following: Bool) -> Int {
 test "the button ends a pause, and tosses to the bird that was tapped" {
   set_time_limit(30m)
   var seen = Viewing()
-  play(edit seen, 9s)
+  seen.play(9s)
   seen.tab.press("p")
   birds = seen.twin.flock.birds
   bird = copy birds[tapped_bird(birds, vec2(40, 22)) else panic("the flock is there")]
   expect seen.twin.beach.strips[bird.at.x.to_int_clamped()].is_draining(
     bird.at.y.to_int_clamped(0, 79)
   )
-  tap_on(seen.tab, bird)
+  seen.tap(middle_of(bird))
   wait(50ms)
   seen.tab.click("Toss food")
   expect expect_a_handful(edit seen, beneath(bird), true) > 0
@@ -142,7 +127,7 @@ test "a toss in the past lands beneath a flying bird, though no frame has shown 
   var seen = Viewing()
   seen.tab.press("w")
   seen.twin.grant(:long_wave)
-  play(edit seen, 8s)
+  seen.play(8s)
   bird = copy (seen.twin.flock.birds.first_where(bird => {
     bird.height > 7 and 55 < bird.at.y < 70 and 20 < bird.at.x < 180
   }) else panic("the flock is wheeling"))
@@ -150,15 +135,15 @@ test "a toss in the past lands beneath a flying bird, though no frame has shown 
   wait(1s)
   seen.tab.press("p")
   seen.tab.type("Look back", "-10")
-  tap_on(seen.tab, bird)
+  seen.tap(middle_of(bird))
   seen.tab.press_in("Toss food", "enter")
   _ = expect_a_handful(edit seen, beneath(bird), true)
 }
 
 test "with no bird followed, a touch on the button tosses to the middle of the view as it's shown" {
   set_time_limit(30m)
-  var seen = Viewing { tab: open_beach(has_touch_screen: true), twin: World(1) }
-  play(edit seen, 1s)
+  var seen = Viewing.of(open_beach(has_touch_screen: true))
+  seen.play(1s)
 
   // Twice as close, and then as far as the view goes to the left.
   seen.tab.press("p")
@@ -172,15 +157,15 @@ test "with no bird followed, a touch on the button tosses to the middle of the v
 test "a handful shows even in the thick of the flock" {
   set_time_limit(30m)
   var seen = Viewing()
-  play(edit seen, 5s)
+  seen.play(5s)
   seen.tab.press("p")
   birds = seen.twin.flock.birds
   bird = copy birds[tapped_bird(birds, vec2(113, 58)) else panic("the flock is there")]
   expect birds.count(other => (other.at - bird.at).length() < 4) > 40
-  tap_on(seen.tab, bird)
+  seen.tap(middle_of(bird))
   seen.tab.press("t")
   seen.twin.grant(:toss(beneath(bird)))
-  play(edit seen, 50ms)
+  seen.play(50ms)
   for key in ["p", "f"] { seen.tab.press(key) }
   wait(2s)
 
@@ -189,7 +174,8 @@ test "a handful shows even in the thick of the flock" {
   uncovered = morsels.tossed(seen.twin.beach.strips)
   expect uncovered.size == 50
   for at in uncovered {
-    (x, y) = ((at.x * 5).to_int_clamped(), ((at.y + 32) * 5).to_int_clamped())
+    pixel = whole_beach.pixel_of(at)
+    (x, y) = (pixel.x.to_int_clamped(), pixel.y.to_int_clamped())
     expect List.filled_by(9, k => (x + k % 3 - 1, y + k / 3 - 1)).any(((column, row)) => {
       rows[row][column * 3] > 200 and Int(rows[row][column * 3]) - rows[row][column * 3 + 2] > 90
     })
