@@ -6,8 +6,31 @@ import ./helpers/tabs { drag, open_beach, tally, tap_at }
 import ./helpers/viewing { Viewing }
 import ./helpers/worlds { run_world, second }
 import ./picture/guides { middle_of }
+import ./portrait { choose_subject }
 
 with test_tabs
+
+test "following a bird shows what it remembers, and marks its plan on the sand" {
+  set_time_limit(20m)
+  var seen = Viewing()
+  seen.tab.click("Follow a bird")
+  seen.look_after(50ms)
+  subject = choose_subject(seen.twin.flock.birds, vec2(100, 24)) else panic("there are birds")
+  seen.look_after(5s)
+  bird = seen.twin.flock.birds[subject]
+  expect seen.tab.texts(css(".bird h2")) == [bird.activity.label]
+  expect bird.memory.waves.map(wave => wave.reach) == [450, 446, 463]
+  expect seen.tab.texts(css(".bird dd"))
+    == ["4.5, 4.5, 4.6 m", "4.5 m, in 1 s", "Bold", bird.energy.left.with_commas()]
+
+  middle = List.filled_by(160, y => seen.tab.color_at(css("canvas"), 540.0, F64(y + 280)))
+  expect middle.any(color => color.r < 130 and color.b > 240)
+  expect middle.any(color => color.r > 240 and color.g > 190 and color.b < 100)
+
+  seen.tab.press("f")
+  seen.look_after(50ms)
+  expect seen.tab.count(css(".bird")) == 0
+}
 
 fn follow_from_five_seconds(width: Int, height: Int) -> BrowserTab {
   tab = open_beach(width: width, height: height)

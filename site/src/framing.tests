@@ -1,8 +1,10 @@
-// What the picture shows, in windows of many shapes.
+// Which part of the beach the picture shows, as a person moves it, in windows of many shapes.
 import shading { vec2 }
-import test_tabs { BoundingBox, BrowserTab, wait }
+import test_tabs { BoundingBox, BrowserTab, css, wait }
 import ./birds/bird { Bird }
-import ./helpers/pictures { color_at, decode, save, whole_depth, whole_shore }
+import ./helpers/pictures {
+  color_at, decode, draw_after, is_dry_sand, is_water, save, whole_depth, whole_shore,
+}
 import ./helpers/tabs { covers, drag, open_beach, tally }
 import ./helpers/tosses { is_within, middle_of_the_beach, tossed_squares }
 import ./helpers/viewing { Viewing }
@@ -97,4 +99,82 @@ test "a window with the whole depth of the beach opens on its middle, where a to
   })
 
   expect golden > 30
+}
+
+test "the wheel zooms in on the place under the pointer" {
+  set_time_limit(20m)
+  var seen = Viewing()
+  seen.look_after(100ms)
+  expect is_water(seen.color_at(vec2(100, -25)))
+  for _ in 0..12 { seen.tab.scroll_by(css("canvas"), 0.0, -300.0) }
+  seen.look_after(2200ms)
+  expect not is_water(seen.color_at(vec2(100, -25)))
+}
+
+test "keys alone bring the sea or the dunes close, even where there are no zoom buttons" {
+  set_time_limit(20m)
+  var seen = Viewing()
+  seen.tab.resize(640, 360)
+  seen.look_after(50ms)
+  for _ in 0..8 { seen.tab.press("+") }
+  for (key, is_sea) in [("up", true), ("down", false)] {
+    for _ in 0..50 { seen.tab.press(key) }
+    seen.look_after(500ms)
+    for y in [20.0, 180.0] {
+      color = seen.tab.color_at(css("canvas"), 320.0, y)
+      expect is_water(color) == is_sea and is_dry_sand(color) != is_sea
+    }
+  }
+}
+
+test "on a phone a pinch zooms without sending a wave" {
+  set_time_limit(20m)
+  var seen = Viewing()
+  tab = seen.tab
+  tab.resize(390, 800)
+  seen.look_after(50ms)
+  expect tab.count(css(".title.faded")) == 0
+
+  tab.finger_down(css("canvas"), 180.0, 640.0)
+  tab.finger_down(css("canvas"), 220.0, 640.0, finger: 2)
+  tab.finger_move(css("canvas"), 320.0, 640.0, finger: 2)
+  tab.finger_up()
+  tab.finger_up(finger: 2)
+  seen.look_after(4s)
+  expect tab.count(css(".title.faded")) == 1 and tally(tab)[2] == "0"
+}
+
+test "on a small phone, a drag in a pause brings the birds out from under the controls" {
+  set_time_limit(30m)
+  var seen = Viewing.of(open_beach(has_touch_screen: true))
+  tab = seen.tab
+  tab.resize(320, 568)
+  seen.look_after(13s)
+  tab.tap("Pause")
+  wait(50ms)
+  (tally_box, controls) = (tab.bounding_box(css(".tally")), tab.bounding_box(css(".controls")))
+  spots = seen.twin.flock.birds
+    .map(bird => whole_depth(320, 568).pixel_of(middle_of(bird)))
+    .filter(spot => 0 < spot.x < 320)
+  expect spots.count(spot => F64(spot.y) > controls.y) * 10 > spots.size * 8
+
+  drag(tab, :finger, vec2(160, 400), vec2(160, 200))
+  draw_after(tab, 2s)
+  expect tally(tab) == ["Bold", "2,100", "0", "3,979"] and tab.count(css(".title.faded")) == 0
+
+  // Each is now 135 pixels higher. A bird's back is darker than any dry sand.
+  moved = spots.map(spot => (F64(spot.x), F64(spot.y - 135)))
+  expect moved.all(((_, y)) => tally_box.y + tally_box.height < y < controls.y - 5.0)
+  for k in 0..10 {
+    (x, y) = moved[k * moved.size / 10]
+    around = List.filled_by(9, n => (x + F64(n % 3 - 1), y + F64(n / 3 - 1)))
+    expect around.any(((x_near, y_near)) => tab.color_at(css("canvas"), x_near, y_near).r < 170)
+  }
+
+  // The view stays there when the beach plays, so that people can see who gets their food.
+  tab.tap("Toss food")
+  draw_after(tab, 1s)
+  expect List
+    .filled_by(9, k => tab.color_at(css("canvas"), F64(k * 30 + 20), 270.0))
+    .any(is_dry_sand)
 }

@@ -1,7 +1,6 @@
+// Pausing the beach, slowing it and winding it back.
 import test_tabs { BrowserTab, TestColor, css, wait }
-import ./helpers/pictures {
-  Projection, draw_after, is_dry_sand, is_water, is_white, sample_picture, whole_depth,
-}
+import ./helpers/pictures { Projection, draw_after, is_water, is_white, sample_picture }
 import ./helpers/tabs { card, drag, open_beach, reading, tally, tap_at, wind_back }
 import ./helpers/viewing { Viewing }
 import ./picture/guides { middle_of }
@@ -239,39 +238,4 @@ test "the slider goes back thirty seconds, to moments that look as they did, and
   tab.press("p")
   wait(24s)
   expect tab.memory() < bytes + 1_000_000
-}
-
-test "on a small phone, a drag in a pause brings the birds out from under the controls" {
-  set_time_limit(30m)
-  var seen = Viewing.of(open_beach(has_touch_screen: true))
-  tab = seen.tab
-  tab.resize(320, 568)
-  seen.look_after(13s)
-  tab.tap("Pause")
-  wait(50ms)
-  (tally_box, controls) = (tab.bounding_box(css(".tally")), tab.bounding_box(css(".controls")))
-  spots = seen.twin.flock.birds
-    .map(bird => whole_depth(320, 568).pixel_of(middle_of(bird)))
-    .filter(spot => 0 < spot.x < 320)
-  expect spots.count(spot => F64(spot.y) > controls.y) * 10 > spots.size * 8
-
-  drag(tab, :finger, vec2(160, 400), vec2(160, 200))
-  draw_after(tab, 2s)
-  expect tally(tab) == ["Bold", "2,100", "0", "3,979"] and tab.count(css(".title.faded")) == 0
-
-  // Each is now 135 pixels higher. A bird's back is darker than any dry sand.
-  moved = spots.map(spot => (F64(spot.x), F64(spot.y - 135)))
-  expect moved.all(((_, y)) => tally_box.y + tally_box.height < y < controls.y - 5.0)
-  for k in 0..10 {
-    (x, y) = moved[k * moved.size / 10]
-    around = List.filled_by(9, n => (x + F64(n % 3 - 1), y + F64(n / 3 - 1)))
-    expect around.any(((x_near, y_near)) => tab.color_at(css("canvas"), x_near, y_near).r < 170)
-  }
-
-  // The view stays there when the beach plays, so that people can see who gets their food.
-  tab.tap("Toss food")
-  draw_after(tab, 1s)
-  expect List
-    .filled_by(9, k => tab.color_at(css("canvas"), F64(k * 30 + 20), 270.0))
-    .any(is_dry_sand)
 }
