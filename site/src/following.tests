@@ -1,8 +1,8 @@
 // Following a bird, and keeping it in sight.
-import shading { vec2 }
+import shading { Vec2, vec2 }
 import test_tabs { BrowserTab, css, wait }
-import ./helpers/pictures { expect_bird_in_sight, is_water, is_white }
-import ./helpers/tabs { drag, open_beach, tally, tap_at }
+import ./helpers/pictures { expect_bird_in_sight, is_water, is_white, ring_after }
+import ./helpers/tabs { card, drag, open_beach, tally, tap_at }
 import ./helpers/viewing { Viewing }
 import ./helpers/worlds { run_world, second }
 import ./picture/guides { middle_of }
@@ -100,4 +100,43 @@ test "the view follows a bird past the shore's end or the open sea, and the sea 
   down_the_edge = List.filled_by(140, k => tab.color_at(css("canvas"), 5.0, F64(k * 4)))
   expect is_water(down_the_edge[0]) and down_the_edge.any(is_white)
   expect down_the_edge.all(color => color.g > 40)
+}
+
+fn tap_at_nine_seconds(tab: BrowserTab, pixel: Vec2) {
+  wait(9s)
+  for button in ["Pause", "Bare sand"] { tab.click(button) }
+  tap_at(tab, pixel)
+  wait(50ms)
+}
+
+test "in a pause the arrows take the view away from a followed bird, and Show all brings it back" {
+  set_time_limit(30m)
+  tab = open_beach()
+  tap_at_nine_seconds(tab, vec2(200, 270))
+  words = card(tab)
+  expect (words[0], words[4]) == ("Probing the sand", "6,295") and tab.is_disabled("Show all")
+
+  tab.click("Zoom in")
+  wait(2s)
+  for _ in 0..10 { tab.press("right") }
+  expect ring_after(tab, 2s) is none and card(tab) == words and tab.is_enabled("Show all")
+
+  tab.click("Show all")
+  expect_bird_in_sight(tab, after: 2s)
+  expect tab.is_disabled("Show all")
+}
+
+test "on a phone, 0 brings the view back along the shore to a followed bird, and the pause goes on" {
+  set_time_limit(30m)
+  tab = open_beach(width: 390, height: 800)
+  tap_at_nine_seconds(tab, vec2(195, 400))
+  expect (card(tab)[0], card(tab)[4]) == ("Chasing the backwash", "7,190")
+
+  wait(2s)
+  for _ in 0..15 { tab.press("right") }
+  expect ring_after(tab, 2s) is none
+
+  tab.press("0")
+  expect_bird_in_sight(tab, after: 2s)
+  expect tab.is_visible("Play")
 }

@@ -178,3 +178,18 @@ test "on a small phone, a drag in a pause brings the birds out from under the co
     .filled_by(9, k => tab.color_at(css("canvas"), F64(k * 30 + 20), 270.0))
     .any(is_dry_sand)
 }
+
+test "a phone that's turned on its side is still at home, and turned back shows what it did" {
+  set_time_limit(30m)
+  tab = open_beach(width: 390, height: 844)
+  wait(45s)
+  tab.click("Pause")
+  upright = save(tab)
+
+  tab.resize(844, 390)
+  wait(2s)
+  expect tab.is_disabled("Show all") and tally(tab)[3] == "6,068"
+
+  tab.resize(390, 844)
+  expect settled_picture(tab) == upright
+}

@@ -1,8 +1,8 @@
 // Sending a wave, by the pointer, the button or the keys.
 import shading { vec2 }
-import test_tabs { css }
+import test_tabs { css, wait }
 import ./helpers/pictures { is_dry_sand, is_water, is_white }
-import ./helpers/tabs { tally }
+import ./helpers/tabs { open_beach, tally }
 import ./helpers/viewing { Viewing }
 
 with test_tabs
@@ -74,4 +74,24 @@ test "keys alone send a wave to a chosen part of the shore, as far up as is aske
   expect not seen.colors_down(50, 50, 55).any(is_dry_sand)
   expect seen.colors_down(50, 63, 68).any(is_dry_sand)
   expect seen.colors_down(110, 52, 56).any(is_dry_sand)
+}
+
+test "a key that's held down tosses one handful, or sends one wave" {
+  set_time_limit(30m)
+  (key, repeats, counts) = each(
+    ("t", 0, "Bold 2,100 0 4,004"),
+    ("t", 10, "Bold 2,100 0 4,004"),
+    ("3", 10, "Startled 1,398 702 3,334"),
+  )
+  tab = open_beach()
+  wait(5s)
+  tab.key_down(key)
+  for _ in 0..repeats {
+    wait(100ms)
+    tab.key_repeat(key)
+  }
+
+  tab.key_up(key)
+  wait(8s - 100ms * repeats)
+  expect tally(tab).join(" ") == counts
 }

@@ -124,6 +124,23 @@ test "a stroke sends its wave even after a flurry of taps" {
   expect most_during(edit world, 300, later => later.beach.waterlines[160].level) > 580
 }
 
+fn opened_for(seconds: Int) -> World {
+  var world = World(1)
+  run_world(edit world, seconds * second)
+  world
+}
+
+test "a wave that the sea has already started comes ashore after a person's, and the next waits" {
+  set_time_limit(2m)
+  (is_tapped, level_at_twenty) = each((true, 0), (false, 252))
+  var world = opened_for(5)
+  if is_tapped { world.grant(:send(wave_of([vec2(20, 15)]))) }
+  run_world(edit world, 9 * second)
+  expect world.beach.waterlines[100].level == 456
+  run_world(edit world, 6 * second)
+  expect world.beach.waterlines[100].level == level_at_twenty
+}
+
 // Short, quick waves with a long one among them, which leave the birds little to eat.
 fn harass(edit world: World, tick: Int) {
   if tick % 240 == 0 {
@@ -364,12 +381,6 @@ test "with no food tossed, the birds, sand and tracks are as they were before th
   expect fingerprint(world) == (1514204671, 1044825244, 1791748990)
 }
 
-fn opened_for(seconds: Int) -> World {
-  var world = World(1)
-  run_world(edit world, seconds * second)
-  world
-}
-
 test "food that's tossed under a wave is eaten when it drains, and the water never notices" {
   set_time_limit(2m)
   var untouched = opened_for(5)
@@ -417,6 +428,25 @@ test "food on dry sand feeds no bird until a wave has covered it" {
   }
 
   expect tossed_squares(world.beach.strips).size < 30
+}
+
+fn highest_water(world: World) -> Int {
+  world.beach.waterlines.map(water => Int(water.level)).max() else panic("there are strips")
+}
+
+test "food that lands above the highest wave is never eaten" {
+  set_time_limit(2m)
+  var world = opened_for(5)
+  world.grant(:toss(Aim { x: 1000, y: 740 }))
+  landed = tossed_squares(world.beach.strips)
+  expect landed.size == 50 and landed.all(((_, row)) => row >= 70)
+
+  for _ in 0..3 {
+    stroke_across(edit world, 80)
+    expect most_during(edit world, 8 * second, highest_water) <= 660
+  }
+
+  expect tossed_squares(world.beach.strips) == landed
 }
 
 test "tosses can fill the whole beach, after which they add nothing, and the birds eat on" {

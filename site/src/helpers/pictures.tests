@@ -104,11 +104,14 @@ fn predict(filter: u8, left: Int, up: Int, corner: Int) -> Int {
 }
 
 // This finds the followed bird by its ring, on bare sand, where nothing else is that yellow.
-pub fn expect_bird_in_sight(tab: BrowserTab, after: Duration) {
-  png = save_after(tab, after)
+pub fn ring_after(tab: BrowserTab, time: Duration) -> BoundingBox? {
+  png = save_after(tab, time)
   window = tab.bounding_box(css("canvas"))
-  rows = decode(png, width: window.width.to_int_clamped(), height: window.height.to_int_clamped())
-  ring = ring_in(rows) else panic("the bird isn't in the picture")
+  ring_in(decode(png, width: window.width.to_int_clamped(), height: window.height.to_int_clamped()))
+}
+
+pub fn expect_bird_in_sight(tab: BrowserTab, after: Duration) {
+  ring = ring_after(tab, after) else panic("the bird isn't in the picture")
   expect ring.width >= 6.0 and (ring.width - ring.height).abs() <= 4.0
   expect not covers(tab).any(cover => cover.overlaps(ring))
 }

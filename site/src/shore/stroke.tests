@@ -13,6 +13,17 @@ test "a stroke along the beach sends a broad wave, which breaks first where it b
   expect wave.fronts[180].age > wave.fronts[20].age + 0.5
 }
 
+fn dotted_tip(from: Vec2, to: Vec2) -> F32 {
+  var hand = Hand()
+  for at in [from, to] { hand.press_at(at) }
+  hand.outline().max() else panic("a stroke has an outline")
+}
+
+test "a run-up at sea counts toward a stroke's reach" {
+  expect 34 <= dotted_tip(vec2(100, -32), vec2(100, 15)) <= 35
+  expect dotted_tip(vec2(100, 0), vec2(100, 15)).is_near(15, 0.05)
+}
+
 test "a pointer that's held still sends one wave, however it trembles afterward" {
   var hand = Hand(), sent = 0
   hand.press_at(vec2(60, 30))
