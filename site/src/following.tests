@@ -5,7 +5,6 @@ import ./helpers/pictures { expect_bird_in_sight, is_water, is_white, ring_after
 import ./helpers/tabs { card, drag, open_beach, tally, tap_at }
 import ./helpers/viewing { Viewing }
 import ./helpers/worlds { run_world, second }
-import ./picture/guides { middle_of }
 import ./portrait { choose_subject }
 
 with test_tabs
@@ -88,13 +87,13 @@ test "the view follows a bird past the shore's end or the open sea, and the sea 
   (seconds, way) = each((6, vec2(1, 0)), (7, vec2(0, 1)))
   var later = copy seen.twin
   run_world(edit later, seconds * second)
-  distances = later.flock.birds.map(bird => (middle_of(bird) - vec2(0, -32)).dot(way))
+  distances = later.flock.birds.map(bird => (bird.middle() - vec2(0, -32)).dot(way))
   farthest = distances.min() else panic("there are birds")
   expect farthest < -5
   bird = seen.twin.flock.birds[distances.find(farthest) else panic("it's one of them")]
 
   tab.press("p")
-  seen.tap(middle_of(bird))
+  seen.tap(bird.middle())
   for key in ["b", "p"] { tab.press(key) }
   expect_bird_in_sight(tab, after: 1s * seconds)
   down_the_edge = List.filled_by(140, k => tab.color_at(css("canvas"), 5.0, F64(k * 4)))

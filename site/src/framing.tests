@@ -8,7 +8,6 @@ import ./helpers/pictures {
 import ./helpers/tabs { covers, drag, open_beach, tally }
 import ./helpers/tosses { is_within, middle_of_the_beach, tossed_squares }
 import ./helpers/viewing { Viewing }
-import ./picture/guides { middle_of }
 import ./picture/morsels
 
 with test_tabs
@@ -59,7 +58,7 @@ fn count_birds_after(edit seen: Viewing, time: Duration, width: Int, height: Int
 
   panels = covers(seen.tab)
   in_picture = birds
-    .map(bird => whole_shore(F32(width), top).pixel_of(middle_of(bird)))
+    .map(bird => whole_shore(F32(width), top).pixel_of(bird.middle()))
     .filter(pixel => 0 < pixel.y < F32(height))
     .map(pixel => BoundingBox { x: F64(pixel.x), y: F64(pixel.y), width: 1, height: 1 })
   (in_picture.size, in_picture.count(box => not panels.any(panel => panel.overlaps(box))))
@@ -154,7 +153,7 @@ test "on a small phone, a drag in a pause brings the birds out from under the co
   wait(50ms)
   (tally_box, controls) = (tab.bounding_box(css(".tally")), tab.bounding_box(css(".controls")))
   spots = seen.twin.flock.birds
-    .map(bird => whole_depth(320, 568).pixel_of(middle_of(bird)))
+    .map(bird => whole_depth(320, 568).pixel_of(bird.middle()))
     .filter(spot => 0 < spot.x < 320)
   expect spots.count(spot => F64(spot.y) > controls.y) * 10 > spots.size * 8
 

@@ -2,7 +2,6 @@
 import shading { Vec2 }
 import ./birds/bird { Bird }
 import ./census { boldness_of, describe_boldness }
-import ./picture/guides { middle_of }
 import ./shore/layout { from_centimeters }
 
 pub data Portrait { doing: Text, temper: Text, energy: Int, remembers: Text, expects: Text }
@@ -35,7 +34,7 @@ pub fn choose_subject(birds: [Bird], near: Vec2) -> Int? {
 
 // The bird that's drawn nearest to a tap, if that's within 50 centimeters.
 pub fn tapped_bird(birds: [Bird], tap: Vec2) -> Int? {
-  distances = birds.map(bird => (middle_of(bird) - tap).length())
+  distances = birds.map(bird => (bird.middle() - tap).length())
   nearest = try distances.min()
   if nearest <= from_centimeters(50) { distances.find(nearest) } else { none }
 }

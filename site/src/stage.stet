@@ -44,7 +44,7 @@ pub var is_bare = false
 var wants_picture = false
 
 var finder = Viewfinder {}
-pub live zoom = @finder.aim.zoom
+pub live zoom = @finder.target.zoom
 
 // `subject` is the index of the bird that's followed, which is chosen on the next frame.
 pub var is_following = false
@@ -61,7 +61,7 @@ live is_tracking = @is_following and not @has_looked_away
 pub live can_show_all = if @is_tracking {
   @zoom > 1
 } else {
-  @has_looked_away or not @finder.aim.is_home()
+  @has_looked_away or not @finder.target.is_home()
 }
 
 // The world is too large and too busy to keep in a var, so inputs wait here for the next frame.
@@ -156,22 +156,22 @@ pub fn stroke_across_view(y: F32) {
 pub fn move_camera(motion: Motion, width: F64, height: F64) {
   if @is_paused and @is_following and motion.scale == 1 { @has_looked_away = true }
   from = spot(motion.x - motion.dx, motion.y - motion.dy, width, height)
-  move_aim(from, spot(motion.x, motion.y, width, height), F32(motion.scale))
+  move_target(from, spot(motion.x, motion.y, width, height), F32(motion.scale))
 }
 
-pub fn zoom_by(scale: F32) { move_aim(vec2(0.5, 0.7), vec2(0.5, 0.7), scale) }
+pub fn zoom_by(scale: F32) { move_target(vec2(0.5, 0.7), vec2(0.5, 0.7), scale) }
 
-fn move_aim(from_spot: Vec2, to_spot: Vec2, scale: F32) {
-  @finder.aim.move(from_spot, to_spot, scale)
-  if scale < 1 and @finder.aim.is_home() { @has_looked_away = false }
+fn move_target(from_spot: Vec2, to_spot: Vec2, scale: F32) {
+  @finder.target.move(from_spot, to_spot, scale)
+  if scale < 1 and @finder.target.is_home() { @has_looked_away = false }
 }
 
 pub fn toggle_following() {
   (@is_following, @subject, @has_looked_away) = (not @is_following, none, false)
   if @is_following {
-    @finder.aim.move(vec2(0.5, 0.5), vec2(0.5, 0.5), 2.4 / @zoom)
+    @finder.target.move(vec2(0.5, 0.5), vec2(0.5, 0.5), 2.4 / @zoom)
   } else {
-    @finder.aim.go_home()
+    @finder.target.go_home()
   }
 }
 
@@ -224,11 +224,11 @@ task play {
 fn pick_subject(birds: [Bird]) {
   if @tap.take() is some(place) and tapped_bird(birds, place) is some(index) {
     (@is_following, @subject, @has_looked_away) = (true, index, false)
-    @finder.grip = 0
+    @finder.firmness = 0
   }
 
   if @is_following and @subject is none {
-    (@subject, @finder.grip) = (choose_subject(birds, @finder.lens.center()), 0)
+    (@subject, @finder.firmness) = (choose_subject(birds, @finder.lens.center()), 0)
   }
 
   if not @is_paused { @has_looked_away = false }

@@ -3,7 +3,6 @@ import test_tabs { BrowserTab, TestColor, css, wait }
 import ./helpers/pictures { Projection, draw_after, is_water, is_white, sample_picture }
 import ./helpers/tabs { card, drag, open_beach, reading, tally, tap_at, wind_back }
 import ./helpers/viewing { Viewing }
-import ./picture/guides { middle_of }
 
 with test_tabs
 
@@ -190,7 +189,7 @@ test "in a pause a drag moves the view, and a tap follows a bird, whose card win
   wait(2s)
   closer = Projection { top_left: vec2(30, 7.2), scale: 10 }
   index = tapped_bird(seen.twin.flock.birds, vec2(70, 30)) else panic("the flock is there")
-  tap_at(tab, closer.pixel_of(middle_of(seen.twin.flock.birds[index])))
+  tap_at(tab, closer.pixel_of(seen.twin.flock.birds[index].middle()))
   wait(50ms)
   expect card(tab) == card_for(seen.twin, index)
 

@@ -5,7 +5,6 @@ import ./helpers/pictures { decode, save, whole_beach }
 import ./helpers/tabs { open_beach, reading, tally, wind_back }
 import ./helpers/tosses { is_within, middle_of_the_beach, tossed_squares }
 import ./helpers/viewing { Viewing }
-import ./picture/guides { middle_of }
 import ./picture/morsels
 import ./portrait { tapped_bird }
 import ./rules/handful { Aim }
@@ -116,7 +115,7 @@ test "the button ends a pause, and tosses to the bird that was tapped" {
   expect seen.twin.beach.strips[bird.at.x.to_int_clamped()].is_draining(
     bird.at.y.to_int_clamped(0, 79)
   )
-  seen.tap(middle_of(bird))
+  seen.tap(bird.middle())
   wait(50ms)
   seen.tab.click("Toss food")
   expect expect_a_handful(edit seen, beneath(bird), true) > 0
@@ -135,7 +134,7 @@ test "a toss in the past lands beneath a flying bird, though no frame has shown 
   wait(1s)
   seen.tab.press("p")
   seen.tab.type("Look back", "-10")
-  seen.tap(middle_of(bird))
+  seen.tap(bird.middle())
   seen.tab.press_in("Toss food", "enter")
   _ = expect_a_handful(edit seen, beneath(bird), true)
 }
@@ -162,7 +161,7 @@ test "a handful shows even in the thick of the flock" {
   birds = seen.twin.flock.birds
   bird = copy birds[tapped_bird(birds, vec2(113, 58)) else panic("the flock is there")]
   expect birds.count(other => (other.at - bird.at).length() < 4) > 40
-  seen.tap(middle_of(bird))
+  seen.tap(bird.middle())
   seen.tab.press("t")
   seen.twin.grant(:toss(beneath(bird)))
   seen.play(50ms)

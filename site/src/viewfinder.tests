@@ -46,8 +46,8 @@ fn pixel_of(place: Vec2, finder: Viewfinder, window: Window) -> (F64, F64) {
 }
 
 fn is_in_sight(bird: Bird, finder: Viewfinder, window: Window, panels: [Panel]) -> Bool {
-  (left, top) = pixel_of(middle_of(bird) - 0.7, finder, window)
-  (right, bottom) = pixel_of(middle_of(bird) + 0.7, finder, window)
+  (left, top) = pixel_of(bird.middle() - 0.7, finder, window)
+  (right, bottom) = pixel_of(bird.middle() + 0.7, finder, window)
   body = Rect { x: left, y: top, width: right - left, height: bottom - top }
   left > 0
     and top > 0
@@ -77,7 +77,7 @@ test "after two seconds a followed bird is in sight in every frame, whatever it 
   for frame in [first] + frames {
     window = frame.window else window
     (x, y, scale) = frame.pinch
-    finder.aim.move(vec2(0.5, 0.5), vec2(F32(x), F32(y)) / 50, F32(scale) / 50)
+    finder.target.move(vec2(0.5, 0.5), vec2(F32(x), F32(y)) / 50, F32(scale) / 50)
     for _ in 0..10 {
       follow(edit finder, frame.pose.bird(), frame.pace, window, frame.panels)
       expect is_in_sight(frame.pose.bird(), finder, window, frame.panels)
@@ -88,7 +88,7 @@ test "after two seconds a followed bird is in sight in every frame, whatever it 
 test "the view stays on the beach, and leans toward the wet sand, while the bird is in the clear" {
   var finder = Viewfinder {}
   finder.fit(1000, 560, [])
-  finder.aim.move(vec2(0.5, 0.5), vec2(0.5, 0.5), 2)
+  finder.target.move(vec2(0.5, 0.5), vec2(0.5, 0.5), 2)
   card = Rect { x: 700, y: 10, width: 280, height: 220 }
   for (x, center_x) in [(100, 100), (10, 50)] {
     for _ in 0..300 {
@@ -120,11 +120,7 @@ fn watch(edit finder: Viewfinder, birds: [Bird], size: (Int, Int)) {
 fn shows_nine_in_ten(finder: Viewfinder, birds: [Bird]) -> Bool {
   (first, last) = (finder.lens.place_under(vec2(0, 0)), finder.lens.place_under(vec2(1, 1)))
   here = birds.filter_map(bird => {
-    if bird.is_airborne() or not (first.x <= bird.at.x <= last.x) {
-      none
-    } else {
-      middle_of(bird).y
-    }
+    if bird.is_airborne() or not (first.x <= bird.at.x <= last.x) { none } else { bird.middle().y }
   })
 
   here.count(y => first.y < y < last.y) * 10 >= here.size * 9
@@ -143,9 +139,9 @@ test "after 0 any window shows nine in ten of the birds on foot, wherever the fl
       Bird { ..Bird(k, 100), at: vec2(F32(k * 7 % 20) * 10 + 5, lowest + spread * F32(k) / 19) }
     })
 
-    finder.aim.move(vec2(0.5, 0.5), vec2(F32(x), F32(y)) / 50, F32(scale) / 50)
+    finder.target.move(vec2(0.5, 0.5), vec2(F32(x), F32(y)) / 50, F32(scale) / 50)
     watch(edit finder, birds, window.size())
-    finder.aim.move(vec2(0.5, 0.5), vec2(0.5, 0.5), 0)
+    finder.target.move(vec2(0.5, 0.5), vec2(0.5, 0.5), 0)
     for _ in 0..10 { watch(edit finder, birds, window.size()) }
     expect shows_nine_in_ten(finder, birds)
   }
@@ -177,14 +173,14 @@ test "a window that shows both the open sea and the dunes opens on the middle of
   for size in [(1280, 760), (1920, 1080), (1920, 1000), (1920, 950), (568, 320), (320, 568)] {
     var finder = Viewfinder {}
     watch(edit finder, birds, size)
-    expect (finder.lens.center() - vec2(100, 24)).length() < 0.001 and finder.aim.is_home()
+    expect (finder.lens.center() - vec2(100, 24)).length() < 0.001 and finder.target.is_home()
   }
 }
 
 test "the flock doesn't move a view that a person has moved, and doesn't rock one that's at home" {
   var finder = Viewfinder {}, tops = List<F32>()
   for step, y in [40, 78, 40, 78, 40, 78] {
-    if step == 4 { finder.aim.move(vec2(0.5, 0.5), vec2(0.5, 0.6), 1) }
+    if step == 4 { finder.target.move(vec2(0.5, 0.5), vec2(0.5, 0.6), 1) }
     birds = [Bird { ..Bird(1, 100), at: vec2(100, F32(y)) }]
     for _ in 0..40 { watch(edit finder, birds, (2000, 800)) }
     tops.push(finder.lens.top_left.y)

@@ -93,7 +93,7 @@ pub type Request = send(Wave) | long_wave | set_mood(Mood) | toss(Aim)
 pub spec fn Request.is_wave(self) -> Bool { self is :send(_) | :long_wave }
 
 pub fn World.grant(edit self, request: Request) {
-  // Every request that sends a wave pauses the sea, and no other cuts a pause short.
+  // Every request that sends a wave makes the sea wait, and no other cuts a wait short.
   claim @ticks_to_wait() == if Beach.send called { 600 } else { old @ticks_to_wait() }
   claim (Beach.send called) == request.is_wave()
 
@@ -119,5 +119,5 @@ pub fn World.grant(edit self, request: Request) {
 
 fn World.send_by_hand(edit self, take wave: Wave) {
   @beach.send(wave)
-  @swell.pause()
+  @swell.start_waiting()
 }

@@ -2,7 +2,7 @@
 import shading { Vec2, random, sqrt, vec2 }
 import /site/src/rules/energy { Energy, capacity, meal_value }
 import /site/src/rules/memory { Memory }
-import /site/src/shore/layout { dune_edge, tick_seconds }
+import /site/src/shore/layout { dune_edge, tick_seconds, upright }
 
 // These are in units a second. Anything faster than a walk is running, and has to be paid for.
 pub const walking_speed: F32 = 3
@@ -100,6 +100,9 @@ fn Bird.hanging_back(self) -> F32 {
 pub fn Bird.place_behind(self, front_y: F32) -> F32 {
   front_y + @hanging_back() * min((dune_edge - 2 - front_y) / 25, 1)
 }
+
+// Where its body is drawn, which for a bird in the air is well above its place on the beach.
+pub fn Bird.middle(self) -> Vec2 { @at + upright * (@height + 0.7) }
 
 pub fn Bird.bill(self) -> Vec2 { @at + @facing * (0.55 * stature) }
 

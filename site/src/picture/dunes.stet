@@ -1,8 +1,7 @@
 // Tufts of grass along the top of the beach. They're only scenery, so the time alone says how they
 // sway.
 import shading { Quad, Rgba, Vec2, mix, noise, random, rgb, sin, vec2 }
-import /site/src/shore/layout { dune_edge }
-import ./sandpiper { upright }
+import /site/src/shore/layout { dune_edge, upright }
 import ./scene { Scene }
 import ./shapes { taper }
 

@@ -6,10 +6,10 @@ import /site/src/shore/wave { Wave }
 import ./daylight { light_at }
 
 type Tip = Int where 14 <= it <= 64
-type Pause = Int where 0 <= it <= 90
+type Gap = Int where 0 <= it <= 90
 
 // A stroke along the shore, and the ticks until the next.
-data Dab { from: StripIndex, length: u8, tip: Tip, pause: Pause }
+data Dab { from: StripIndex, length: u8, tip: Tip, gap: Gap }
 
 fn Dab.wave(self) -> Wave {
   wave_of([@from, @from + @length / 4].map(x => vec2(F32(x), F32(@tip))))
@@ -51,7 +51,7 @@ test "whatever waves come, the sand looks as it would if every one were still dr
       expect (shown.rim - wanted.rim).abs() < 0.1
     }
 
-    for _ in 0..dab.pause {
+    for _ in 0..dab.gap {
       beach.tick()
       for edit wave in every_wave { wave.tick() }
     }
@@ -76,7 +76,7 @@ test "no wave makes sand look drier than it would have looked without it" (
       expect wetter.soaked > drier.soaked - 0.001 and wetter.gloss > drier.gloss - 0.001
     }
 
-    for _ in 0..40 + dab.pause / 3 {
+    for _ in 0..40 + dab.gap / 3 {
       with_all.tick()
       with_some.tick()
     }

@@ -3,7 +3,6 @@ import math { tau }
 import shading { Quad, Rgba, Vec2, black, direction, srgb, transparent, vec2, white }
 import /site/src/birds/bird { Bird }
 import /site/src/shore/layout { from_centimeters }
-import ./sandpiper { upright }
 import ./scene { Scene }
 import ./shapes { paint, taper }
 
@@ -39,7 +38,7 @@ pub fn for_bird(bird: Bird, now: Int) -> List<Dash> {
     dashes.push(level_line(bird, plan.limit(now), 6, dared))
   }
 
-  center = middle_of(bird)
+  center = bird.middle()
   for k in 0..16 {
     at = center + direction(F32(k) / 16 * tau) * ring_radius
     dashes.push(Dash { from: at, to: at, radius: 0.003, color: dared })
@@ -47,9 +46,6 @@ pub fn for_bird(bird: Bird, now: Int) -> List<Dash> {
 
   dashes
 }
-
-// Where its body is drawn, which for a bird in the air is well above its place on the beach.
-pub fn middle_of(bird: Bird) -> Vec2 { bird.at + upright * (bird.height + 0.7) }
 
 fn level_line(bird: Bird, level: Int, half_length: F32, color: Rgba) -> Dash {
   (middle, arm) = (vec2(bird.at.x, from_centimeters(level)), vec2(half_length, 0))

@@ -59,8 +59,8 @@ pub fn Lace.inked(self, sand: Rgb, at: Vec2, scene: Scene) -> Rgb {
   var clean: F32 = 1
   for corner in 0..4 {
     near = @nearby(at, corner)
-    clean *= 1 - scene.coverage(from_toes(near) - swelling) * boldness(near.print)
-    clean *= 1 - scene.coverage(from_hole(near) - 0.17 - swelling) * boldness(near.hole)
+    clean *= 1 - scene.coverage(from_toes(near) - swelling) * ink_strength(near.print)
+    clean *= 1 - scene.coverage(from_hole(near) - 0.17 - swelling) * ink_strength(near.hole)
   }
 
   // A little light shows far more than a little shade, and would drown the single trails.
@@ -69,7 +69,7 @@ pub fn Lace.inked(self, sand: Rgb, at: Vec2, scene: Scene) -> Rgb {
 }
 
 // This brings out faint marks, and is still 0 for one that has been worn away.
-fn boldness(mark: Mark) -> F32 { saturate(sqrt(mark.depth) * 1.3) }
+fn ink_strength(mark: Mark) -> F32 { saturate(sqrt(mark.depth) * 1.3) }
 
 // Three toes spread forward from the heel. A sanderling has none behind.
 fn from_toes(near: Nearby) -> F32 {

@@ -4,7 +4,7 @@ import gpu
 import graphics { Frame, RenderPass, Texture }
 import shading { Camera2d, Vec2, black }
 import /site/src/birds/bird { Bird }
-import /site/src/shore/layout { tick_seconds }
+import /site/src/shore/layout { tick_seconds, upright }
 import /site/src/world { World }
 import ./daylight { light_at }
 import ./dunes { Blade }
@@ -15,7 +15,7 @@ import ./guides { Dash }
 import ./lace { Lace }
 import ./morsels
 import ./patterns
-import ./sandpiper { mirrored, upright }
+import ./sandpiper { mirrored }
 import ./scene { Scene }
 import ./sea
 import ./surf { Surf }

@@ -14,7 +14,6 @@ const gray_back = rgb(0.15, 0.135, 0.13)
 const rusty_back = rgb(0.23, 0.1, 0.04)
 const dark = rgb(0.018, 0.015, 0.015)
 
-pub const upright = vec2(0, -0.92)
 pub const mirrored = vec2(0, 0.92)
 
 // The beach is seen at a slant, which shortens whatever points up it or down it.

@@ -106,7 +106,7 @@ pub fn Beach.tick(edit self) {
       }
     }
 
-    move_water(
+    move_edge(
       edit @strips[strip],
       edit @waterlines[strip],
       @level_on(strip),
@@ -123,7 +123,7 @@ fn Beach.level_on(self, strip: StripIndex) -> Level {
 }
 
 // Moves the water's edge on the strip at `x` to `level`.
-fn move_water(
+fn move_edge(
   edit strip: Strip,
   edit water: Waterline,
   level: Level,

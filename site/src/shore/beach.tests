@@ -53,8 +53,8 @@ test "no number of waves floods the dunes, or cuts short one that's running" {
 }
 
 type Tip = Int where 14 <= it <= 64
-type Pause = Int where 0 <= it <= 45
-data Tap { strip: StripIndex, tip: Tip, pause: Pause }
+type Gap = Int where 0 <= it <= 45
+data Tap { strip: StripIndex, tip: Tip, gap: Gap }
 
 fn Tap.wave(self) -> Wave { wave_of([vec2(F32(@strip), F32(@tip))]) }
 
@@ -66,7 +66,7 @@ test "however quickly waves are sent, each runs as far as it should, and the wat
   for index, tap in taps {
     sent.push((levels.size, tap.wave()))
     beach.send(tap.wave())
-    for _ in 0..(if index == taps.size - 1 { 360 } else { Int(tap.pause) }) {
+    for _ in 0..(if index == taps.size - 1 { 360 } else { Int(tap.gap) }) {
       beach.tick()
       levels.push(beach.waterlines.map(water => Int(water.level)))
     }
@@ -87,11 +87,11 @@ test "however quickly waves are sent, each runs as far as it should, and the wat
 
 test "no rate of tapping piles up more waves than can be drawn" {
   set_time_limit(2m)
-  tap = Tap { strip: 0, tip: 64, pause: each(2, 14, 33) }
+  tap = Tap { strip: 0, tip: 64, gap: each(2, 14, 33) }
   var beach = Beach(1)
-  for _ in 0..1500 / tap.pause {
+  for _ in 0..1500 / tap.gap {
     beach.send(tap.wave())
-    run(edit beach, tap.pause)
+    run(edit beach, tap.gap)
     expect beach.waves.size < 40
   }
 }
@@ -102,10 +102,10 @@ type Play = same_place | ever_lower | long_among_short
 // have to wait longest for an older one.
 fn Play.wave(self, now: Int) -> Wave {
   match self {
-    :same_place => Tap { strip: 5, tip: 15, pause: 0 }.wave()
+    :same_place => Tap { strip: 5, tip: 15, gap: 0 }.wave()
     :ever_lower => Wave(1, _ => Front { age: -0.55, reach: 64 - F32(now % 3600) / 72 })
     :long_among_short =>
-      Tap { strip: 100, tip: if now % 600 == 0 { 64 } else { 14 }, pause: 0 }.wave()
+      Tap { strip: 100, tip: if now % 600 == 0 { 64 } else { 14 }, gap: 0 }.wave()
   }
 }
 

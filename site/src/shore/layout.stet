@@ -1,5 +1,6 @@
 // Where things are. A unit is ten centimeters. x runs along the shore, and y runs up the beach from
 // the low-water line, which is down the screen.
+import shading { vec2 }
 import /site/src/rules/sand { Row }
 
 // The beach is cut into strips and rows that are one unit across.
@@ -10,6 +11,9 @@ pub const dune_edge: F32 = F32(sand.row_count)
 
 // No wave runs higher than this, so there's always dry sand to stand on.
 pub const highest_reach: F32 = 66
+
+// The beach is seen at a slant, so a unit of height shows as this step across it.
+pub const upright = vec2(0, -0.92)
 
 pub const tick_seconds: F32 = 1.0 / 60.0
 

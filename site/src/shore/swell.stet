@@ -14,7 +14,7 @@ const sneaker_every = 10
 const tide_ticks = 60 * 200
 
 // After a person's wave, the sea waits this many ticks, so that they can set a rhythm of their own.
-const pause_ticks = 600
+const waiting_ticks = 600
 
 pub type Swell { pub mood: Mood = :rolling, now: Int = 0, next_at: Int = 0, sent: Int = 0 }
 
@@ -23,10 +23,10 @@ pub fn Swell.new() -> Swell { Swell {} }
 // The sea sends nothing until it has ticked this many more times.
 pub spec fn Swell.ticks_to_wait(self) -> Int { @next_at - @now }
 
-pub fn Swell.pause(edit self) {
+pub fn Swell.start_waiting(edit self) {
   claim @ticks_to_wait() == 10 * 60
 
-  @next_at = @now + pause_ticks
+  @next_at = @now + waiting_ticks
 }
 
 // Returns a wave if it's time for one. It starts out of sight.

@@ -30,7 +30,7 @@ test "a still sea sends nothing" {
 
 test "the sea waits ten seconds after a person's wave" {
   var swell = Swell()
-  swell.pause()
+  swell.start_waiting()
   expect waves_during(edit swell, 700).map(wave => wave.0) == [599]
 }
 
