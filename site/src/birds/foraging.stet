@@ -19,6 +19,9 @@ const reaction_ticks = 22
 // A bird also keeps to its lane and stops to probe, so it counts on only this much of a walk.
 const walking_headway = walking_speed * 0.9
 
+// A bird hovers about the line that it makes for, so this far below one still counts as on it.
+const leeway: F32 = 0.5
+
 // `lane_x` is where its party would have it be along the shore, and `jostle` is its neighbors'
 // push.
 pub fn tick(edit bird: Bird, water: Waterline, edit strips: [Strip], lane_x: F32, jostle: Vec2) {
@@ -39,9 +42,8 @@ pub fn tick(edit bird: Bird, water: Waterline, edit strips: [Strip], lane_x: F32
   // Whether it's feeding or resting, and whatever its energy, it takes its place from such a line.
   claim before Bird.place_behind(_, front_y) { is_allowed(front_y, old bird, water) }
 
-  brink = brink_y(bird, water)
   lowest = lowest_y(bird, water)
-  is_safe = bird.at.y > lowest - 0.5
+  is_safe = keeps_to(bird, lowest)
   if bird.at.y < from_centimeters(water.level) {
     bird.start(:paddling)
     bird.stride(vec2(0, walking_speed * 0.9))
@@ -56,7 +58,7 @@ pub fn tick(edit bird: Bird, water: Waterline, edit strips: [Strip], lane_x: F32
     bird.velocity = Vec2.zero()
   } else {
     goal = vec2(lane_x, bird.place_behind(lowest))
-    follow_the_edge(edit bird, goal, jostle + lure(bird, strips), bird.at.y > brink - 0.5)
+    follow_the_edge(edit bird, water, goal, jostle + lure(bird, strips))
   }
 }
 
@@ -65,6 +67,8 @@ spec fn is_allowed(y: F32, bird: Bird, water: Waterline) -> Bool {
   y >= F32(water.level) / 10 + 1
     and if bird.memory.plan is some(plan) { y >= F32(plan.limit(water.now)) / 10 }
 }
+
+fn keeps_to(bird: Bird, line_y: F32) -> Bool { bird.at.y > line_y - leeway }
 
 // The lowest place that a bird works out for itself. A walker turns before it gets to the brink.
 fn lowest_y(bird: Bird, water: Waterline) -> F32 {
@@ -96,24 +100,13 @@ fn walkable_y(bird: Bird, now: Int) -> F32 {
   from_centimeters(plan.refuge) - walk
 }
 
-fn follow_the_edge(edit bird: Bird, goal: Vec2, nudge: Vec2, is_clear: Bool) {
-  climb = (goal.y - bird.at.y) * 5
+fn follow_the_edge(edit bird: Bird, water: Waterline, goal: Vec2, nudge: Vec2) {
+  if bird.spares_its_legs() {
+    walk_toward(edit bird, water, goal, nudge)
+  } else {
+    run_toward(edit bird, goal, nudge)
+  }
 
-  // A bird that walks has no speed to spare for swerving on its way back.
-  haste: F32 = if bird.spares_its_legs() and climb > 0 { 0 } else { min(climb.abs(), 14) }
-
-  // It casts about on the way down, and runs straighter with a wave behind it.
-  swerve =
-    sin(bird.traveled * (0.07 + bird.shyness * 0.08)) * haste * (if climb < 0 { 1.05 } else { 0.6 })
-  drift = (goal.x - bird.at.x).clamp(-14, 14) * (0.14 + haste * 0.025)
-
-  // Walkers get back late and all at once, so one that isn't clear yet runs, and gives no ground.
-  is_late = bird.spares_its_legs() and not is_clear
-  push = if is_late { vec2(nudge.x, max(nudge.y, 0)) } else { nudge }
-  bird.stride(
-    vec2(drift + swerve, climb.clamp(-19, 40)) + push,
-    may_run: is_late or not bird.spares_its_legs(),
-  )
   bird.start(
     if bird.velocity.y < -1 {
       :chasing
@@ -123,6 +116,33 @@ fn follow_the_edge(edit bird: Bird, goal: Vec2, nudge: Vec2, is_clear: Bool) {
       :waiting
     }
   )
+}
+
+fn run_toward(edit bird: Bird, goal: Vec2, nudge: Vec2) {
+  bird.stride(course(bird, goal, may_swerve: true) + nudge)
+}
+
+fn walk_toward(edit bird: Bird, water: Waterline, goal: Vec2, nudge: Vec2) {
+  // It has no speed to spare for swerving on its way back.
+  wanted = course(bird, goal, may_swerve: goal.y <= bird.at.y)
+  if keeps_to(bird, brink_y(bird, water)) {
+    bird.stride(wanted + nudge, may_run: false)
+  } else {
+    // Walkers get back late and all at once, so one below the brink runs, and gives no ground.
+    bird.stride(wanted + vec2(nudge.x, max(nudge.y, 0)))
+  }
+}
+
+// The velocity that a bird would like, on its way to a goal.
+fn course(bird: Bird, goal: Vec2, may_swerve: Bool) -> Vec2 {
+  climb = (goal.y - bird.at.y) * 5
+  haste: F32 = if may_swerve { min(climb.abs(), 14) } else { 0 }
+
+  // It casts about on the way down, and runs straighter with a wave behind it.
+  swerve =
+    sin(bird.traveled * (0.07 + bird.shyness * 0.08)) * haste * (if climb < 0 { 1.05 } else { 0.6 })
+  drift = (goal.x - bird.at.x).clamp(-14, 14) * (0.14 + haste * 0.025)
+  vec2(drift + swerve, climb.clamp(-19, 40))
 }
 
 fn go_to_roost(edit bird: Bird, lane_x: F32, lowest: F32, jostle: Vec2) {
