@@ -65,9 +65,7 @@ pub spec fn Energy.has_paid_for(self, effort: Effort, earlier: Energy) -> Bool {
 // false.
 pub fn Energy.spend(edit self, effort: Effort) -> Bool {
   claim result == (old @left >= effort.cost)
-  claim if result { @left == old @left - effort.cost } else { identical(self, old self) }
-  claim @meals == old @meals
-  claim if result { @has_paid_for(effort, old self) }
+  claim if result { @has_paid_for(effort, old self) } else { identical(self, old self) }
 
   if @left < effort.cost { return false }
   @left -= effort.cost

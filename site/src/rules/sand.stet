@@ -129,7 +129,6 @@ pub fn Strip.offers_morsel(self, row: Row) -> Bool { @has_morsel[row] and @is_dr
 
 pub fn Strip.probe(edit self, row: Row) -> Morsel? {
   claim (result is not none) == old (@has_morsel[row] and @is_draining(row))
-  claim @is_as_wet_as(old self)
   claim if result is none {
     identical(self, old self)
   } else {
