@@ -94,7 +94,7 @@ view Page() {
         <buttons.Buttons
           can_zoom_in={stage.zoom < closest_zoom}
           can_zoom_out={stage.can_show_all}
-          on.zoom={stage.zoom_by(F32(value))}
+          on.zoom={stage.zoom_by(value)}
         />
       </div>
     }

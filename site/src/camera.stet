@@ -11,10 +11,16 @@ const whole = far_corner - near_corner
 const middle = near_corner + whole / 2
 pub const closest_zoom: F32 = 6
 
-// These are in the style sheet's pixels. A window with a shorter side than this counts as a phone.
+// These four are in the style sheet's pixels. A phone is a window with a side that's under this.
 const smallest_roomy_side = 560
-const controls_height: F32 = 135
-const playing_controls_height: F32 = 64
+
+// A followed bird is kept clear of the panels as they're measured. A drag's limit and home go by
+// these fixed heights instead, since the controls grow in a pause, and measuring them would move
+// those whenever the slider came or went. The first is their tallest, with the slider on an upright
+// phone, and the second is their one row in a wide window that's playing.
+const tallest_controls: F32 = 135
+const one_row_of_controls: F32 = 64
+
 const gap_from_panels: F32 = 20
 
 // At a `zoom` of 1, it shows as much as fits. `window` is in the style sheet's pixels. Home is
@@ -53,7 +59,7 @@ fn Camera.slack(self) -> Slack {
 
 // How far past the dunes a drag may take the view, as a fraction of its height.
 fn Camera.room(self) -> F32 {
-  if min(@window.x, @window.y) < smallest_roomy_side { controls_height / @window.y } else { 0 }
+  if min(@window.x, @window.y) < smallest_roomy_side { tallest_controls / @window.y } else { 0 }
 }
 
 // Brings a place as near to a spot as that much slack allows.
@@ -72,15 +78,44 @@ pub fn Camera.resize(edit self, window: Vec2) {
   if was_home { @go_home() }
 }
 
-// Zooms by `scale`, and brings the place that was under one spot to another.
-pub fn Camera.move(edit self, from_spot: Vec2, to_spot: Vec2, scale: F32) {
-  place = @place_under(from_spot)
+// What a person can do to the view. A drag and a zoom bring the place that was under one spot to
+// another.
+pub type Move = drag(from: Vec2, to: Vec2) | zoom(from: Vec2, to: Vec2, scale: F32) | show_all
 
-  // Only a drag takes the view farther past an edge, and only past the dunes.
+// Stet's gestures, keys and zoom buttons tell these apart only by a scale.
+pub fn Move.of(from: Vec2, to: Vec2, scale: F64) -> Move {
+  if scale == 1 {
+    :drag(from, to)
+  } else if scale == 0 {
+    :show_all
+  } else {
+    :zoom(from, to, F32(scale))
+  }
+}
+
+pub fn Move.zooms_out(self) -> Bool {
+  self is :show_all or (self is :zoom(_, _, scale) and scale < 1)
+}
+
+pub fn Camera.move(edit self, move: Move) {
+  match move {
+    :drag(from, to) => @drag(from, to)
+    :zoom(from, to, scale) => @zoom_by(from, to, scale)
+    :show_all => @go_home()
+  }
+}
+
+// Only a drag takes the view farther past an edge, and only past the dunes.
+fn Camera.drag(edit self, from: Vec2, to: Vec2) {
   var slack = @slack()
-  if scale == 1 { slack.far.y = max(slack.far.y, @room()) }
+  slack.far.y = max(slack.far.y, @room())
+  @put(@place_under(from), to, slack)
+}
+
+fn Camera.zoom_by(edit self, from: Vec2, to: Vec2, scale: F32) {
+  (place, slack) = (@place_under(from), @slack())
   @zoom = (@zoom * scale).clamp(1, closest_zoom)
-  @put(place, to_spot, slack)
+  @put(place, to, slack)
 
   // Rounding may leave steps that undo each other a hair short of all the way out.
   if scale < 1 and @zoom < 1.001 { @go_home() }
@@ -98,7 +133,7 @@ pub fn Camera.go_home(edit self) {
 // it also has the controls above `crowded`. A view that's at home goes with it.
 pub fn Camera.push_home(edit self, lowest: F32, crowded: F32, highest: F32) {
   (was_home, half) = (@is_home(), @home_height() / 2)
-  controls = playing_controls_height / @window.y * @home_height()
+  controls = one_row_of_controls / @window.y * @home_height()
   @home_y = max(min(max(@home_y, crowded + controls - half), lowest + half), highest - half)
   if was_home { @go_home() }
 }

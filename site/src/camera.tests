@@ -8,8 +8,16 @@ test "zooming keeps a place under the pointer" {
   var camera = sized(1200, 600)
   spot = vec2(0.25, 0.75)
   expect camera.place_under(spot) == vec2(50, 49)
-  camera.move(spot, spot, 4)
+  camera.move(:zoom(spot, spot, 4))
   expect camera.place_under(spot) == vec2(50, 49) and camera.shown().size == vec2(50, 25)
+}
+
+// A drag, or a pinch that also zooms.
+type Gesture = (i8, i8, u8?)
+
+fn make(edit camera: Camera, gesture: Gesture) {
+  (x, y, pinch) = gesture
+  camera.move(Move.of(vec2(0.5, 0.5), vec2(F32(x), F32(y)) / 50, F64(pinch else 50) / 50))
 }
 
 test "except on a phone, no window and no gesture shows anything beyond the beach" (
@@ -17,9 +25,7 @@ test "except on a phone, no window and no gesture shows anything beyond the beac
   moves: List<(i8, i8, u8)>,
 ) {
   var camera = sized(560 * max((F32(width) + 1) / 40, 1), 560 * max(40 / (F32(width) + 1), 1))
-  for (x, y, scale) in moves {
-    camera.move(vec2(0.5, 0.5), vec2(F32(x), F32(y)) / 50, F32(scale) / 50)
-  }
+  for (x, y, scale) in moves { make(edit camera, (x, y, scale)) }
 
   (first, last) = (camera.place_under(vec2(0, 0)), camera.place_under(vec2(1, 1)))
   expect first.x >= 0 and first.y >= -32 and last.x < 200.001 and last.y < 80.001
@@ -33,7 +39,7 @@ fn dunes_at(camera: Camera) -> F32 {
 }
 
 fn drag_up(edit camera: Camera, pixels: F32) {
-  camera.move(vec2(0.5, pixels / 568), vec2(0.5, 0), 1)
+  camera.move(:drag(vec2(0.5, pixels / 568), vec2(0.5, 0)))
 }
 
 test "on a phone the view follows a drag past the dunes, as far as the controls are high" {
@@ -47,11 +53,7 @@ test "on a phone the view follows a drag past the dunes, as far as the controls 
 test "zooming right out, or a larger window, brings the view back to the beach" {
   var camera = phone()
   drag_up(edit camera, 300)
-  if each(false, true) {
-    camera.move(vec2(0.5, 0.5), vec2(0.5, 0.5), 0)
-  } else {
-    camera.resize(vec2(560, 994))
-  }
+  if each(false, true) { camera.move(:show_all) } else { camera.resize(vec2(560, 994)) }
 
   expect dunes_at(camera).is_near(568, 0.01)
 }
@@ -61,9 +63,8 @@ test "on a phone only a drag goes past the dunes, and nothing goes past another 
 ) {
   var camera = phone(), has_dragged = false
   for (x, y, pinch) in moves {
-    scale = F32(pinch else 50) / 50
-    camera.move(vec2(0.5, 0.5), vec2(F32(x), F32(y)) / 50, scale)
-    has_dragged = has_dragged or scale == 1
+    make(edit camera, (x, y, pinch))
+    has_dragged = has_dragged or (pinch else 50) == 50
     (first, last) = (camera.place_under(vec2(0, 0)), camera.place_under(vec2(1, 1)))
     expect first.x >= 0 and first.y >= -32 and last.x < 200.001
     expect dunes_at(camera) > if has_dragged { 432.9 } else { 567.9 }
@@ -81,14 +82,6 @@ test "a bird that's followed after such a drag stays clear of the controls" {
   expect 170 < (y - camera.shown().top_left.y) / 112 * 568 < 430
 }
 
-// A drag, or a pinch that also zooms.
-type Gesture = (i8, i8, u8?)
-
-fn make(edit camera: Camera, gesture: Gesture) {
-  (x, y, pinch) = gesture
-  camera.move(vec2(0.5, 0.5), vec2(F32(x), F32(y)) / 50, F32(pinch else 50) / 50)
-}
-
 // From a small phone to a wide screen.
 fn opened(width: u8, height: u8) -> Camera { sized(320 + F32(width) * 8, 280 + F32(height) * 3) }
 
@@ -99,7 +92,7 @@ fn is_same_view(camera: Camera, other: Camera) -> Bool {
 }
 
 fn after_zero(take camera: Camera) -> Camera {
-  camera.move(vec2(0.5, 0.5), vec2(0.5, 0.5), 0)
+  camera.move(:show_all)
   camera
 }
 
@@ -112,10 +105,10 @@ test "however the view was moved, zooming all the way out by any steps gives the
   (step, spot) = (each(1.1, 1.25, 2.0), vec2(F32(pointer.0), F32(pointer.1)) / 255)
   var camera = opened(width, height)
   for gesture in gestures { make(edit camera, gesture) }
-  for _ in 0..2 { camera.move(spot, spot, F32(step)) }
+  for _ in 0..2 { camera.move(:zoom(spot, spot, F32(step))) }
 
   // Rounding may leave the last step a hair short.
-  while camera.zoom > 1.0001 { camera.move(spot, spot, F32(1 / step)) }
+  while camera.zoom > 1.0001 { camera.move(:zoom(spot, spot, F32(1 / step))) }
   expect camera.zoom == 1 and is_same_view(camera, after_zero(camera))
   expect camera.shown().top_left.y.is_near(opened(width, height).shown().top_left.y, 0.02)
 }

@@ -7,6 +7,7 @@ import page { Rect }
 import shading { Vec2, vec2 }
 import extra/gestures { Motion }
 import ./birds/bird { Bird }
+import ./camera { Move }
 import ./census { Census }
 import ./picture/painter { Painter }
 import ./player { Input, Pace, Player }
@@ -154,22 +155,22 @@ pub fn stroke_across_view(y: F32) {
 
 // The motion is in a window of this width and height.
 pub fn move_camera(motion: Motion, width: F64, height: F64) {
-  if @is_paused and @is_following and motion.scale == 1 { @has_looked_away = true }
   from = spot(motion.x - motion.dx, motion.y - motion.dy, width, height)
-  move_target(from, spot(motion.x, motion.y, width, height), F32(motion.scale))
+  move_target(Move.of(from, spot(motion.x, motion.y, width, height), motion.scale))
 }
 
-pub fn zoom_by(scale: F32) { move_target(vec2(0.5, 0.7), vec2(0.5, 0.7), scale) }
+pub fn zoom_by(scale: F64) { move_target(Move.of(vec2(0.5, 0.7), vec2(0.5, 0.7), scale)) }
 
-fn move_target(from_spot: Vec2, to_spot: Vec2, scale: F32) {
-  @finder.target.move(from_spot, to_spot, scale)
-  if scale < 1 and @finder.target.is_home() { @has_looked_away = false }
+fn move_target(move: Move) {
+  @finder.target.move(move)
+  if @is_paused and @is_following and move is :drag(_, _) { @has_looked_away = true }
+  if move.zooms_out() and @finder.target.is_home() { @has_looked_away = false }
 }
 
 pub fn toggle_following() {
   (@is_following, @subject, @has_looked_away) = (not @is_following, none, false)
   if @is_following {
-    @finder.target.move(vec2(0.5, 0.5), vec2(0.5, 0.5), 2.4 / @zoom)
+    @finder.target.move(:zoom(vec2(0.5, 0.5), vec2(0.5, 0.5), 2.4 / @zoom))
   } else {
     @finder.target.go_home()
   }

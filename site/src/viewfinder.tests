@@ -1,4 +1,5 @@
 import shading { Vec2 }
+import ./camera { Move }
 import ./helpers/strokes { wave_across }
 import ./helpers/worlds { run_world }
 import ./shore/swell { Mood }
@@ -77,7 +78,7 @@ test "after two seconds a followed bird is in sight in every frame, whatever it 
   for frame in [first] + frames {
     window = frame.window else window
     (x, y, scale) = frame.pinch
-    finder.target.move(vec2(0.5, 0.5), vec2(F32(x), F32(y)) / 50, F32(scale) / 50)
+    finder.target.move(Move.of(vec2(0.5, 0.5), vec2(F32(x), F32(y)) / 50, F64(scale) / 50))
     for _ in 0..10 {
       follow(edit finder, frame.pose.bird(), frame.pace, window, frame.panels)
       expect is_in_sight(frame.pose.bird(), finder, window, frame.panels)
@@ -88,7 +89,7 @@ test "after two seconds a followed bird is in sight in every frame, whatever it 
 test "the view stays on the beach, and leans toward the wet sand, while the bird is in the clear" {
   var finder = Viewfinder {}
   finder.fit(1000, 560, [])
-  finder.target.move(vec2(0.5, 0.5), vec2(0.5, 0.5), 2)
+  finder.target.move(:zoom(vec2(0.5, 0.5), vec2(0.5, 0.5), 2))
   card = Rect { x: 700, y: 10, width: 280, height: 220 }
   for (x, center_x) in [(100, 100), (10, 50)] {
     for _ in 0..300 {
@@ -139,9 +140,9 @@ test "after 0 any window shows nine in ten of the birds on foot, wherever the fl
       Bird { ..Bird(k, 100), at: vec2(F32(k * 7 % 20) * 10 + 5, lowest + spread * F32(k) / 19) }
     })
 
-    finder.target.move(vec2(0.5, 0.5), vec2(F32(x), F32(y)) / 50, F32(scale) / 50)
+    finder.target.move(Move.of(vec2(0.5, 0.5), vec2(F32(x), F32(y)) / 50, F64(scale) / 50))
     watch(edit finder, birds, window.size())
-    finder.target.move(vec2(0.5, 0.5), vec2(0.5, 0.5), 0)
+    finder.target.move(:show_all)
     for _ in 0..10 { watch(edit finder, birds, window.size()) }
     expect shows_nine_in_ten(finder, birds)
   }
@@ -180,7 +181,7 @@ test "a window that shows both the open sea and the dunes opens on the middle of
 test "the flock doesn't move a view that a person has moved, and doesn't rock one that's at home" {
   var finder = Viewfinder {}, tops = List<F32>()
   for step, y in [40, 78, 40, 78, 40, 78] {
-    if step == 4 { finder.target.move(vec2(0.5, 0.5), vec2(0.5, 0.6), 1) }
+    if step == 4 { finder.target.move(:drag(vec2(0.5, 0.5), vec2(0.5, 0.6))) }
     birds = [Bird { ..Bird(1, 100), at: vec2(100, F32(y)) }]
     for _ in 0..40 { watch(edit finder, birds, (2000, 800)) }
     tops.push(finder.lens.top_left.y)
