@@ -11,7 +11,7 @@ import ./camera { Move }
 import ./census { Census }
 import ./picture/painter { Painter }
 import ./player { Input, Pace, Player }
-import ./portrait { Portrait, choose_subject, tapped_bird }
+import ./portrait { Portrait }
 import ./rules/handful { Aim }
 import ./shore/layout { to_centimeters }
 import ./shore/swell { Mood }
@@ -44,26 +44,11 @@ pub var is_bare = false
 // A picture is saved as the next frame is drawn, since a canvas needn't keep it any longer.
 var wants_picture = false
 
-var finder = Viewfinder {}
-pub live zoom = @finder.target.zoom
-
-// `subject` is the index of the bird that's followed, which is chosen on the next frame.
-pub var is_following = false
+var finder = Viewfinder()
+pub live zoom = @finder.zoom()
+pub live is_following = @finder.is_following()
+pub live can_show_all = @finder.can_show_all()
 pub var latest_portrait: Portrait? = none
-var subject: Int? = none
-var tap: Vec2? = none
-
-// In a pause, the view can be moved away from that bird. It goes back when the beach plays, or the
-// view zooms all the way out.
-var has_looked_away = false
-live is_tracking = @is_following and not @has_looked_away
-
-// Whether zooming all the way out would move the view.
-pub live can_show_all = if @is_tracking {
-  @zoom > 1
-} else {
-  @has_looked_away or not @finder.target.is_home()
-}
 
 // The world is too large and too busy to keep in a var, so inputs wait here for the next frame.
 var inputs: List<Input> = []
@@ -124,8 +109,8 @@ fn toss_at(place: Vec2) -> Input {
 // comes, since the bird may just have been chosen, or the beach wound back.
 fn aimed(take input: Input, birds: [Bird]) -> Input {
   if input is not :request(:toss(_)) { return input }
-  pick_subject(birds)
-  index = @subject else return input
+  @finder.settle(birds, @is_paused)
+  index = @finder.subject() else return input
   toss_at(birds[index].at)
 }
 
@@ -161,22 +146,11 @@ pub fn move_camera(motion: Motion, width: F64, height: F64) {
 
 pub fn zoom_by(scale: F64) { move_target(Move.of(vec2(0.5, 0.7), vec2(0.5, 0.7), scale)) }
 
-fn move_target(move: Move) {
-  @finder.target.move(move)
-  if @is_paused and @is_following and move is :drag(_, _) { @has_looked_away = true }
-  if move.zooms_out() and @finder.target.is_home() { @has_looked_away = false }
-}
+fn move_target(move: Move) { @finder.move(move, @is_paused) }
 
-pub fn toggle_following() {
-  (@is_following, @subject, @has_looked_away) = (not @is_following, none, false)
-  if @is_following {
-    @finder.target.move(:zoom(vec2(0.5, 0.5), vec2(0.5, 0.5), 2.4 / @zoom))
-  } else {
-    @finder.target.go_home()
-  }
-}
+pub fn toggle_following() { @finder.toggle_following() }
 
-pub fn follow_bird_at(place: Vec2) { @tap = place }
+pub fn follow_bird_at(place: Vec2) { @finder.follow_bird_at(place) }
 
 fn spot(x: F64, y: F64, width: F64, height: F64) -> Vec2 {
   vec2(F32(x / max(width, 1.0)), F32(y / max(height, 1.0)))
@@ -212,27 +186,14 @@ task play {
     last_frame = now
     while unspent >= tick_ms {
       player.pass_time(@pace)
-      @finder.glide(@is_tracking)
+      @finder.glide()
       unspent -= tick_ms
     }
 
-    pick_subject(player.timeline.world.flock.birds)
+    @finder.settle(player.timeline.world.flock.birds, @is_paused)
     report(player.timeline)
     draw(canvas, player.timeline.world, player.hand.outline())
   }
-}
-
-fn pick_subject(birds: [Bird]) {
-  if @tap.take() is some(place) and tapped_bird(birds, place) is some(index) {
-    (@is_following, @subject, @has_looked_away) = (true, index, false)
-    @finder.firmness = 0
-  }
-
-  if @is_following and @subject is none {
-    (@subject, @finder.firmness) = (choose_subject(birds, @finder.lens.center()), 0)
-  }
-
-  if not @is_paused { @has_looked_away = false }
 }
 
 fn report(timeline: Timeline) {
@@ -240,15 +201,16 @@ fn report(timeline: Timeline) {
     (timeline.mood(), timeline.tenths_ago(), timeline.tenths_kept())
   world = timeline.world
   @latest_census = Census.of(world)
-  @latest_portrait = @subject.map(index => Portrait.of(world.flock.birds[index], world.now))
+  @latest_portrait =
+    @finder.subject().map(index => Portrait.of(world.flock.birds[index], world.now))
 }
 
 fn draw(canvas: HTMLCanvasElement, world: World, stroke: [F32]) {
   graphics.resize_to_display(canvas, most_pixels: 3_000_000)
-  @finder.fit(canvas.client_width, canvas.client_height, world.flock.birds)
+  window = vec2(F32(max(canvas.client_width, 1)), F32(max(canvas.client_height, 1)))
+  @finder.point(window, world.flock.birds, @pace, () => panel_boxes())
 
-  followed = @subject.map(index => world.flock.birds[index])
-  if @is_tracking and followed is some(bird) { @finder.track(bird, @pace, panel_boxes()) }
+  followed = @finder.subject().map(index => world.flock.birds[index])
 
   if @gpu_painter is some(painter) {
     painter.draw(canvas, world, @finder.lens.shown(), followed, stroke, @is_bare)

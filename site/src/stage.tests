@@ -3,6 +3,7 @@ import test_tabs { BrowserTab, TestColor, css, wait }
 import ./helpers/pictures { Projection, draw_after, is_water, is_white, sample_picture }
 import ./helpers/tabs { card, drag, open_beach, reading, tally, tap_at, wind_back }
 import ./helpers/viewing { Viewing }
+import ./portrait { tapped_bird }
 
 with test_tabs
 

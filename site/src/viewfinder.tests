@@ -1,5 +1,3 @@
-import shading { Vec2 }
-import ./camera { Move }
 import ./helpers/strokes { wave_across }
 import ./helpers/worlds { run_world }
 import ./shore/swell { Mood }
@@ -27,6 +25,8 @@ fn Panel.box(self, window: Window) -> Rect {
     height: depth,
   }
 }
+
+fn boxes(panels: [Panel], window: Window) -> List<Rect> { panels.map(panel => panel.box(window)) }
 
 // Birds wheel well beyond every edge of the beach, and winding back takes one anywhere at once.
 data Pose { x: u8, y: u8, height: u8, velocity: (i8, i8) }
@@ -57,11 +57,15 @@ fn is_in_sight(bird: Bird, finder: Viewfinder, window: Window, panels: [Panel]) 
     and not panels.any(panel => panel.box(window).overlaps(body))
 }
 
-// One frame, as the stage runs it.
-fn follow(edit finder: Viewfinder, bird: Bird, pace: Pace, window: Window, panels: [Panel]) {
-  finder.glide(true)
-  finder.fit(window.size().0, window.size().1, [bird])
-  finder.track(bird, pace, panels.map(panel => panel.box(window)))
+fn point_in(edit finder: Viewfinder, size: (Int, Int), birds: [Bird]) {
+  finder.point(vec2(F32(size.0), F32(size.1)), birds, :full, () => [])
+}
+
+// One frame of one tick, with a flock of one bird, which is followed.
+fn follow(edit finder: Viewfinder, bird: Bird, pace: Pace, size: (Int, Int), panels: List<Rect>) {
+  if not finder.is_following() { finder.following = Following { subject: 0 } }
+  finder.glide()
+  finder.point(vec2(F32(size.0), F32(size.1)), [bird], pace, () => panels)
 }
 
 data Frame { pose: Pose, pace: Pace, window: Window?, panels: List<Panel>, pinch: (i8, i8, u8) }
@@ -72,7 +76,7 @@ test "after two seconds a followed bird is in sight in every frame, whatever it 
 ) {
   var finder = Viewfinder {}, window = first.window else Window { width: 0, height: 96 }
   for _ in 0..120 {
-    follow(edit finder, first.pose.bird(), first.pace, window, first.panels)
+    follow(edit finder, first.pose.bird(), first.pace, window.size(), boxes(first.panels, window))
   }
 
   for frame in [first] + frames {
@@ -80,7 +84,7 @@ test "after two seconds a followed bird is in sight in every frame, whatever it 
     (x, y, scale) = frame.pinch
     finder.target.move(Move.of(vec2(0.5, 0.5), vec2(F32(x), F32(y)) / 50, F64(scale) / 50))
     for _ in 0..10 {
-      follow(edit finder, frame.pose.bird(), frame.pace, window, frame.panels)
+      follow(edit finder, frame.pose.bird(), frame.pace, window.size(), boxes(frame.panels, window))
       expect is_in_sight(frame.pose.bird(), finder, window, frame.panels)
     }
   }
@@ -88,13 +92,12 @@ test "after two seconds a followed bird is in sight in every frame, whatever it 
 
 test "the view stays on the beach, and leans toward the wet sand, while the bird is in the clear" {
   var finder = Viewfinder {}
-  finder.fit(1000, 560, [])
+  point_in(edit finder, (1000, 560), [])
   finder.target.move(:zoom(vec2(0.5, 0.5), vec2(0.5, 0.5), 2))
   card = Rect { x: 700, y: 10, width: 280, height: 220 }
   for (x, center_x) in [(100, 100), (10, 50)] {
     for _ in 0..300 {
-      finder.glide(true)
-      finder.track(Bird { ..Bird(1, 100), at: vec2(F32(x), 10) }, :full, [card])
+      follow(edit finder, Bird { ..Bird(1, 100), at: vec2(F32(x), 10) }, :full, (1000, 560), [card])
     }
 
     expect finder.lens.center() == vec2(F32(center_x), 20)
@@ -103,19 +106,18 @@ test "the view stays on the beach, and leans toward the wet sand, while the bird
 
 test "the view glides to a bird that has just been chosen, and doesn't jump" {
   var finder = Viewfinder {}
-  finder.fit(320, 568, [])
+  point_in(edit finder, (320, 568), [])
   for _ in 0..120 {
     before = finder.lens.center()
-    finder.glide(true)
-    finder.track(Bird { ..Bird(1, 100), at: vec2(195, 78) }, :full, [])
+    follow(edit finder, Bird { ..Bird(1, 100), at: vec2(195, 78) }, :full, (320, 568), [])
     expect (finder.lens.center() - before).length() < 8
   }
 }
 
 // One frame of three ticks, with no bird followed.
 fn watch(edit finder: Viewfinder, birds: [Bird], size: (Int, Int)) {
-  for _ in 0..3 { finder.glide(false) }
-  finder.fit(size.0, size.1, birds)
+  for _ in 0..3 { finder.glide() }
+  point_in(edit finder, size, birds)
 }
 
 fn shows_nine_in_ten(finder: Viewfinder, birds: [Bird]) -> Bool {
@@ -188,4 +190,30 @@ test "the flock doesn't move a view that a person has moved, and doesn't rock on
   }
 
   for step, top in [-16, 4.4, 4.4, 4.4, -3.6, -3.6] { expect tops[step].is_near(F32(top), 0.001) }
+}
+
+test "in a pause a drag looks away from a followed bird, until the beach plays or it zooms out" {
+  birds = [Bird { ..Bird(1, 100), at: vec2(100, 30) }]
+  var finder = Viewfinder()
+  finder.follow_bird_at(vec2(100, 30))
+  finder.settle(birds, true)
+  expect finder.subject() == 0 and finder.is_tracking() and not finder.can_show_all()
+
+  (middle, aside) = (vec2(0.5, 0.5), vec2(0.4, 0.5))
+  finder.move(:zoom(middle, aside, 4), true)
+  finder.move(:drag(middle, aside), false)
+  expect finder.is_tracking()
+
+  finder.move(:drag(middle, aside), true)
+  finder.move(:zoom(middle, middle, 0.5), true)
+  finder.settle(birds, true)
+  expect finder.subject() == 0 and not finder.is_tracking() and finder.can_show_all()
+
+  match each(0, 1, 2) {
+    0 => finder.settle(birds, false)
+    1 => finder.move(:show_all, true)
+    else => finder.move(:zoom(middle, middle, 0.5), true)
+  }
+
+  expect finder.is_tracking()
 }
