@@ -5,7 +5,10 @@ import extra/zoomable/buttons
 import widgets/shortcuts { Command }
 import widgets/tooltips { Tooltips }
 import ./camera { closest_zoom }
+import ./controls
+import ./looking
 import ./panels { BirdCard, Controls, Tally }
+import ./screen
 import ./shore/layout { from_centimeters }
 import ./stage
 
@@ -37,15 +40,15 @@ fn stroke_command(meters: Int) -> Command<Action> {
 
 fn run(action: Action) {
   match action {
-    :send_wave => stage.send_long_wave()
-    :stroke(meters) => stage.stroke_across_view(from_centimeters(meters * 100))
-    :toss => stage.toss_food()
-    :follow => stage.toggle_following()
-    :pause => stage.toggle_paused()
-    :slow => stage.toggle_slow()
-    :bare => stage.toggle_bare()
-    :step_back => stage.step_back()
-    :step_forward => stage.step_forward()
+    :send_wave => controls.send_long_wave()
+    :stroke(meters) => controls.stroke_through(looking.across_view(from_centimeters(meters * 100)))
+    :toss => controls.toss_food()
+    :follow => looking.toggle_following()
+    :pause => controls.toggle_paused()
+    :slow => controls.toggle_slow()
+    :bare => screen.toggle_bare()
+    :step_back => controls.step_back()
+    :step_forward => controls.step_forward()
   }
 }
 
@@ -55,7 +58,7 @@ view Page() {
   fn press_key(event: KeyEvent) {
     // No control has a use for the camera's keys, so they work wherever the focus is.
     if gestures.key(KeyEvent { ..event, target_is_self: true }, 1.0, 1.0) is some(motion) {
-      stage.move_camera(motion, 1.0, 1.0)
+      looking.move(motion, 1.0, 1.0)
     } else if @listener.press(event, @commands) is some(id) {
       if not event.repeat or id is :step_back | :step_forward { run(id) }
     }
@@ -66,15 +69,15 @@ view Page() {
     <header>
       <hgroup
         class="title"
-        class.notice={stage.lacks_gpu}
-        class.faded={stage.zoom > 1.3 and not stage.lacks_gpu}
+        class.notice={screen.lacks_gpu}
+        class.faded={looking.zoom > 1.3 and not screen.lacks_gpu}
       >
         <h1>"Running the Wave’s Edge"</h1>
-        if stage.lacks_gpu {
+        if screen.lacks_gpu {
           <p>"This page needs WebGPU."</p>
         } else {
           <p>
-            if stage.is_paused {
+            if controls.is_paused {
               "Drag to move the view. Tap a bird to follow it."
             } else {
               "Stroke the sand to send a wave. Keep a rhythm to make the birds bold, and then break it."
@@ -92,9 +95,9 @@ view Page() {
       <Controls/>
       <div class="zoom">
         <buttons.Buttons
-          can_zoom_in={stage.zoom < closest_zoom}
-          can_zoom_out={stage.can_show_all}
-          on.zoom={stage.zoom_by(value)}
+          can_zoom_in={looking.zoom < closest_zoom}
+          can_zoom_out={looking.can_show_all}
+          on.zoom={looking.zoom_by(value)}
         />
       </div>
     }
@@ -112,26 +115,29 @@ view Beach() {
     // The other buttons are the browser's, and its menu may swallow their release.
     if event.button != 0 { return }
     @pointers.press(event)
-    @began_in_pause = stage.is_paused
-    if @pointers.count() == 1 and not stage.is_paused {
-      stage.stroke_to(stage.place_under(event))
+    @began_in_pause = controls.is_paused
+    if @pointers.count() == 1 and not controls.is_paused {
+      controls.stroke_to(looking.place_under(event))
     } else {
-      stage.cancel_stroke()
+      controls.cancel_stroke()
     }
   }
 
   fn drag(event: PointerEvent) {
     motion = @pointers.move(event) else return
-    if stage.is_stroking {
-      stage.stroke_to(stage.place_under(event))
+    if controls.is_stroking {
+      controls.stroke_to(looking.place_under(event))
     } else {
-      stage.move_camera(motion, event.width, event.height)
+      looking.move(motion, event.width, event.height)
     }
   }
 
   fn lift(event: PointerEvent) {
-    if @pointers.lift(event) and @began_in_pause { stage.follow_bird_at(stage.place_under(event)) }
-    stage.end_stroke()
+    if @pointers.lift(event) and @began_in_pause {
+      looking.follow_bird_at(looking.place_under(event))
+    }
+
+    controls.end_stroke()
   }
 
   <canvas
@@ -143,9 +149,9 @@ view Beach() {
     on.pointerup={lift(event)}
     on.pointercancel={
       @pointers.cancel(event)
-      stage.cancel_stroke()
+      controls.cancel_stroke()
     }
-    on.wheel.prevent={stage.move_camera(
+    on.wheel.prevent={looking.move(
       gestures.wheel(event, always_zooms: true),
       event.width,
       event.height,

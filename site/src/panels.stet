@@ -1,10 +1,12 @@
 // The words and controls that lie over the beach.
 import icons { Icon }
 import ./census { Census }
+import ./controls
+import ./looking
 import ./portrait { Portrait }
 import ./rules/energy { capacity }
+import ./screen
 import ./shore/swell { Mood }
-import ./stage
 
 pub view Tally(census: Census) {
   <dl class="tally panel">
@@ -38,29 +40,29 @@ pub view BirdCard(bird: Portrait) {
 
 pub view Controls() {
   <div class="controls panel">
-    if stage.is_paused or stage.tenths_ago > 0 { <LookBack/> }
+    if controls.is_paused or controls.tenths_ago > 0 { <LookBack/> }
     <div class="waves">
       <button
         class="primary"
         data-tip="A wave along the whole beach"
         data-tip-keys="W"
-        on.click={stage.send_long_wave()}
+        on.click={controls.send_long_wave()}
       >
         <Icon name={icons.waves}/>"Send a wave"
       </button>
       <button
         data-tip="A handful for the followed bird, or the middle of the view"
         data-tip-keys="T"
-        on.click={stage.toss_food()}
+        on.click={controls.toss_food()}
       >
         <Icon name={icons.shrimp}/>"Toss food"
       </button>
       <div class="segmented" role="group" aria-label="The sea">
         for mood in Mood.all {
           <button
-            aria-pressed={stage.sea == mood}
+            aria-pressed={controls.sea == mood}
             data-tip={mood.description}
-            on.click={stage.choose_sea(mood)}
+            on.click={controls.choose_sea(mood)}
           >
             {mood.label}
           </button>
@@ -82,7 +84,7 @@ view LookBack() {
   fn press_key(event: KeyEvent) {
     if event.key is "ArrowLeft" | "ArrowRight" | "ArrowUp" | "ArrowDown" {
       event.stop_propagation()
-      stage.pause()
+      controls.pause()
     }
   }
 
@@ -92,19 +94,19 @@ view LookBack() {
       aria-label="Step back"
       data-tip="Step back"
       data-tip-keys=","
-      on.click={stage.step_back()}
+      on.click={controls.step_back()}
     >
       <Icon name={icons.step_back}/>
     </button>
     <input
       type="range"
       aria-label="Look back"
-      aria-valuetext={time_ago(stage.tenths_ago)}
-      min={-stage.tenths_kept}
+      aria-valuetext={time_ago(controls.tenths_ago)}
+      min={-controls.tenths_kept}
       max="0"
-      value={-stage.tenths_ago}
-      on.input={stage.wind_to(-value)}
-      on.pointerdown={stage.pause()}
+      value={-controls.tenths_ago}
+      on.input={controls.wind_to(-value)}
+      on.pointerdown={controls.pause()}
       on.keydown={press_key(event)}
     />
     <button
@@ -112,52 +114,56 @@ view LookBack() {
       aria-label="Step forward"
       data-tip="Step forward"
       data-tip-keys="."
-      on.click={stage.step_forward()}
+      on.click={controls.step_forward()}
     >
       <Icon name={icons.step_forward}/>
     </button>
-    <span>{time_ago(stage.tenths_ago)}</span>
+    <span>{time_ago(controls.tenths_ago)}</span>
   </div>
 }
 
 // Ways of looking, none of which changes what happens.
 view Tools() {
   <div class="tools">
-    <button data-tip="Stop or start the beach" data-tip-keys="P" on.click={stage.toggle_paused()}>
-      if stage.is_paused {
+    <button
+      data-tip="Stop or start the beach"
+      data-tip-keys="P"
+      on.click={controls.toggle_paused()}
+    >
+      if controls.is_paused {
         <Icon name={icons.play}/>"Play"
       } else {
         <Icon name={icons.pause}/>"Pause"
       }
     </button>
     <button
-      aria-pressed={stage.is_slow}
+      aria-pressed={controls.is_slow}
       data-tip="A quarter of the speed"
       data-tip-keys="S"
-      on.click={stage.toggle_slow()}
+      on.click={controls.toggle_slow()}
     >
       <Icon name={icons.snail}/>"Slow"
     </button>
     <button
-      aria-pressed={stage.is_following}
+      aria-pressed={looking.is_following}
       data-tip="See what one bird knows"
       data-tip-keys="F"
-      on.click={stage.toggle_following()}
+      on.click={looking.toggle_following()}
     >
       <Icon name={icons.bird}/>"Follow a bird"
     </button>
     <button
-      aria-pressed={stage.is_bare}
+      aria-pressed={screen.is_bare}
       data-tip="See the tracks without the birds"
       data-tip-keys="B"
-      on.click={stage.toggle_bare()}
+      on.click={screen.toggle_bare()}
     >
       <Icon name={icons.footprints}/>"Bare sand"
     </button>
     <button
-      disabled={stage.lacks_gpu}
+      disabled={screen.lacks_gpu}
       data-tip="Download this view"
-      on.click={stage.save_picture()}
+      on.click={screen.save_picture()}
     >
       <Icon name={icons.camera}/>"Save a picture"
     </button>

@@ -1,4 +1,5 @@
 // Pausing the beach, slowing it and winding it back.
+import shading { vec2 }
 import test_tabs { BrowserTab, TestColor, css, wait }
 import ./helpers/pictures { Projection, draw_after, is_water, is_white, sample_picture }
 import ./helpers/tabs { card, drag, open_beach, reading, tally, tap_at, wind_back }
